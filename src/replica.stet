@@ -1,0 +1,128 @@
+// What a replica holds: the rows that readers see, and the transactions that finished past a gap.
+//
+// A transaction can finish in any order, but its writes reach the readers' rows only once all
+// earlier ones have finished. Until then, only workers see them.
+import ./rows { Row, RowId }
+import ./transactions { Seq, Transaction }
+
+pub type Replica {
+  pub readonly position: Int = 0,              // the last point with no gaps
+  pub readonly rows: Map<RowId, Row> = Map(),  // the snapshot at that point
+  pub readonly latest: Transaction? = none,    // the transaction at that point
+  pub readonly ahead: Map<Seq, Transaction> = Map(),
+
+  // For each row that a transaction in `ahead` writes, the last of those that does.
+  newest_writer: Map<RowId, Seq> = Map(),
+
+  // The snapshot that this was loaded from, and the transactions that readers have seen since.
+  base_position: ProofOnly<Int> = proof_only(0),
+  base_rows: ProofOnly<Map<RowId, Row>> = proof_only(Map()),
+  history: ProofOnly<List<Transaction>> = proof_only([]),
+}
+  // The history has each transaction up to the position once, in the source's order.
+  claim 0 <= @base_position and @position == @base_position + @history.size
+  claim every index, transaction in @history { transaction.seq == @base_position + index + 1 }
+
+  // Readers see exactly the result of that history.
+  claim every id: RowId { @rows.get(id) == row_after(@base_rows, @history, id) }
+
+  // The position is the last point with no gaps, and not an earlier one.
+  claim every seq, transaction in @ahead { transaction.seq == seq and seq > @position + 1 }
+
+spec fn row_after(base: Map<RowId, Row>, history: [Transaction], id: RowId) -> Row? {
+  last = history.last() else return base.get(id)
+  if last.writes.get(id) is some(write) { return write.after }
+  row_after(base, history[..history.size - 1], id)
+}
+
+pub fn Replica.new() -> Replica { Replica {} }
+
+// Starts from a snapshot that was taken when `latest` was the last transaction that readers saw.
+pub fn Replica.from_snapshot(take rows: Map<RowId, Row>, take latest: Transaction?) -> Replica {
+  position = latest?.seq else 0
+  Replica {
+    position,
+    base_position: proof_only(position),
+    base_rows: proof_only(rows),
+    rows,
+    latest,
+  }
+}
+
+pub fn Replica.has_finished(self, seq: Seq) -> Bool { seq <= @position or @ahead.has(seq) }
+
+// Returns the highest number of a finished transaction, or 0 if there's none.
+pub fn Replica.highest_finished(self) -> Int { @ahead.keys().max() else @position }
+
+pub fn Replica.finish(edit self, take transaction: Transaction) {
+  require not @has_finished(transaction.seq)
+
+  // This transaction is finished from now on, and that changes for no other.
+  claim every seq: Seq {
+    @has_finished(seq) == ((old self).has_finished(seq) or seq == (old transaction).seq)
+  }
+
+  // Readers lose nothing, and gain only transactions that were given to this method.
+  claim identical(@base_rows, old @base_rows) and @base_position == old @base_position
+  claim every index, seen in @history { (old self).accounts_for(old transaction, index, seen) }
+  claim every seq, waiting in @ahead {
+    identical(waiting, old transaction) or identical((old @ahead).get(seq), some(waiting))
+  }
+
+  if transaction.seq - 1 > @position {
+    for id, _ in transaction.writes {
+      edit newest = @newest_writer.get_or_insert(id, transaction.seq)
+      newest = max(newest, transaction.seq)
+    }
+
+    @ahead[transaction.seq] = transaction
+    return
+  }
+
+  var next = transaction
+  loop {
+    invariant every seq: Seq {
+      (seq <= next.seq or @ahead.has(seq))
+        == (seq <= (old transaction).seq or (old @ahead).has(seq))
+    }
+
+    invariant every index, seen in @history {
+      (old self).accounts_for(old transaction, index, seen)
+    }
+
+    invariant (old self).accounts_for(old transaction, @history.size, next)
+
+    write_rows(edit @rows, next)
+    for id, _ in next.writes {
+      if @newest_writer.get(id) == next.seq { @newest_writer.swap_remove(id) }
+    }
+
+    @position = next.seq
+    @history = proof_only(@history + [next])
+    @latest = next
+    next = @ahead.swap_remove(@position + 1) else break
+  }
+}
+
+// Whether `seen` may be at this index of the history after a call that finishes `finished`.
+spec fn Replica.accounts_for(self, finished: Transaction, index: Int, seen: Transaction) -> Bool {
+  if 0 <= index < @history.size { return identical(seen, @history[index]) }
+  identical(seen, finished) or identical(@ahead.get(seen.seq), some(seen))
+}
+
+fn write_rows(edit rows: Map<RowId, Row>, transaction: Transaction) {
+  claim every id: RowId {
+    rows.get(id)
+      == if transaction.writes.get(id) is some(write) { write.after } else { (old rows).get(id) }
+  }
+
+  for id, write in transaction.writes {
+    if write.after is some(row) { rows[id] = row } else { rows.swap_remove(id) }
+  }
+}
+
+// Returns a row as workers see it, which is with every finished transaction applied.
+pub fn Replica.newest_row(self, id: RowId) -> Row? {
+  seq = @newest_writer.get(id) else return @rows.get(id)
+  @ahead[seq].writes[id].after
+}

@@ -1,0 +1,77 @@
+import system { FakeDisk }
+import ./shop { insert, shop, transaction, user }
+
+with Fs, Disk, FileInfo, FileControl = FakeDisk.new()
+
+fn finish(edit writer: Writer, edit contents: Contents, seq: Int, name: Str = "") {
+  finished = transaction(seq, [insert(user(seq, "{seq}", name))])
+  writer.record(finished)
+  contents.replica.finish(finished)
+}
+
+// The position, the number of rows that readers see, and what has finished past a gap.
+fn saved_progress() -> (Int, Int, List<Int>) {
+  saved = load("db").replica
+  (saved.position, saved.rows.size, saved.ahead.map((seq, _) => Int(seq)).sorted())
+}
+
+// Leaves a journal in which 1 and 3 have finished, as a run that's killed would.
+fn leave_journal() {
+  create("db", shop())
+  var (writer, contents) = open("db")
+  finish(edit writer, edit contents, 3)
+  finish(edit writer, edit contents, 1)
+  writer.save(contents)
+  finish(edit writer, edit contents, 2)
+}
+
+test "what was saved is found again, gaps included, and the next run goes on from it" {
+  leave_journal()
+  torn_end = each("", "a torn frame, of any length")
+  Fs.files["db/replica"].extend(torn_end)
+  expect saved_progress() == (1, 1, [3])
+
+  var (writer, contents) = open("db")
+  expect saved_progress() == (1, 1, [3])
+  finish(edit writer, edit contents, 2)
+  writer.save(contents)
+  expect saved_progress() == (3, 3, [])
+}
+
+test "the journal doesn't grow far beyond the snapshot" {
+  create("db", shop())
+  var (writer, contents) = open("db")
+  for seq in 1..=60 {
+    finish(edit writer, edit contents, seq)
+    writer.save(contents)
+    expect saved_progress() == (seq, seq, [])
+    expect Fs.files["db/replica"].size < 2 * writer.snapshot_size + 100
+  }
+}
+
+test "a snapshot of several frames is read whole, and is damaged if any is missing" {
+  create("db", shop())
+  var (writer, contents) = open("db")
+  for seq in 1..=5 {
+    finish(edit writer, edit contents, seq, "x".repeat(snapshot_frame_size / 2))
+  }
+
+  writer.close(contents)
+  expect load("db").replica.rows == contents.replica.rows
+
+  size = Fs.files["db/replica"].size
+  kept = each(0, 16, size / 2, size - 1)
+  Fs.files["db/replica"].truncate(kept)
+  expect load("db") fails frames.Damaged { .. }
+}
+
+test "there's one writer at a time, and a replica isn't created twice" {
+  expect load("db") fails Refusal.no_replica
+  expect open("db") fails Refusal.no_replica
+  create("db", shop())
+  expect create("db", shop()) fails Refusal.already_exists
+  (writer, contents) = open("db")
+  expect open("db") fails Refusal.busy
+  writer.close(contents)
+  expect open("db") succeeds
+}

@@ -11,11 +11,24 @@ pub type Row = List<Value?>
 // `table` is a position in the schema's list of tables.
 pub data RowId { table: Size, key: List<Value> }
 
+// The values that a row holds in the columns of its table's unique constraint at this position.
+pub data UniqueValue { table: Size, constraint: Size, values: List<Value> }
+
+// Whether the row exists, and has exactly these values in these columns.
+pub spec fn holds(row: Row?, columns: Columns, values: [Value]) -> Bool {
+  row is some(cells)
+    and values.size == columns.size
+    and every index, column in columns { column < cells.size and cells[column] == values[index] }
+}
+
 // Returns what a row holds in these columns. As in SQL, a row with a null in any of them holds no
 // unique value and refers to no parent.
-pub fn values_in(row: Row, columns: Columns) -> List<Value>? {
+pub fn values_in(row: Row?, columns: Columns) -> List<Value>? {
+  claim every values: List<Value> { holds(row, columns, values) == (result == values) }
+
+  cells = try row
   var values = List<Value>()
-  for column in columns { values.push(try row[column]) }
+  for column in columns { values.push(try cells[column]) }
   values
 }
 
@@ -43,7 +56,12 @@ pub fn RowId.describe(self, schema: Schema) -> Text {
   describe_values(table, table.key, @key)
 }
 
-pub fn describe_values(table: Table, columns: Columns, values: [Value]) -> Text {
+pub fn UniqueValue.describe(self, schema: Schema) -> Text {
+  table = schema.tables[@table]
+  describe_values(table, table.unique[@constraint], @values)
+}
+
+fn describe_values(table: Table, columns: Columns, values: [Value]) -> Text {
   var text = copy table.name
   for index, column in columns {
     text.add(" {table.columns[column]}={json.encode(values[index])}")

@@ -1,0 +1,120 @@
+import random
+import ./model { Commit, are_dependent }
+import ./replica { Replica }
+import ./rows
+import ./script
+import ./shop { shop }
+
+data Setup { workers: Few, window: Span, paces: u32 }
+type Few = Int where 1 <= it <= 8
+type Span = Int where 1 <= it <= 50
+type Length = Int where 0 <= it <= 40
+
+fn start(replica: Replica, setup: Setup) -> Engine {
+  var rng = random.new(setup.paces), text = ""
+  for worker in 1..=setup.workers {
+    text.add("worker {worker} takes {rng.between(1, 20)} {rng.between(1, 3)} {rng.between(1, 9)}\n")
+  }
+
+  workers = Workers(setup.workers, script.parse(text))
+  Engine(Contents { schema: shop(), replica }, workers, setup.window)
+}
+
+fn expect_prefix(replica: Replica, commits: [Commit], finished: [Int]) {
+  expect every seq in 1..=replica.position { finished.has(seq) }
+  expect not finished.has(replica.position + 1)
+  seen = replica.rows.map((id, row) => rows.to_json(shop().tables[id.table], row))
+  expect seen.sorted() == model.rows_at(commits, replica.position).sorted()
+}
+
+// Runs the engine until it's done or has finished `limit` more transactions, and checks each step
+// against the model. `finished` lists those of all runs so far. Returns this run's jobs.
+fn run(
+  edit engine: Engine,
+  setup: Setup,
+  commits: [Commit],
+  edit finished: List<Int>,
+  limit: Int,
+) -> List<Job> {
+  var read = 0, running = List<Job>(), jobs = List<Job>()
+  while jobs.size < limit {
+    while read < commits.size and engine.wants_more() {
+      read += 1
+      expect engine.admit(transactions.parse(shop(), commits[read - 1].line)) != finished.has(read)
+    }
+
+    while engine.start_next() is some(job) {
+      expect is_free(commits, finished, job.seq) and not finished.has(job.seq)
+      expect job.worker <= setup.workers and running.all(other => other.worker != job.worker)
+      expect job.seq <= engine.contents.replica.position + setup.window
+      running.push(job)
+    }
+
+    // No worker is idle while something in the window could start.
+    if running.size < setup.workers and engine.rejection is none {
+      for seq in 1..=min(commits.size, engine.contents.replica.position + setup.window) {
+        expect finished.has(seq)
+          or running.any(job => job.seq == seq)
+          or not is_free(commits, finished, seq)
+      }
+    }
+
+    if running.is_empty() { break }
+    job = engine.finish_next(transaction => finished.push(transaction.seq))
+    running.retain(other => other != job)
+    jobs.push(job)
+    expect_prefix(engine.contents.replica, commits, finished)
+  }
+
+  jobs
+}
+
+fn is_free(commits: [Commit], finished: [Int], seq: Int) -> Bool {
+  every earlier in 1..seq {
+    finished.has(earlier) or not are_dependent(commits[earlier - 1], commits[seq - 1])
+  }
+}
+
+test "each transaction is applied once and in a safe order, however the runs are cut up" (
+  seed: u32,
+  length: Length,
+  stopped_runs: [(Setup, Few); 2],
+  last_run: Setup,
+) {
+  commits = model.history(seed, length)
+  var replica = Replica(), finished = List<Int>()
+  for (setup, limit) in stopped_runs.map(((setup, limit)) => (setup, Int(limit)))
+      + [(last_run, 99)] {
+    var engine = start(replica, setup)
+    _ = run(edit engine, setup, commits, edit finished, limit)
+    expect engine.rejection is none
+    replica = engine.contents.replica
+  }
+
+  expect finished.sorted() == List.filled_by(length, index => index + 1)
+  expect replica.position == length
+}
+
+test "readers get as far as a transaction that breaks a constraint, and no further" (
+  seed: u32,
+  length: Length,
+  setup: Setup,
+) {
+  // What follows the bad transaction comes from another history, so it may not fit either.
+  commits =
+    model.history(seed, length, ends_badly: true) + model.history(seed, length + 9)[length + 1..]
+  var engine = start(Replica(), setup), read = 0
+  loop {
+    while read < commits.size and engine.wants_more() {
+      _ = engine.admit(transactions.parse(shop(), commits[read].line))
+      read += 1
+    }
+
+    while engine.start_next() is not none {}
+    if engine.workers.next_end() is none { break }
+    _ = engine.finish_next(_ => {})
+  }
+
+  expect engine.rejection?.seq == length + 1
+  expect_prefix(engine.contents.replica, commits, List.filled_by(length, index => index + 1))
+}

@@ -2,31 +2,48 @@
 import cli
 import io
 import system
+import ./apply { BatchSize }
+import ./engine { Window }
 import ./frames
+import ./intake { Mismatch }
 import ./report
 import ./rows
 import ./schema
+import ./script { Script }
 import ./store
+import ./workers { WorkerCount }
 
 // Keeps a replica of a database up to date from log files, on several workers at once.
 type Command =
   | init(folder: cli.File, schema: cli.File)  // create an empty replica
-  | status(folder: cli.File)                  // show what readers see, and any gaps
-  | read(folder: cli.File, table: Text?)      // print the snapshot at the last point with no gaps
+  | apply(folder: cli.File, log: cli.File, ApplyOptions)  // apply what's new in a log
+  | status(folder: cli.File)  // show what readers see, and any gaps
+  | read(folder: cli.File, table: Text?)  // print the snapshot at the last point with no gaps
+
+data ApplyOptions {
+  workers: WorkerCount = 4,  // how many transactions can run at once
+  script: cli.File?,         // how long the workers take, and when to kill the run
+  window: Window = 1000,     // how many transactions to look at past the first gap
+  batch: BatchSize = 1000,   // how many transactions to save at a time
+  trace: Bool,               // print when each transaction starts and finishes
+}
 
 Command is cli.Cli
+ApplyOptions is cli.Cli
 
 // The command was understood, but what it was given is wrong.
 data Refused { message: Text }
 
 const refused_code: u8 = 1
 const trouble_code: u8 = 2
+const killed_code: u8 = 3
 
 fn main() -> u8 {
   command = cli.read<Command>("catchup") catch e { return cli.report(e) }
   run(command) catch failure {
     return match failure {
       Refused(refused) => report_error(refused_code, refused.message)
+      Mismatch(mismatch) => report_error(refused_code, report.mismatch(mismatch))
       store.Refusal(refusal) => report_error(trouble_code, report.store_refusal(refusal))
       frames.Damaged(damage) => {
         report_error(trouble_code, "the replica's file is damaged near byte {damage.offset}")
@@ -43,6 +60,7 @@ fn report_error(exit_code: u8, message: Str) -> u8 {
 fn run(command: Command) -> u8 {
   match command {
     :init(folder, schema_file) => init(folder.path(), schema_file.path())
+    :apply(folder, log, options) => return apply_log(folder.path(), log.path(), options)
     :status(folder) => io.write_stdout(report.status(store.load(folder.path()).replica))
     :read(folder, table) => print_snapshot(store.load(folder.path()), table)
   }
@@ -56,6 +74,33 @@ fn init(folder: Path, schema_path: Path) {
   }
 
   store.create(folder, parsed)
+}
+
+fn apply_log(folder: Path, log: Path, options: ApplyOptions) -> u8 {
+  settings = apply.Settings {
+    workers: options.workers,
+    window: options.window,
+    batch: options.batch,
+    script: if options.script is some(file) { read_script(file.path()) } else { Script() },
+  }
+
+  outcome = apply.apply(folder, log, settings, event => {
+    if options.trace { Console.print(report.event(event)) }
+  })
+
+  contents = outcome.engine.contents
+  io.write_stdout(report.totals(outcome.totals, options.workers) + report.status(contents.replica))
+  stop = outcome.stop else return 0
+  report_error(
+    if stop is :killed(_) { killed_code } else { refused_code },
+    report.stop(stop, contents.schema),
+  )
+}
+
+fn read_script(path: Path) -> Script {
+  script.parse(io.read_text(path)) catch script.InvalidScript(invalid) {
+    fail Refused { message: "line {invalid.line_number} of the script: {invalid.reason}" }
+  }
 }
 
 fn print_snapshot(contents: store.Contents, only_table: Text?) {

@@ -1,13 +1,21 @@
 // These tests run the real main on a simulated machine.
 import server/scenarios { CommandResult, check_all_or_nothing, run_command, write_file }
-import ./shop
+import ./shop { insert, line, order, user }
+
+const backlog: [u8] = embed "../demo/backlog.jsonl"
+const kill_script: [u8] = embed "../demo/kill.script"
 
 // Runs a test's commands on a machine that has the shop's schema, and an empty replica in db.
 fn with_replica(scene: fn()) {
-  scenarios.run(main, autostart: false, files: [("schema", shop.schema_json)], () => {
-    expect run_command("init db schema") == CommandResult {}
-    scene()
-  })
+  scenarios.run(
+    main,
+    autostart: false,
+    files: [("schema", shop.schema_json), ("log", backlog), ("kill", kill_script)],
+    () => {
+      expect run_command("init db schema") == CommandResult {}
+      scene()
+    },
+  )
 }
 
 fn failure(exit_code: Int, message: Str) -> CommandResult {
@@ -40,4 +48,104 @@ test "each mistake has its message and its exit code" with scenarios {
 
 test "whatever fails, a replica is created whole or not at all" with scenarios {
   with_replica(() => check_all_or_nothing("init other schema", reads: ["status other"]))
+}
+
+test "the demo is killed with gaps, and another number of workers fills them" with scenarios {
+  with_replica(() => {
+    killed = run_command("apply db log --workers 3 --script kill --trace")
+    expect killed.exit_code == 3
+    expect killed.stderr == "catchup: killed at tick 6, as the script says\n"
+    expect killed.stdout.starts_with("""
+      tick 0: worker 1 starts 1
+      tick 0: worker 2 starts 2
+      tick 1: worker 1 finishes 1, no gaps up to 1
+      tick 1: worker 1 starts 3
+      tick 1: worker 3 starts 6
+      tick 2: worker 2 finishes 2, no gaps up to 2
+      tick 2: worker 3 finishes 6, no gaps up to 2
+      tick 2: worker 2 starts 4
+      tick 3: worker 2 finishes 4, no gaps up to 2
+      tick 3: worker 2 starts 8
+      applied 4 transactions on 3 workers: 5 ticks of work in 3 ticks
+      """)
+    expect run_command("status db").stdout
+      == "readers see 2 transactions and 2 rows\ngaps: 3, 5\nfinished past a gap: 4, 6\n"
+    expect run_command("read db").stdout.lines() == [
+      `{"position":2}`,
+      `{"table":"users","row":{"id":1,"email":"ann@example.org","name":"Ann"}}`,
+      `{"table":"users","row":{"id":2,"email":"bo@example.org","name":"Bo"}}`,
+    ]
+
+    resumed = run_command("apply db log --workers 2")
+    expect resumed.exit_code == 0 and resumed.stdout.starts_with("""
+      applied 4 transactions on 2 workers: 5 ticks of work in 3 ticks
+      skipped 4 transactions already applied
+      readers see 8 transactions and 4 rows
+      """)
+    expect run_command("read db orders").stdout.lines() == [
+      `{"position":8}`,
+      `{"table":"orders","row":{"id":11,"user":1,"item":"desk"}}`,
+      `{"table":"orders","row":{"id":12,"user":3,"item":"rug"}}`,
+    ]
+    expect run_command("apply db log").stdout.starts_with("applied 0 transactions")
+  })
+}
+
+// Applies a log, and expects it to be refused and to leave readers at this position.
+fn expect_refusal(log: Str, message: Str, position: Int) {
+  write_file("bad", log)
+  result = run_command("apply db bad")
+  expect result.exit_code == 1 and result.stderr.starts_with("catchup: {message}")
+  expect run_command("read db").stdout.starts_with("\{\"position\":{position}}\n")
+}
+
+test "a log is applied up to its first fault, and a mended one goes on from there" with scenarios {
+  with_replica(() => {
+    first = line(1, [insert(user(1, "a"))])
+    third = line(3, [insert(user(3, "c"))])
+    match each(0, 1, 2) {
+      0 => expect_refusal("{first}\n{third[..20]}", "line 3 of the log: ", 1)
+      1 => expect_refusal(first + third, "the log goes from transaction 1 to 3", 1)
+      else => expect_refusal(
+        first + line(2, [insert(order(1, 9))]) + third,
+        "transaction 2 can't be applied: the parent users id=9 doesn't exist",
+        1,
+      )
+    }
+
+    write_file("mended", line(2, [insert(order(1, 1))]) + third.trim())
+    expect run_command("apply db mended").stdout.contains("readers see 3 transactions and 3 rows")
+  })
+}
+
+test "a log that contradicts the replica changes nothing" with scenarios {
+  with_replica(() => {
+    expect run_command("apply db log --workers 3 --script kill").exit_code == 3
+    status = run_command("status db")
+    expect_refusal(line(4, []), "the log starts at transaction 4, but the replica needs 3 next", 2)
+    expect_refusal(line(2, []), "transaction 2 in the log isn't the one that readers have seen", 2)
+    expect_refusal(
+      line(3, [insert(order(10, none))]),
+      "transaction 3 in the log conflicts with 4",
+      2,
+    )
+
+    // A small window doesn't let the gap be filled before the contradiction is found.
+    write_file("other", backlog.utf8_lossy().replace("desk", "sofa"))
+    expect run_command("apply db other --window 1").stderr
+      .contains("transaction 6 in the log isn't")
+    expect run_command("status db") == status
+  })
+}
+
+test "options and scripts are checked, and any count from 1 up will do" with scenarios {
+  with_replica(() => {
+    option = each("workers", "window", "batch")
+    expect run_command("apply db log --{option} 0").exit_code == 2
+    write_file("bad", "worker 0 takes 1")
+    expect run_command("apply db log --script bad")
+      == failure(1, "line 1 of the script: workers and transactions are numbered from 1")
+    expect run_command("apply db log --{option} {each(1, Int.max_value())}").stdout
+      .contains("readers see 8")
+  })
 }

@@ -1,5 +1,8 @@
 // The words that the command prints for people.
+import ./apply { Event, Stop, Totals }
+import ./intake { Mismatch }
 import ./replica { Replica }
+import ./schema { Schema }
 import ./store
 
 pub table store_refusal(refusal: store.Refusal) -> Str {
@@ -8,8 +11,52 @@ pub table store_refusal(refusal: store.Refusal) -> Str {
   :busy           => "another run is changing the replica"
 }
 
+pub fn mismatch(found: Mismatch) -> Text {
+  match found {
+    :starts_late(first, needed) =>
+      "the log starts at transaction {first}, but the replica needs {needed} next"
+    :out_of_order(seq, previous) => "the log goes from transaction {previous} to {seq}"
+    :differs_from_seen(seq) => "transaction {seq} in the log isn't the one that readers have seen"
+    :differs_from_ahead(seq) =>
+      "transaction {seq} in the log isn't the one that finished past a gap"
+    :conflicts_with_ahead(seq, ahead) =>
+      "transaction {seq} in the log conflicts with {ahead}, which finished past a gap"
+  }
+}
+
+pub fn stop(cause: Stop, schema: Schema) -> Text {
+  match cause {
+    :killed(tick) => "killed at tick {tick}, as the script says"
+    :rejected(rejection) =>
+      "transaction {rejection.seq} can't be applied: {rejection.misfit.describe(schema)}"
+    :bad_line(line_number, reason) => "line {line_number} of the log: {reason}"
+    :mismatch(found) => mismatch(found)
+  }
+}
+
+pub fn event(happened: Event) -> Text {
+  match happened {
+    :started(job) => "tick {job.start}: worker {job.worker} starts {job.seq}"
+    :finished(job, position) =>
+      "tick {job.end}: worker {job.worker} finishes {job.seq}, no gaps up to {position}"
+  }
+}
+
+pub fn totals(run: Totals, workers: Int) -> Text {
+  var text = "applied {transactions(run.applied)} on {workers.with_noun("worker", "workers")}"
+  text.add(": {ticks(run.work)} of work in {ticks(run.ticks)}\n")
+  if run.skipped > 0 {
+    text.add("skipped {transactions(run.skipped)} already applied\n")
+  }
+
+  text
+}
+
+fn transactions(count: Int) -> Text { count.with_noun("transaction", "transactions") }
+fn ticks(count: Int) -> Text { count.with_noun("tick", "ticks") }
+
 pub fn status(replica: Replica) -> Text {
-  var text = "readers see {replica.position.with_noun("transaction", "transactions")}"
+  var text = "readers see {transactions(replica.position)}"
   text.add(" and {replica.rows.size.with_noun("row", "rows")}\n")
   if replica.ahead.is_empty() { return text }
 

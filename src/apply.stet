@@ -1,0 +1,104 @@
+// One run of `apply`: reads a log as the engine needs it, and saves transactions as they finish.
+import io
+import ./engine { Engine, Rejection, Window }
+import ./intake { Mismatch }
+import ./schema { Schema }
+import ./script { Script }
+import ./store
+import ./transactions
+import ./workers { Job, WorkerCount, Workers }
+
+pub type BatchSize = Int where it >= 1, "must be at least 1"
+
+pub data Settings { workers: WorkerCount, window: Window, batch: BatchSize, script: Script }
+
+pub type Event = started(Job) | finished(Job, position: Int)
+
+// Why a run didn't get to the end of its log.
+pub type Stop =
+  | killed(tick: Int)
+  | rejected(Rejection)
+  | bad_line(line_number: Int, reason: Text)
+  | mismatch(Mismatch)
+
+// `work` is the ticks of all jobs together, and `ticks` is the time until the last one ended.
+pub data Totals { applied: Int = 0, skipped: Int = 0, work: Int = 0, ticks: Int = 0 }
+
+pub data Outcome { engine: Engine, totals: Totals, stop: Stop? }
+
+// A log that contradicts the replica fails with a Mismatch before any of it is applied.
+pub fn apply(folder: Path, log_path: Path, settings: Settings, notify: fn(Event)) -> Outcome {
+  var log = Feed { reader: io.reader(log_path) }
+  var (writer, contents) = store.open(folder)
+  var engine = Engine(contents, Workers(settings.workers, settings.script), settings.window)
+  var totals = Totals {}
+
+  loop {
+    totals.skipped += log.feed(edit engine)
+    while engine.start_next() is some(job) { notify(:started(job)) }
+    end = engine.workers.next_end() else break
+    if settings.script.kill_at is some(tick) and tick < end {
+      writer.save(engine.contents)
+      return Outcome { engine, totals, stop: :killed(tick) }
+    }
+
+    while engine.workers.next_end() == end {
+      job = engine.finish_next(transaction => writer.record(transaction))
+      totals.add(job)
+      if writer.unsaved_count >= settings.batch { writer.save(engine.contents) }
+      notify(:finished(job, engine.contents.replica.position))
+    }
+  }
+
+  writer.close(engine.contents)
+  stop = if engine.rejection is some(rejection) { some(Stop.rejected(rejection)) } else { log.stop }
+  Outcome { engine, totals, stop }
+}
+
+fn Totals.add(edit self, job: Job) {
+  @applied += 1
+  @work += job.end - job.start
+  @ticks = job.end
+}
+
+// A log file, which is read up to its end or its first bad line.
+unique type Feed {
+  reader: io.Reader,
+  line_number: Int = 0,
+  has_ended: Bool = false,
+  stop: Stop? = none,
+}
+
+// Gives the engine all that it wants, and returns how many of those it had applied already.
+fn Feed.feed(edit self, edit engine: Engine) -> Int {
+  var skipped = 0
+  while not @has_ended and engine.wants_more() {
+    transaction = @next(engine.contents.schema) else {
+      @has_ended = true
+      break
+    }
+
+    is_new = engine.admit(transaction) catch mismatch {
+      if mismatch is not :out_of_order(_, _) { fail mismatch }
+      @stop = :mismatch(mismatch)
+      @has_ended = true
+      break
+    }
+
+    if not is_new { skipped += 1 }
+  }
+
+  skipped
+}
+
+fn Feed.next(edit self, schema: Schema) -> transactions.Transaction? {
+  loop {
+    line = try @reader.read_line()
+    @line_number += 1
+    if line.trim().is_empty() { continue }
+    return transactions.parse(schema, line) catch invalid {
+      @stop = :bad_line(@line_number, invalid.reason)
+      return none
+    }
+  }
+}

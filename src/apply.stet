@@ -57,7 +57,7 @@ pub fn apply(folder: Path, log_path: Path, settings: Settings, notify: fn(Event)
 
 fn Totals.add(edit self, job: Job) {
   @applied += 1
-  @work += job.end - job.start
+  @work += job.ticks()
   @ticks = job.end
 }
 

@@ -1,5 +1,6 @@
 // Moves transactions from the log, through the scheduler and the workers, into the replica. It uses
 // no files: its caller feeds it the log and saves what finishes.
+import ./chains { Chains }
 import ./constraints { Counts, Misfit }
 import ./intake { Intake }
 import ./scheduler { Scheduler }
@@ -19,6 +20,7 @@ pub type Engine {
   pub readonly contents: Contents,
   pub readonly workers: Workers,
   pub readonly rejection: Rejection? = none,  // the earliest that didn't fit
+  pub readonly chains: Chains = Chains(),
   window: Window,
   intake: Intake,
   counts: Counts,
@@ -87,6 +89,7 @@ pub fn Engine.finish_next(edit self, record: fn(Transaction)) -> Job {
   record(transaction)
   @counts.add(change)
   @contents.replica.finish(transaction)
-  _ = @scheduler.finish(job.seq)
+  touched = @scheduler.finish(job.seq)
+  @chains.add(job.seq, job.ticks(), touched)
   job
 }

@@ -118,3 +118,47 @@ test "readers get as far as a transaction that breaks a constraint, and no furth
   expect engine.rejection?.seq == length + 1
   expect_prefix(engine.contents.replica, commits, List.filled_by(length, index => index + 1))
 }
+
+// Works out the ticks of the longest chain by comparing every pair of the model's commits.
+fn longest_chain_ticks(commits: [Commit], jobs: [Job]) -> Int {
+  var totals = Map<Int, Int>()
+  for job in jobs.sorted_by(job => job.seq) {
+    before = totals.filter((seq, _) => are_dependent(commits[seq - 1], commits[job.seq - 1]))
+    totals[job.seq] = (before.values().max() else 0) + job.end - job.start
+  }
+
+  totals.values().max() else 0
+}
+
+test "the chain of a run, or of one that fills its gaps, is real and none is longer" (
+  seed: u32,
+  length: Length,
+  setups: [Setup; 2],
+  limit: Length,
+) {
+  commits = model.history(seed, length)
+  var replica = Replica(), finished = List<Int>()
+  for index, setup in setups {
+    var engine = start(replica, setup)
+    jobs = run(edit engine, setup, commits, edit finished, if index == 0 { limit } else { length })
+    chain = engine.chains.longest().map(link => link.seq)
+    expect every i in 1..chain.size {
+      chain[i - 1] < chain[i] and are_dependent(commits[chain[i - 1] - 1], commits[chain[i] - 1])
+    }
+
+    ticks = jobs.filter(job => chain.has(job.seq)).sum(job => job.end - job.start)
+    expect ticks == longest_chain_ticks(commits, jobs) and ticks <= engine.workers.now
+    replica = engine.contents.replica
+  }
+}
+
+test "with a worker for each transaction, a run takes exactly as long as its chain" (
+  seed: u32,
+  count: Few,
+  paces: u32,
+) {
+  setup = Setup { workers: count, window: count, paces }
+  var engine = start(Replica(), setup), finished = List<Int>()
+  _ = run(edit engine, setup, model.history(seed, count), edit finished, count)
+  expect engine.chains.longest().sum(link => link.ticks) == engine.workers.now
+}

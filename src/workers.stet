@@ -6,6 +6,8 @@ pub type WorkerCount = Int where it >= 1, "must be at least 1"
 
 pub data Job { seq: Seq, worker: WorkerNumber, start: Int, end: Int }
 
+pub fn Job.ticks(self) -> Int { @end - @start }
+
 pub type Workers {
   count: WorkerCount,
   script: Script,

@@ -26,6 +26,7 @@ data ApplyOptions {
   window: Window = 1000,     // how many transactions to look at past the first gap
   batch: BatchSize = 1000,   // how many transactions to save at a time
   trace: Bool,               // print when each transaction starts and finishes
+  whole_chain: Bool,         // print the middle of a long dependency chain too
 }
 
 Command is cli.Cli
@@ -90,6 +91,8 @@ fn apply_log(folder: Path, log: Path, options: ApplyOptions) -> u8 {
 
   contents = outcome.engine.contents
   io.write_stdout(report.totals(outcome.totals, options.workers) + report.status(contents.replica))
+  chain = outcome.engine.chains.longest()
+  io.write_stdout(report.chain(chain, outcome.totals.ticks, contents.schema, options.whole_chain))
   stop = outcome.stop else return 0
   report_error(
     if stop is :killed(_) { killed_code } else { refused_code },

@@ -1,6 +1,6 @@
 // These tests run the real main on a simulated machine.
 import server/scenarios { CommandResult, check_all_or_nothing, run_command, write_file }
-import ./shop { insert, line, order, user }
+import ./shop { insert, line, order, update, user }
 
 const backlog: [u8] = embed "../demo/backlog.jsonl"
 const kill_script: [u8] = embed "../demo/kill.script"
@@ -147,5 +147,43 @@ test "options and scripts are checked, and any count from 1 up will do" with sce
       == failure(1, "line 1 of the script: workers and transactions are numbered from 1")
     expect run_command("apply db log --{option} {each(1, Int.max_value())}").stdout
       .contains("readers see 8")
+  })
+}
+
+test "the report gives the chain, and says whether it was the only limit" with scenarios {
+  with_replica(() => {
+    (workers, verdict) = each(
+      (3, "that chain alone limited the run's speed"),
+      (1, "waiting for a worker or for the window added 5 ticks"),
+    )
+
+    write_file("slow", "transaction 3 takes 10")
+    expect run_command("apply db log --workers {workers} --script slow").stdout.lines()[2..] == [
+      "longest dependency chain: 4 transactions, 13 ticks",
+      "  1 took 1 tick",
+      "  3 took 10 ticks, after 1 because of row users id=1",
+      `  5 took 1 tick, after 3 because of unique value users email="ann@example.org"`,
+      "  7 took 1 tick, after 5 because of parent users id=3",
+      verdict,
+    ]
+  })
+}
+
+test "a long chain's middle is left out unless it's asked for" with scenarios {
+  with_replica(() => {
+    var log = line(1, [insert(user(1, "1"))])
+    for seq in 2..=30 {
+      log.add(line(seq, [update(user(1, "{seq - 1}"), user(1, "{seq}"))]))
+    }
+
+    write_file("long", log)
+
+    is_whole = each(false, true)
+    printed =
+      run_command(if is_whole { "apply db long --whole-chain" } else { "apply db long" }).stdout
+    expect printed.contains("\n  ... 10 more, which --whole-chain shows\n  21 took") != is_whole
+    for seq in 1..=30 {
+      expect printed.contains("\n  {seq} took") == (is_whole or seq <= 10 or seq > 20)
+    }
   })
 }

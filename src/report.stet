@@ -1,9 +1,13 @@
 // The words that the command prints for people.
 import ./apply { Event, Stop, Totals }
+import ./chains { Link }
 import ./intake { Mismatch }
 import ./replica { Replica }
 import ./schema { Schema }
 import ./store
+
+// How many transactions are shown at each end of a chain that's too long to read.
+const chain_end_size = 10
 
 pub table store_refusal(refusal: store.Refusal) -> Str {
   :no_replica     => "there is no replica in that folder"
@@ -50,6 +54,31 @@ pub fn totals(run: Totals, workers: Int) -> Text {
   }
 
   text
+}
+
+// Describes the longest chain of a run that took `run_ticks`.
+pub fn chain(links: [Link], run_ticks: Int, schema: Schema, is_whole: Bool) -> Text {
+  last = links.last() else return ""
+  var text = "longest dependency chain: {transactions(links.size)}, {ticks(last.total)}\n"
+  hidden_count = links.size - 2 * chain_end_size
+  is_cut = not is_whole and hidden_count > 1
+  for index in 0..links.size {
+    if not is_cut or index < chain_end_size or index >= links.size - chain_end_size {
+      text.add("  {describe_link(links, index, schema)}\n")
+    } else if index == chain_end_size {
+      text.add("  ... {hidden_count} more, which --whole-chain shows\n")
+    }
+  }
+
+  if last.total == run_ticks { return text + "that chain alone limited the run's speed\n" }
+  text + "waiting for a worker or for the window added {ticks(run_ticks - last.total)}\n"
+}
+
+fn describe_link(links: [Link], index: Size, schema: Schema) -> Text {
+  link = links[index]
+  text = "{link.seq} took {ticks(link.ticks)}"
+  cause = link.cause else return text
+  text + ", after {links[index - 1].seq} because of {cause.resource.describe(schema)}"
 }
 
 fn transactions(count: Int) -> Text { count.with_noun("transaction", "transactions") }

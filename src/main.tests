@@ -1,5 +1,9 @@
 // These tests run the real main on a simulated machine.
-import server/scenarios { CommandResult, check_all_or_nothing, run_command, write_file }
+import tasks
+import server/scenarios {
+  CommandResult, check_all_or_nothing, check_concurrent, main_host, run_command, write_file,
+}
+import ./model { Commit }
 import ./shop { insert, line, order, update, user }
 
 const backlog: [u8] = embed "../demo/backlog.jsonl"
@@ -186,4 +190,92 @@ test "a long chain's middle is left out unless it's asked for" with scenarios {
       expect printed.contains("\n  {seq} took") == (is_whole or seq <= 10 or seq > 20)
     }
   })
+}
+
+// Replaces the demo's log with one of the model's, and adds a script that leaves many gaps.
+fn write_history(seed: u32, length: Int) -> List<Commit> {
+  commits = model.history(seed, length)
+  write_file("log", model.log_of(commits))
+  write_file("uneven", "worker 1 takes 9 1\nworker 2 takes 1 4")
+  commits
+}
+
+// Expects a reader to have printed exactly the source's rows at some position, and returns that.
+fn expect_prefix(printed: CommandResult, commits: [Commit]) -> Int {
+  expect printed.exit_code == 0
+  lines = printed.stdout.lines()
+  position = lines[0].trim_prefix(`{"position":`).trim_suffix("}").to_int()
+    else panic("a snapshot begins with its position")
+  expect lines[1..].join("\n") == model.rows_at(commits, position).join("\n")
+  position
+}
+
+// The transactions that a run's trace shows as finished, in the source's order.
+fn finished_in(traced: CommandResult) -> List<Int> {
+  traced.stdout.lines()
+    .filter_map(event => {
+      rest = try event.cut_text(" finishes ").1
+      rest.cut(',').0.to_int()
+    })
+    .sorted()
+}
+
+// The transactions up to `last` that the replica's file doesn't have.
+fn missing_up_to(last: Int) -> List<Int> {
+  replica = main_host().run_function(() => {
+    store.load("db").replica catch _ { panic("the replica can be read") }
+  })
+
+  List.filled_by(last, index => index + 1).filter(seq => not replica.has_finished(seq))
+}
+
+test "whatever fails, readers see a prefix and the next run applies just the rest" with scenarios {
+  with_replica(() => {
+    commits = write_history(7, 12)
+    var position = 0, saved = List<Int>()
+    for workers in [4, 2] {
+      traced = simulate(() => {
+        run_command("apply db log --workers {workers} --script uneven --batch 1 --trace")
+      })
+
+      // In batches of one, a transaction is saved before the trace shows it.
+      expect finished_in(traced).all(seq => not saved.has(seq))
+      saved.append(finished_in(traced))
+      position = expect_prefix(run_command("read db"), commits)
+      if traced.exit_code == 0 { expect position == 12 }
+    }
+
+    missing = missing_up_to(12)
+    expect missing.all(seq => not saved.has(seq)) and (missing.first() else 13) == position + 1
+    last_run = run_command("apply db log --workers 3 --trace")
+    expect last_run.exit_code == 0 and finished_in(last_run) == missing
+
+    main_host().power_loss()
+    main_host().start()
+    expect expect_prefix(run_command("read db"), commits) == 12
+  })
+}
+
+test "readers see longer and longer prefixes while a run goes on" with scenarios {
+  with_replica(() => {
+    commits = write_history(7, 12)
+    _ = simulate(only: [], () => tasks.map_index(3, index => {
+      if index == 0 {
+        expect run_command("apply db log --script uneven --batch 2").exit_code == 0
+      } else {
+        expect List.filled_by(4, _ => expect_prefix(run_command("read db"), commits)).is_sorted()
+      }
+    }))
+  })
+}
+
+test "two runs at once act as if one ran after the other" with scenarios {
+  with_replica(
+    () => check_concurrent(
+      "apply db log --workers 3 --script kill",
+      "apply db log --workers 2",
+      reads: ["status db", "read db"],
+      busy: ["another run is changing the replica"],
+    )
+  )
 }

@@ -66,7 +66,7 @@ pub fn chain(links: [Link], run_ticks: Int, schema: Schema, is_whole: Bool) -> T
     if not is_cut or index < chain_end_size or index >= links.size - chain_end_size {
       text.add("  {describe_link(links, index, schema)}\n")
     } else if index == chain_end_size {
-      text.add("  ... {hidden_count} more, which --whole-chain shows\n")
+      text.add("  ... {hidden_count.with_commas()} more, which --whole-chain shows\n")
     }
   }
 

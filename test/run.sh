@@ -5,3 +5,11 @@ demo=$(dirname "$0")/../demo
 
 "$PROGRAM" init db "$demo/schema.json"
 test "$("$PROGRAM" status db)" = 'readers see 0 transactions and 0 rows'
+
+code=0
+"$PROGRAM" apply db "$demo/backlog.jsonl" --workers 3 --script "$demo/kill.script" > out || code=$?
+test "$code" = 3
+grep -qx 'gaps: 3, 5' out
+
+"$PROGRAM" apply db "$demo/backlog.jsonl" --workers 2 > out
+test "$("$PROGRAM" status db)" = 'readers see 8 transactions and 4 rows'

@@ -19,6 +19,7 @@ type Command =
   | apply(folder: cli.File, log: cli.File, ApplyOptions)  // apply what's new in a log
   | status(folder: cli.File)  // show what readers see, and any gaps
   | read(folder: cli.File, table: Text?)  // print the snapshot at the last point with no gaps
+  | rewind(folder: cli.File)  // forget what finished past a gap, if it came from a bad log
 
 data ApplyOptions {
   workers: WorkerCount = 4,  // how many transactions can run at once
@@ -64,6 +65,7 @@ fn run(command: Command) -> u8 {
     :apply(folder, log, options) => return apply_log(folder.path(), log.path(), options)
     :status(folder) => io.write_stdout(report.status(store.load(folder.path()).replica))
     :read(folder, table) => print_snapshot(store.load(folder.path()), table)
+    :rewind(folder) => rewind(folder.path())
   }
 
   0
@@ -104,6 +106,13 @@ fn read_script(path: Path) -> Script {
   script.parse(io.read_text(path)) catch script.InvalidScript(invalid) {
     fail Refused { message: "line {invalid.line_number} of the script: {invalid.reason}" }
   }
+}
+
+fn rewind(folder: Path) {
+  var (writer, contents) = store.open(folder)
+  contents.replica.rewind()
+  writer.replace(contents)
+  io.write_stdout(report.status(contents.replica))
 }
 
 fn print_snapshot(contents: store.Contents, only_table: Text?) {

@@ -142,6 +142,30 @@ test "a log that contradicts the replica changes nothing" with scenarios {
   })
 }
 
+test "after a rewind, the right log replaces what a bad one left past a gap" with scenarios {
+  with_replica(() => {
+    // Transaction 6 is wrong but fits, and finishes while 5, which doesn't fit, waits for 3.
+    bad_log =
+      backlog.utf8_lossy().replace(`3,"email":"ann`, `3,"email":"lee`).replace("desk", "sofa")
+    expect_refusal(bad_log, "transaction 5 can't be applied", 4)
+    expect run_command("apply db log").stderr.contains("run `catchup rewind` first")
+
+    seen = run_command("read db")
+    expect run_command("rewind db")
+      == CommandResult { stdout: "readers see 4 transactions and 3 rows\n" }
+    expect run_command("read db") == seen
+    expect run_command("apply db log").stdout.starts_with("applied 4 transactions")
+    expect run_command("read db").stdout.contains("desk")
+  })
+}
+
+test "whatever fails, a rewind happens whole or not at all" with scenarios {
+  with_replica(() => {
+    expect run_command("apply db log --workers 3 --script kill").exit_code == 3
+    check_all_or_nothing("rewind db", reads: ["status db", "read db"])
+  })
+}
+
 test "options and scripts are checked, and any count from 1 up will do" with scenarios {
   with_replica(() => {
     option = each("workers", "window", "batch")

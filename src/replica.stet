@@ -121,6 +121,16 @@ fn write_rows(edit rows: Map<RowId, Row>, transaction: Transaction) {
   }
 }
 
+// Forgets the transactions that finished past a gap.
+pub fn Replica.rewind(edit self) {
+  // Readers notice nothing, and whatever they haven't seen can be applied afresh.
+  claim @position == old @position and identical(@rows, old @rows)
+  claim every seq: Seq { @has_finished(seq) == (seq <= @position) }
+
+  @ahead.clear()
+  @newest_writer.clear()
+}
+
 // Returns a row as workers see it, which is with every finished transaction applied.
 pub fn Replica.newest_row(self, id: RowId) -> Row? {
   seq = @newest_writer.get(id) else return @rows.get(id)

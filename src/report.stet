@@ -9,6 +9,8 @@ import ./store
 // How many transactions are shown at each end of a chain that's too long to read.
 const chain_end_size = 10
 
+const rewind_hint = "If this log is the right one, run `catchup rewind` first"
+
 pub table store_refusal(refusal: store.Refusal) -> Str {
   :no_replica     => "there is no replica in that folder"
   :already_exists => "there is already a replica in that folder"
@@ -22,9 +24,8 @@ pub fn mismatch(found: Mismatch) -> Text {
     :out_of_order(seq, previous) => "the log goes from transaction {previous} to {seq}"
     :differs_from_seen(seq) => "transaction {seq} in the log isn't the one that readers have seen"
     :differs_from_ahead(seq) =>
-      "transaction {seq} in the log isn't the one that finished past a gap"
-    :conflicts_with_ahead(seq, ahead) =>
-      "transaction {seq} in the log conflicts with {ahead}, which finished past a gap"
+      "transaction {seq} in the log isn't the one that finished past a gap. {rewind_hint}"
+    :conflicts_with_ahead(seq, ahead) => "transaction {seq} in the log conflicts with {ahead}, which finished past a gap. {rewind_hint}"
   }
 }
 

@@ -32,3 +32,20 @@ test "creating a parent along with its child still counts as changing it" {
   if each(false, true) { changes.reverse() }
   expect touched_by(changes).has("changes parent users id=5")
 }
+
+test "keys and constraints may have several columns, and a table may be its own parent" {
+  parts = schema.parse(
+    `{"tables":[{"name":"parts","columns":["a","b","c","d"],"key":["a","b"],`
+      + `"unique":[["b","c"],["d"]],"references":[{"columns":["d","c"],"parent":"parts"}]}]}`
+  )
+
+  part = shop.Image { table: "parts", json: `{"a":1,"b":2,"c":3,"d":4}` }
+  touched = footprint(parts, transactions.parse(parts, shop.line(1, [insert(part)])))
+  expect touched.map((resource, access) => "{access.name} {resource.describe(parts)}") == [
+    "changes row parts a=1 b=2",
+    "changes parent parts a=1 b=2",
+    "changes unique value parts b=2 c=3",
+    "changes unique value parts d=4",
+    "relies_on parent parts a=4 b=3",
+  ]
+}

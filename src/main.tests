@@ -122,6 +122,19 @@ test "a log is applied up to its first fault, and a mended one goes on from ther
   })
 }
 
+test "a changed byte or a cut never costs the transactions before it" (position: u16, new_byte: u8?)
+    with scenarios {
+  var damaged = copy backlog
+  index = Int(position) % damaged.size
+  if new_byte is some(byte) { damaged[index] = byte } else { damaged.truncate(index) }
+  with_replica(() => {
+    write_file("damaged", damaged)
+    result = run_command("apply db damaged")
+    expect result.exit_code == if result.stderr.is_empty() { 0 } else { 1 }
+    expect missing_up_to(backlog[..index].count(byte => byte == '\n')).is_empty()
+  })
+}
+
 test "a log that contradicts the replica changes nothing" with scenarios {
   with_replica(() => {
     expect run_command("apply db log --workers 3 --script kill").exit_code == 3

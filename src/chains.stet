@@ -166,6 +166,8 @@ pub fn Chains.longest(self) -> List<Link> {
   var chain: List<Link> = [@links[position]]
   while @links[position].cause is some(cause) {
     invariant identical(chain.last(), some(@links[position]))
+
+    // The chain is collected from its end, so here each link follows the next.
     invariant every i in 1..chain.size { chain[i - 1].follows(chain[i]) }
 
     position = cause.previous

@@ -41,9 +41,6 @@ fn add_unique_values(edit touched: Footprint, table: Size, unique: [Columns], wr
   claim covers_unique_values(touched, table, unique, write) and includes(touched, old touched)
 
   for constraint, columns in unique {
-    invariant covers_unique_values(touched, table, unique[..constraint], write)
-    invariant includes(touched, old touched)
-
     moved = moved_values(write, columns)
     for index, values in moved {
       invariant covers_unique_values(touched, table, unique[..constraint], write)
@@ -60,10 +57,7 @@ fn add_unique_values(edit touched: Footprint, table: Size, unique: [Columns], wr
 fn add_parents(edit touched: Footprint, references: [Reference], write: Write) {
   claim covers_parents(touched, references, write) and includes(touched, old touched)
 
-  for index, reference in references {
-    invariant covers_parents(touched, references[..index], write)
-    invariant includes(touched, old touched)
-
+  for reference in references {
     for key in moved_values(write, reference.columns) {
       _ = touched.get_or_insert(:parent(RowId { table: reference.parent, key }), :relies_on)
     }

@@ -158,6 +158,10 @@ spec fn promoted(before: Leaders?, access: Access?, links: [Link]) -> Leaders? {
 // Returns the longest chain, from its first transaction to its last.
 pub fn Chains.longest(self) -> List<Link> {
   // It's a real chain, and its total is the highest of all.
+  claim every link in result {
+    any added in @links { identical(link, added) }
+  }
+
   claim if result.first() is some(first) { first.cause is none and first.total == first.ticks }
   claim every i in 1..result.size { result[i].follows(result[i - 1]) }
   claim every link in @links { result.last() is some(last) and link.total <= last.total }

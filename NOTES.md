@@ -9,6 +9,11 @@
   ticks, and a script says how many ticks each takes. The same script always gives the same run.
 - **When are constraints checked?** Here it's at the end of each transaction, so that one
   transaction can swap two unique values, or insert a child before its parent.
+- **Which chain is reported after a kill?** Here each run reports the chain, by ticks, of the
+  transactions that it applied itself. What an earlier run finished didn't slow this one.
+- **Which values can a row hold?** Here they're strings, 64-bit integers, booleans and null, and
+  are compared exactly. So a decimal has to be sent as a string, and two emails that differ only in
+  case are different unique values.
 
 ## Rules that must always hold
 1. Readers always see an exact prefix of the source's commit order: every transaction up to the
@@ -21,3 +26,23 @@
 5. The chain that's reported is a real chain of dependencies, and no other took longer.
 6. A log that doesn't fit the replica is refused, and never leaves it with a duplicate unique value
    or a child without its parent.
+
+## Other rules
+- A key has no nulls. A row with a null in a unique constraint or a reference holds no value there,
+  and needs no parent. Deletes don't cascade, so a log has to list the children's too.
+- A parent's delete waits for its children to leave. Children of one parent don't wait for each
+  other, or for an update of the parent's other columns.
+- A log may begin anywhere up to the first gap, and its numbers then go up by one. Blank lines are
+  ignored.
+- A log is applied up to its first bad line, wrong number or transaction that doesn't fit. Readers
+  get that far, and a mended log goes on from there.
+- A log is refused before it changes anything if it differs from the last transaction that readers
+  see, or contradicts one that finished past a gap. Earlier ones are skipped by their number alone.
+- Readers move on a batch at a time. A real kill loses the batch that wasn't saved, which the next
+  run does again. A scripted kill first saves all that has finished.
+- One command at a time can change a replica. Another is refused at once, and doesn't wait.
+- The earliest transaction that's free to start goes to the idle worker with the lowest number.
+  Those that end on the same tick finish in the source's order.
+- Of two chains that took equally long, the one that ended first is reported.
+- A damaged replica is refused. But damage to the last batch that a killed run saved looks like a
+  torn write, so that batch is applied again.

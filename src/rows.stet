@@ -25,6 +25,9 @@ pub spec fn holds(row: Row?, columns: Columns, values: [Value]) -> Bool {
 // unique value and refers to no parent.
 pub fn values_in(row: Row?, columns: Columns) -> List<Value>? {
   claim every values: List<Value> { holds(row, columns, values) == (result == values) }
+  claim if result is none and row is some(cells) {
+    any column in columns { cells.get(column) is some(none) }
+  }
 
   cells = try row
   var values = List<Value>()

@@ -16,16 +16,109 @@ pub spec fn conflict_on(resource: Resource, a: Footprint, b: Footprint) -> Bool 
   a.has(resource) and b.has(resource) and (a[resource] is :changes or b[resource] is :changes)
 }
 
+// Whether the two transactions have to be applied in the source's order because of this resource.
+pub spec fn depend_on(schema: Schema, resource: Resource, a: Transaction, b: Transaction) -> Bool {
+  (changes(schema, a, resource) and touches(schema, b, resource))
+    or (touches(schema, a, resource) and changes(schema, b, resource))
+}
+
+pub spec fn are_independent(schema: Schema, a: Transaction, b: Transaction) -> Bool {
+  every resource: Resource { not depend_on(schema, resource, a, b) }
+}
+
+pub spec fn touches(schema: Schema, transaction: Transaction, resource: Resource) -> Bool {
+  changes(schema, transaction, resource) or relies_on(schema, transaction, resource)
+}
+
+pub spec fn changes(schema: Schema, transaction: Transaction, resource: Resource) -> Bool {
+  opaque
+  any id, write in transaction.writes { write_changes(schema, id, write, resource) }
+}
+
+spec fn relies_on(schema: Schema, transaction: Transaction, resource: Resource) -> Bool {
+  opaque
+  any id, write in transaction.writes { write_relies_on(schema, id, write, resource) }
+}
+
+spec fn write_changes(schema: Schema, id: RowId, write: Write, resource: Resource) -> Bool {
+  match resource {
+    :row(row) => row == id
+    :unique_value(_) => schema.tables.get(id.table) is some(table)
+      and moves_unique_value(id.table, table.unique, write, resource)
+    :parent(parent) => parent == id
+      and (write.before is none) != (write.after is none)
+      and schema.is_parent(id.table)
+  }
+}
+
+spec fn write_relies_on(schema: Schema, id: RowId, write: Write, resource: Resource) -> Bool {
+  schema.tables.get(id.table) is some(table) and moves_parent(table.references, write, resource)
+}
+
+spec fn moves_unique_value(
+  table: Size,
+  unique: [Columns],
+  write: Write,
+  resource: Resource,
+) -> Bool {
+  resource is :unique_value(value)
+    and value.table == table
+    and value.constraint < unique.size
+    and moves(write, unique[value.constraint], value.values)
+}
+
+spec fn moves_parent(references: [Reference], write: Write, resource: Resource) -> Bool {
+  resource is :parent(parent) and any reference in references {
+    reference.parent == parent.table and moves(write, reference.columns, parent.key)
+  }
+}
+
+// Whether a footprint has all that this transaction touches, and nothing else.
+pub spec fn is_footprint(touched: Footprint, schema: Schema, transaction: Transaction) -> Bool {
+  every resource: Resource {
+    touched.get(resource) == raised(
+      none,
+      changes(schema, transaction, resource),
+      relies_on(schema, transaction, resource),
+    )
+  }
+}
+
+spec fn raised(access: Access?, is_changed: Bool, is_relied_on: Bool) -> Access? {
+  if is_changed { :changes } else if is_relied_on and access is none { :relies_on } else { access }
+}
+
 pub fn footprint(schema: Schema, transaction: Transaction) -> Footprint {
-  claim covers(result, schema, transaction)
+  claim is_footprint(result, schema, transaction)
 
   var touched = Footprint()
-  for id, write in transaction.writes { add_write(edit touched, schema, id, write) }
+  for id, write in transaction.writes {
+    invariant every resource: Resource {
+      touched.get(resource) == raised(
+        none,
+        any done, its in transaction.writes {
+          not _rest.has(done) and write_changes(schema, done, its, resource)
+        },
+        any done, its in transaction.writes {
+          not _rest.has(done) and write_relies_on(schema, done, its, resource)
+        },
+      )
+    }
+
+    add_write(edit touched, schema, id, write)
+  }
+
   touched
 }
 
 fn add_write(edit touched: Footprint, schema: Schema, id: RowId, write: Write) {
-  claim covers_write(touched, schema, id, write) and includes(touched, old touched)
+  claim every resource: Resource {
+    touched.get(resource) == raised(
+      (old touched).get(resource),
+      write_changes(schema, id, write, resource),
+      write_relies_on(schema, id, write, resource),
+    )
+  }
 
   touched[:row(id)] = :changes
   if (write.before is none) != (write.after is none) and schema.is_parent(id.table) {
@@ -38,14 +131,29 @@ fn add_write(edit touched: Footprint, schema: Schema, id: RowId, write: Write) {
 }
 
 fn add_unique_values(edit touched: Footprint, table: Size, unique: [Columns], write: Write) {
-  claim covers_unique_values(touched, table, unique, write) and includes(touched, old touched)
+  claim every resource: Resource {
+    touched.get(resource) == raised(
+      (old touched).get(resource),
+      moves_unique_value(table, unique, write, resource),
+      false,
+    )
+  }
 
   for constraint, columns in unique {
+    invariant every resource: Resource {
+      is_done = moves_unique_value(table, unique[..constraint], write, resource)
+      touched.get(resource) == raised((old touched).get(resource), is_done, false)
+    }
+
+    spec before = touched
     moved = moved_values(write, columns)
     for index, values in moved {
-      invariant covers_unique_values(touched, table, unique[..constraint], write)
-      invariant every done in moved[..index] {
-        touched.get(:unique_value(UniqueValue { table, constraint, values: done })) == :changes
+      invariant every resource: Resource {
+        is_done = resource is :unique_value(value)
+          and value.table == table
+          and value.constraint == constraint
+          and moved[..index].has(value.values)
+        touched.get(resource) == raised(before.get(resource), is_done, false)
       }
 
       touched[:unique_value(UniqueValue { table, constraint, values })] = :changes
@@ -55,10 +163,27 @@ fn add_unique_values(edit touched: Footprint, table: Size, unique: [Columns], wr
 
 // Giving up a parent counts too, since the parent's delete has to wait for that.
 fn add_parents(edit touched: Footprint, references: [Reference], write: Write) {
-  claim covers_parents(touched, references, write) and includes(touched, old touched)
+  claim every resource: Resource {
+    touched.get(resource)
+      == raised((old touched).get(resource), false, moves_parent(references, write, resource))
+  }
 
-  for reference in references {
-    for key in moved_values(write, reference.columns) {
+  for position, reference in references {
+    invariant every resource: Resource {
+      is_done = moves_parent(references[..position], write, resource)
+      touched.get(resource) == raised((old touched).get(resource), false, is_done)
+    }
+
+    spec before = touched
+    moved = moved_values(write, reference.columns)
+    for index, key in moved {
+      invariant every resource: Resource {
+        is_done = resource is :parent(parent)
+          and parent.table == reference.parent
+          and moved[..index].has(parent.key)
+        touched.get(resource) == raised(before.get(resource), false, is_done)
+      }
+
       _ = touched.get_or_insert(:parent(RowId { table: reference.parent, key }), :relies_on)
     }
   }
@@ -81,106 +206,65 @@ spec fn moves(write: Write, columns: Columns, values: [Value]) -> Bool {
   holds(write.before, columns, values) != holds(write.after, columns, values)
 }
 
-// Whether a footprint has all that this transaction touches.
-pub spec fn covers(touched: Footprint, schema: Schema, transaction: Transaction) -> Bool {
-  every id, write in transaction.writes { covers_write(touched, schema, id, write) }
-}
+// Two footprints conflict exactly where their transactions depend on each other.
+pub proof fn conflicts_are_dependencies(
+  schema: Schema,
+  a: Transaction,
+  b: Transaction,
+  of_a: Footprint,
+  of_b: Footprint,
+) {
+  require is_footprint(of_a, schema, a) and is_footprint(of_b, schema, b)
 
-spec fn covers_write(touched: Footprint, schema: Schema, id: RowId, write: Write) -> Bool {
-  creates_or_deletes = (write.before is none) != (write.after is none)
-  id.table < schema.tables.size
-    and touched.get(:row(id)) == :changes
-    and (if creates_or_deletes and schema.is_parent(id.table) {
-      touched.get(:parent(id)) == :changes
-    })
-    and covers_unique_values(touched, id.table, schema.tables[id.table].unique, write)
-    and covers_parents(touched, schema.tables[id.table].references, write)
-}
-
-spec fn covers_unique_values(
-  touched: Footprint,
-  table: Size,
-  unique: [Columns],
-  write: Write,
-) -> Bool {
-  every value: UniqueValue {
-    if value.table == table
-        and value.constraint < unique.size
-        and moves(write, unique[value.constraint], value.values) {
-      touched.get(:unique_value(value)) == :changes
-    }
+  claim every resource: Resource {
+    conflict_on(resource, of_a, of_b) == depend_on(schema, resource, a, b)
   }
 }
 
-spec fn covers_parents(touched: Footprint, references: [Reference], write: Write) -> Bool {
-  every reference in references {
-    every parent: RowId {
-      if parent.table == reference.parent and moves(write, reference.columns, parent.key) {
-        touched.has(:parent(parent))
-      }
-    }
-  }
+// Two transactions that write the same row depend on each other.
+pub proof fn same_row_conflicts(schema: Schema, a: Transaction, b: Transaction, id: RowId) {
+  require a.writes.has(id) and b.writes.has(id)
+
+  claim depend_on(schema, :row(id), a, b)
 }
 
-spec fn includes(larger: Footprint, smaller: Footprint) -> Bool {
-  every resource, access in smaller {
-    larger.has(resource) and (if access is :changes { larger[resource] is :changes })
-  }
-}
-
-// A transaction, with any footprint that covers it.
-pub spec data Covered { transaction: Transaction, touched: Footprint }
-
-spec fn Covered.fits(self, schema: Schema) -> Bool { covers(@touched, schema, @transaction) }
-
-// Two transactions that write the same row conflict.
-pub proof fn same_row_conflicts(schema: Schema, a: Covered, b: Covered, id: RowId) {
-  require a.fits(schema) and b.fits(schema)
-  require a.transaction.writes.has(id) and b.transaction.writes.has(id)
-
-  claim conflict_on(:row(id), a.touched, b.touched)
-}
-
-// If `a` frees a unique value and `b` takes it, they conflict.
+// So do `a` and `b` if `a` frees a unique value and `b` takes it.
 pub proof fn freed_value_conflicts(
   schema: Schema,
-  a: Covered,
-  b: Covered,
+  a: Transaction,
+  b: Transaction,
   from: RowId,
   to: RowId,
   value: UniqueValue,
 ) {
-  require a.fits(schema) and b.fits(schema)
   require from.table == value.table and to.table == value.table
   require schema.tables.get(value.table) is some(table)
     and table.unique.get(value.constraint) is some(columns)
-    and a.transaction.writes.get(from) is some(freeing)
+    and a.writes.get(from) is some(freeing)
     and gives_up(freeing, columns, value.values)
-    and b.transaction.writes.get(to) is some(taking)
+    and b.writes.get(to) is some(taking)
     and takes(taking, columns, value.values)
 
-  claim conflict_on(:unique_value(value), a.touched, b.touched)
+  claim depend_on(schema, :unique_value(value), a, b)
 }
 
-// If `a` creates or deletes a parent, and `b` gives it a child or takes one away, they conflict.
+// And if `a` creates or deletes a parent, and `b` gives it a child or takes one away.
 pub proof fn parent_conflicts(
   schema: Schema,
-  a: Covered,
-  b: Covered,
+  a: Transaction,
+  b: Transaction,
   parent: RowId,
   child: RowId,
   reference: Reference,
 ) {
-  require a.fits(schema) and b.fits(schema)
   require schema.tables.get(child.table) is some(table) and table.references.has(reference)
   require reference.parent == parent.table
-  require a.transaction.writes.get(parent) is some(write)
-    and (write.before is none) != (write.after is none)
-  require b.transaction.writes.get(child) is some(write)
+  require a.writes.get(parent) is some(write) and (write.before is none) != (write.after is none)
+  require b.writes.get(child) is some(write)
     and (takes(write, reference.columns, parent.key)
       or gives_up(write, reference.columns, parent.key))
 
-  claim conflict_on(:parent(parent), a.touched, b.touched)
+  claim depend_on(schema, :parent(parent), a, b)
 }
 
 spec fn takes(write: Write, columns: Columns, values: [Value]) -> Bool {

@@ -1,6 +1,6 @@
 // Lines a log up with what the replica has already applied, so that nothing is applied twice or
 // left out.
-import ./footprints { Footprint, Resource, footprint }
+import ./footprints { Footprint, Resource, footprint, is_footprint }
 import ./replica { Replica }
 import ./schema { Schema }
 import ./transactions { Seq, Transaction }
@@ -43,7 +43,7 @@ pub fn Intake.accept(
   transaction: Transaction,
 ) -> Footprint? {
   claim if succeeds { (result is none) == replica.has_finished(transaction.seq) }
-  claim if succeeds and result is some(touched) { footprints.covers(touched, schema, transaction) }
+  claim if succeeds and result is some(touched) { is_footprint(touched, schema, transaction) }
 
   // No transaction is passed over, unless readers already see it.
   claim if succeeds {

@@ -28,6 +28,20 @@ pub type Scheduler {
     @waits_for.has(seq) and is_enough(@waits_for[seq], @unfinished, seq, touched)
   }
 
+  // A transaction waits only for earlier ones that it conflicts with, and is never forgotten.
+  claim @users.has_only(@unfinished)
+  claim every seq, touched in @unfinished {
+    @waits_for.has(seq) and is_needed(@waits_for[seq], @unfinished, seq, touched)
+  }
+
+  claim every seq, _ in @unfinished {
+    @running.has(seq)
+      or @candidates.items().has(seq)
+      or is_parked(@parked, @waits_for, @unfinished, seq)
+  }
+
+  claim is_heap(@candidates.items(), (a, b) => a < b)
+
 pub spec fn is_free(unfinished: Footprints, seq: Seq) -> Bool {
   unfinished.has(seq) and every earlier, touched in unfinished {
     every resource, _ in touched {
@@ -54,7 +68,33 @@ spec fn is_enough(waits: [Seq], unfinished: Footprints, seq: Seq, touched: Footp
   }
 }
 
-pub fn Scheduler.new() -> Scheduler { Scheduler {} }
+spec fn is_needed(waits: [Seq], unfinished: Footprints, seq: Seq, touched: Footprint) -> Bool {
+  every earlier in waits {
+    earlier < seq
+      and if unfinished.get(earlier) is some(other) {
+        any resource: Resource { conflict_on(resource, other, touched) }
+      }
+  }
+}
+
+spec fn is_parked(
+  parked: Map<Seq, List<Seq>>,
+  waits_for: Map<Seq, List<Seq>>,
+  unfinished: Footprints,
+  seq: Seq,
+) -> Bool {
+  waits_for.has(seq)
+    and waits_for[seq].last() is some(blocker)
+    and unfinished.has(blocker)
+    and parked.has(blocker)
+    and parked[blocker].has(seq)
+}
+
+pub fn Scheduler.new() -> Scheduler {
+  claim result.unfinished.is_empty() and result.running.is_empty() and result.newest == 0
+
+  Scheduler {}
+}
 
 // Transactions have to be added in the source's order.
 pub fn Scheduler.add(edit self, seq: Seq, take touched: Footprint) {
@@ -65,7 +105,7 @@ pub fn Scheduler.add(edit self, seq: Seq, take touched: Footprint) {
       == if other == seq { some(old touched) } else { (old @unfinished).get(other) }
   }
 
-  claim @running == old @running
+  claim @running == old @running and @newest == seq
 
   @waits_for[seq] = @users.blockers(touched)
   @users.add(seq, touched)
@@ -80,9 +120,29 @@ pub fn Scheduler.start_next(edit self, last: Int) -> Seq? {
     seq <= last and @running.has(seq) and is_free(@unfinished, seq)
   }
 
+  // It passes over none that's free to start.
+  claim every other, _ in @unfinished {
+    if other <= (result else last) and is_free(@unfinished, other) { @running.has(other) }
+  }
+
+  claim every other: Seq {
+    @running.has(other) == ((old @running).has(other) or result == other)
+  }
+
   claim identical(@unfinished, old @unfinished)
 
   while @candidates.peek() is some(first) and first <= last {
+    invariant is_heap(@candidates.items(), (a, b) => a < b)
+    invariant every other, touched in @unfinished {
+      @waits_for.has(other) and is_needed(@waits_for[other], @unfinished, other, touched)
+    }
+
+    invariant every other, _ in @unfinished {
+      @running.has(other)
+        or @candidates.items().has(other)
+        or is_parked(@parked, @waits_for, @unfinished, other)
+    }
+
     seq = first
     @candidates.pop((a, b) => a < b)
     if not @unfinished.has(seq) { panic("a candidate hasn't finished") }
@@ -95,6 +155,7 @@ pub fn Scheduler.start_next(edit self, last: Int) -> Seq? {
     }
   }
 
+  proof heap_root_is_minimum(@candidates.items(), (a, b) => a < b)
   none
 }
 
@@ -102,6 +163,9 @@ fn drop_finished(edit waits: List<Seq>, unfinished: Footprints) {
   claim every seq in old waits {
     if unfinished.has(seq) { waits.has(seq) }
   }
+
+  claim every seq in waits { (old waits).has(seq) }
+  claim if waits.last() is some(seq) { unfinished.has(seq) }
 
   while waits.last() is some(seq) and not unfinished.has(seq) { _ = waits.pop() }
 }
@@ -114,12 +178,28 @@ pub fn Scheduler.finish(edit self, seq: Seq) -> Footprint {
     @unfinished.get(other) == if other == seq { none } else { (old @unfinished).get(other) }
   }
 
+  claim identical(result, (old @unfinished)[seq])
+  claim every other: Seq {
+    @running.has(other) == ((old @running).has(other) and other != seq)
+  }
+
   touched = @unfinished.swap_remove(seq) else panic("a running transaction hasn't finished")
   @running.swap_remove(seq)
   @waits_for.swap_remove(seq)
   @users.remove(seq, touched)
-  for waiter in @parked.swap_remove(seq) else [] { @candidates.push(waiter, (a, b) => a < b) }
+  if @parked.swap_remove(seq) is some(waiters) { wake(edit @candidates, waiters) }
   touched
+}
+
+fn wake(edit candidates: Heap<Seq>, waiters: [Seq]) {
+  proved require is_heap(candidates.items(), (a, b) => a < b)
+
+  claim is_heap(candidates.items(), (a, b) => a < b)
+  claim every seq: Seq {
+    if (old candidates).items().has(seq) or waiters.has(seq) { candidates.items().has(seq) }
+  }
+
+  for waiter in waiters { candidates.push(waiter, (a, b) => a < b) }
 }
 
 // For each resource, the last unfinished transaction to change it, and those that rely on that.
@@ -138,6 +218,19 @@ spec fn Users.tracks(self, unfinished: Footprints) -> Bool {
   }
 }
 
+spec fn Users.has_only(self, unfinished: Footprints) -> Bool {
+  every resource: Resource {
+    every seq: Seq {
+      (if @changer.get(resource) == seq {
+        unfinished.has(seq) and unfinished[seq].get(resource) == :changes
+      })
+        and if @has_relier(resource, seq) {
+          unfinished.has(seq) and unfinished[seq].get(resource) == :relies_on
+        }
+    }
+  }
+}
+
 fn Users.blockers(self, touched: Footprint) -> List<Seq> {
   claim every resource, _ in touched {
     if @changer.has(resource) { result.has(@changer[resource]) }
@@ -146,6 +239,12 @@ fn Users.blockers(self, touched: Footprint) -> List<Seq> {
   claim every resource, access in touched {
     every seq: Seq {
       if access is :changes and @has_relier(resource, seq) { result.has(seq) }
+    }
+  }
+
+  claim every seq in result {
+    any resource, access in touched {
+      @changer.get(resource) == seq or (access is :changes and @has_relier(resource, seq))
     }
   }
 
@@ -166,19 +265,29 @@ fn Users.add(edit self, seq: Seq, touched: Footprint) {
       == if touched.get(resource) == :changes { some(seq) } else { (old @changer).get(resource) }
   }
 
-  claim every resource, access in touched {
-    if access is :relies_on { @has_relier(resource, seq) }
-  }
-
   claim every resource: Resource {
     every other: Seq {
-      if (old self).has_relier(resource, other) and touched.get(resource) != :changes {
-        @has_relier(resource, other)
+      @has_relier(resource, other) == match touched.get(resource) {
+        none => (old self).has_relier(resource, other)
+        some(:relies_on) => (old self).has_relier(resource, other) or other == seq
+        some(:changes) => false
       }
     }
   }
 
   for resource, access in touched {
+    invariant every key: Resource {
+      every other: Seq {
+        was = (old self).has_relier(key, other)
+        @has_relier(key, other)
+          == if _rest.has(key) or not touched.has(key) {
+            was
+          } else {
+            touched[key] is :relies_on and (was or other == seq)
+          }
+      }
+    }
+
     match access {
       :relies_on => @reliers.get_or_insert(resource, Set()).add(seq)
       :changes => {
@@ -190,17 +299,27 @@ fn Users.add(edit self, seq: Seq, touched: Footprint) {
 }
 
 fn Users.remove(edit self, seq: Seq, touched: Footprint) {
-  claim every resource, other in old @changer {
-    if other != seq { @changer.get(resource) == other }
+  claim every resource: Resource {
+    was = (old @changer).get(resource)
+    @changer.get(resource)
+      == if was == seq and touched.get(resource) == :changes { none } else { was }
   }
 
   claim every resource: Resource {
     every other: Seq {
-      if (old self).has_relier(resource, other) and other != seq { @has_relier(resource, other) }
+      is_removed = other == seq and touched.get(resource) == :relies_on
+      @has_relier(resource, other) == ((old self).has_relier(resource, other) and not is_removed)
     }
   }
 
   for resource, access in touched {
+    invariant every key: Resource {
+      every other: Seq {
+        is_removed = other == seq and touched.get(key) == :relies_on and not _rest.has(key)
+        @has_relier(key, other) == ((old self).has_relier(key, other) and not is_removed)
+      }
+    }
+
     match access {
       :changes => if @changer.get(resource) == seq { @changer.swap_remove(resource) }
       :relies_on => if edit @reliers.get(resource) is some(reliers) {

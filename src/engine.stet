@@ -2,6 +2,7 @@
 // no files: its caller feeds it the log and saves what finishes.
 import ./chains { Chains }
 import ./constraints { Counts, Misfit }
+import ./footprints { are_independent, is_footprint }
 import ./intake { Intake }
 import ./scheduler { Scheduler }
 import ./store { Contents }
@@ -27,9 +28,77 @@ pub type Engine {
   scheduler: Scheduler = Scheduler(),
   waiting: Map<Seq, Transaction> = Map(),
   running: Map<Seq, Checked> = Map(),
+
+  // The transactions that this run has had to apply, and the job of each that it has started.
+  pub readonly admitted: ProofOnly<SpecMap<Seq, Transaction>> =
+    proof_only(SpecMap<Seq, Transaction>()),
+  pub readonly started: ProofOnly<SpecMap<Seq, Job>> = proof_only(SpecMap<Seq, Job>()),
+}
+  // No transaction starts before an earlier one that it depends on has finished.
+  claim every seq, _ in @started { @may_start(seq) }
+
+  // Every transaction up to the last that was read has finished or is in the scheduler, which has
+  // exactly its footprint.
+  claim every seq: Seq {
+    if seq <= @intake.last_read { @has_finished(seq) or @admitted.has(seq) }
+  }
+  claim every seq, transaction in @admitted { transaction.seq == seq and seq <= @intake.last_read }
+  claim every seq: Seq {
+    @scheduler.unfinished.has(seq) == (@admitted.has(seq) and not @has_finished(seq))
+  }
+  claim every seq, touched in @scheduler.unfinished {
+    @admitted.has(seq) and is_footprint(touched, @contents.schema, @admitted[seq])
+  }
+
+  // It's the same transaction that waits and then runs, as one job on one worker.
+  claim every seq: Seq {
+    @waiting.has(seq) == (@scheduler.unfinished.has(seq) and not @scheduler.running.has(seq))
+  }
+  claim every seq, transaction in @waiting { identical(@admitted.get(seq), some(transaction)) }
+  claim every seq: Seq {
+    @running.has(seq) == (@started.has(seq) and not @has_finished(seq))
+  }
+  claim every seq, checked in @running {
+    @scheduler.running.has(seq) and identical(@admitted.get(seq), some(checked.transaction))
+  }
+
+  claim every seq, _ in @admitted {
+    if @has_finished(seq) { @started.has(seq) }
+  }
+  claim every seq, job in @started { job.seq == seq }
+  claim every job: Job {
+    @workers.jobs().count_of(job) == Int(@running.has(job.seq) and @started.get(job.seq) == job)
+  }
+
+  // What the scheduler lets go is given to a worker, unless it's rejected.
+  claim every seq in @scheduler.running {
+    @running.has(seq) or (@rejection is some(rejected) and rejected.seq <= seq)
+  }
+
+spec fn Engine.has_finished(self, seq: Seq) -> Bool { @contents.replica.has_finished(seq) }
+
+// Whether each earlier transaction in the source's order has finished or is independent of this
+// one.
+pub spec fn Engine.may_start(self, seq: Seq) -> Bool {
+  @admitted.has(seq) and every earlier: Seq {
+    if earlier < seq and not @has_finished(earlier) {
+      @admitted.has(earlier)
+        and are_independent(@contents.schema, @admitted[earlier], @admitted[seq])
+    }
+  }
+}
+
+proof fn scheduler_agrees(engine: Engine) {
+  claim every seq, _ in engine.scheduler.unfinished {
+    scheduler.is_free(engine.scheduler.unfinished, seq) == engine.may_start(seq)
+  }
 }
 
 pub fn Engine.new(take contents: Contents, take workers: Workers, window: Window) -> Engine {
+  proved require workers.jobs().is_empty()
+
+  claim identical(result.contents, contents) and result.admitted.is_empty()
+
   intake = Intake(contents.schema, contents.replica)
   counts = Counts.of(contents.schema, contents.replica)
   Engine { contents, workers, window, intake, counts }
@@ -46,8 +115,19 @@ pub fn Engine.wants_more(self) -> Bool {
 
 // Returns false if the transaction had been applied already.
 pub fn Engine.admit(edit self, take transaction: Transaction) -> Bool {
+  // The transaction is admitted as it was given, unless it has finished, and no other changes.
+  claim if succeeds { result == not @has_finished(transaction.seq) }
+  claim every seq: Seq {
+    if succeeds and result and seq == transaction.seq {
+      not (old @admitted).has(seq) and identical(@admitted.get(seq), some(transaction))
+    } else {
+      identical(@admitted.get(seq), (old @admitted).get(seq))
+    }
+  }
+
   touched = @intake.accept(@contents.schema, @contents.replica, transaction) else return false
   @scheduler.add(transaction.seq, touched)
+  @admitted = proof_only(@admitted.with_entry(transaction.seq, transaction))
   @waiting[transaction.seq] = transaction
   true
 }
@@ -58,7 +138,25 @@ pub fn Engine.start_next(edit self) -> Job? {
     last Scheduler.start_next returned some(free) and free == seq
   }
 
+  claim if result is some(job) {
+    @may_start(job.seq)
+      and not (old @started).has(job.seq)
+      and identical(@started, (old @started).with_entry(job.seq, job))
+  } else {
+    identical(@started, old @started)
+  }
+
+  // No worker is left idle while a transaction in the window could start.
+  claim if result is none and @workers.jobs().size < @workers.count {
+    every seq: Seq {
+      if @is_in_window(seq) and @may_start(seq) { @started.has(seq) }
+    }
+  }
+
   while @workers.has_idle() {
+    invariant identical(@started, old @started)
+
+    proof scheduler_agrees(self)
     seq = try @scheduler.start_next(@last_to_start())
     transaction = @waiting.swap_remove(seq) else panic("a transaction starts only once")
 
@@ -70,11 +168,17 @@ pub fn Engine.start_next(edit self) -> Job? {
     }
 
     job = @workers.assign(seq, transaction.writes.size)
+    @started = proof_only(@started.with_entry(seq, job))
     @running[seq] = Checked { transaction, change }
     return job
   }
 
   none
+}
+
+spec fn Engine.is_in_window(self, seq: Seq) -> Bool {
+  seq <= @contents.replica.position + @window
+    and if @rejection is some(rejected) { seq < rejected.seq }
 }
 
 fn Engine.last_to_start(self) -> Int {
@@ -84,6 +188,11 @@ fn Engine.last_to_start(self) -> Int {
 
 // Applies the transaction whose job ends next, after passing it to `record`.
 pub fn Engine.finish_next(edit self, record: fn(Transaction)) -> Job {
+  claim @started.get(result.seq) == result and not (old self).has_finished(result.seq)
+  claim every seq: Seq {
+    @has_finished(seq) == ((old self).has_finished(seq) or seq == result.seq)
+  }
+
   job = @workers.finish_next()
   Checked { transaction, change } = @running.swap_remove(job.seq) else panic("a job is running")
   record(transaction)

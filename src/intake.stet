@@ -24,6 +24,8 @@ pub type Intake {
 }
 
 pub fn Intake.new(schema: Schema, replica: Replica) -> Intake {
+  claim result.last_read == 0
+
   var intake = Intake { last_inherited: replica.highest_finished() }
   for seq in replica.ahead.keys().sorted() {
     for resource, access in footprint(schema, replica.ahead[seq]) {
@@ -51,6 +53,8 @@ pub fn Intake.accept(
       and transaction.seq
         <= (if old @last_read == 0 { replica.position } else { old @last_read }) + 1
   }
+
+  claim if succeeds { @last_read > old @last_read } else { @last_read == old @last_read }
 
   seq = transaction.seq
   if @last_read == 0 {

@@ -101,8 +101,10 @@ pub fn Scheduler.add(edit self, seq: Seq, take touched: Footprint) {
   require seq > @newest
 
   claim every other: Seq {
-    @unfinished.get(other)
-      == if other == seq { some(old touched) } else { (old @unfinished).get(other) }
+    identical(
+      @unfinished.get(other),
+      if other == seq { some(old touched) } else { (old @unfinished).get(other) },
+    )
   }
 
   claim @running == old @running and @newest == seq
@@ -175,7 +177,10 @@ pub fn Scheduler.finish(edit self, seq: Seq) -> Footprint {
   require @running.has(seq)
 
   claim every other: Seq {
-    @unfinished.get(other) == if other == seq { none } else { (old @unfinished).get(other) }
+    identical(
+      @unfinished.get(other),
+      if other == seq { none } else { (old @unfinished).get(other) },
+    )
   }
 
   claim identical(result, (old @unfinished)[seq])

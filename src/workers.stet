@@ -9,7 +9,7 @@ pub data Job { seq: Seq, worker: WorkerNumber, start: Int, end: Int }
 pub fn Job.ticks(self) -> Int { @end - @start }
 
 pub type Workers {
-  count: WorkerCount,
+  pub readonly count: WorkerCount,
   script: Script,
   pub readonly now: Int = 0,
 
@@ -19,13 +19,23 @@ pub type Workers {
   busy: Heap<Job> = Heap(),
 }
 
-pub fn Workers.new(count: WorkerCount, take script: Script) -> Workers { Workers { count, script } }
+// The jobs that have been assigned and haven't ended, in no particular order.
+pub spec fn Workers.jobs(self) -> [Job] { @busy.items() }
+
+pub fn Workers.new(count: WorkerCount, take script: Script) -> Workers {
+  claim result.jobs().is_empty() and result.count == count
+
+  Workers { count, script }
+}
 
 pub fn Workers.has_idle(self) -> Bool { @busy.size < @count }
 
 // Gives a transaction to the idle worker with the lowest number.
 pub fn Workers.assign(edit self, seq: Seq, row_count: Size) -> Job {
   require @has_idle()
+
+  claim is_permutation(@jobs(), (old self).jobs() + [result])
+  claim result.seq == seq and result.start == @now
 
   worker = @idle.pop((a, b) => a < b) else {
     @turns.push(0)
@@ -44,6 +54,8 @@ pub fn Workers.next_end(self) -> Int? { @busy.peek()?.end }
 
 // Moves the clock on to the end of the next job, and returns that job.
 pub fn Workers.finish_next(edit self) -> Job {
+  claim is_permutation(@jobs() + [result], (old self).jobs()) and @now == result.end
+
   job = @busy.pop(ends_before) else panic("a worker is busy")
   @now = job.end
   @idle.push(job.worker, (a, b) => a < b)

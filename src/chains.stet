@@ -14,7 +14,7 @@ pub data Cause { previous: Size, resource: Resource }
 // Of the links that use a resource, and of those that change it, the one with the highest total.
 data Leaders { user: Size, changer: Size? = none }
 
-pub type Chains { links: List<Link> = [], leaders: Map<Resource, Leaders> = Map() }
+pub type Chains { pub readonly links: List<Link> = [], leaders: Map<Resource, Leaders> = Map() }
   // Each total is that of a real chain, and no other way to reach that link adds up to more.
   claim every position, link in @links { is_explained(link, @links, position) }
   claim every position, link in @links {
@@ -164,12 +164,15 @@ pub fn Chains.longest(self) -> List<Link> {
 
   claim if result.first() is some(first) { first.cause is none and first.total == first.ticks }
   claim every i in 1..result.size { result[i].follows(result[i - 1]) }
+  claim (result.last()?.total else 0) == result.sum(link => link.ticks)
   claim every link in @links { result.last() is some(last) and link.total <= last.total }
 
   var position = @links.find_max_by(link => link.total) else return []
   var chain: List<Link> = [@links[position]]
   while @links[position].cause is some(cause) {
     invariant identical(chain.last(), some(@links[position]))
+    invariant chain.sum(link => link.ticks)
+      == chain[0].total - @links[position].total + @links[position].ticks
 
     // The chain is collected from its end, so here each link follows the next.
     invariant every i in 1..chain.size { chain[i - 1].follows(chain[i]) }

@@ -1,8 +1,10 @@
 // Moves transactions from the log, through the scheduler and the workers, into the replica. It uses
 // no files: its caller feeds it the log and saves what finishes.
-import ./chains { Chains }
+part proofs/engine
+
+import ./chains { Chains, Link }
 import ./constraints { Counts, Misfit }
-import ./footprints { are_independent, is_footprint }
+import ./footprints { Resource, are_independent, conflict_on, depend_on, is_footprint }
 import ./intake { Intake }
 import ./scheduler { Scheduler }
 import ./store { Contents }
@@ -21,7 +23,7 @@ pub type Engine {
   pub readonly contents: Contents,
   pub readonly workers: Workers,
   pub readonly rejection: Rejection? = none,  // the earliest that didn't fit
-  pub readonly chains: Chains = Chains(),
+  chains: Chains = Chains(),
   window: Window,
   intake: Intake,
   counts: Counts,
@@ -75,22 +77,50 @@ pub type Engine {
     @running.has(seq) or (@rejection is some(rejected) and rejected.seq <= seq)
   }
 
+  // The chains have each transaction that this run has finished, once, with its own ticks and
+  // footprint. Those that depend on each other are in the source's order.
+  claim every seq, _ in @started {
+    if @has_finished(seq) {
+      any link in @chains.links { link.seq == seq }
+    }
+  }
+
+  claim every link in @chains.links { @is_true_link(link) }
+  claim every later in 0..@chains.links.size {
+    every earlier in 0..later {
+      @may_finish_in_order(@chains.links[earlier].seq, @chains.links[later].seq)
+    }
+  }
+
+spec fn Engine.is_true_link(self, link: Link) -> Bool {
+  @has_finished(link.seq)
+    and @started.has(link.seq)
+    and link.ticks == @ticks_of(link.seq)
+    and @admitted.has(link.seq)
+    and is_footprint(link.touched, @contents.schema, @admitted[link.seq])
+}
+
+spec fn Engine.ticks_of(self, seq: Seq) -> Int {
+  if @started.get(seq) is some(job) { job.end - job.start } else { 0 }
+}
+
+spec fn Engine.may_finish_in_order(self, first: Seq, second: Seq) -> Bool {
+  first < second or (first > second and @may_overlap(first, second))
+}
+
+spec fn Engine.may_overlap(self, a: Seq, b: Seq) -> Bool {
+  @admitted.has(a)
+    and @admitted.has(b)
+    and are_independent(@contents.schema, @admitted[a], @admitted[b])
+}
+
 spec fn Engine.has_finished(self, seq: Seq) -> Bool { @contents.replica.has_finished(seq) }
 
 // Whether each earlier transaction in the source's order has finished or is independent of this
 // one.
 pub spec fn Engine.may_start(self, seq: Seq) -> Bool {
   @admitted.has(seq) and every earlier: Seq {
-    if earlier < seq and not @has_finished(earlier) {
-      @admitted.has(earlier)
-        and are_independent(@contents.schema, @admitted[earlier], @admitted[seq])
-    }
-  }
-}
-
-proof fn scheduler_agrees(engine: Engine) {
-  claim every seq, _ in engine.scheduler.unfinished {
-    scheduler.is_free(engine.scheduler.unfinished, seq) == engine.may_start(seq)
+    if earlier < seq and not @has_finished(earlier) { @may_overlap(earlier, seq) }
   }
 }
 
@@ -201,4 +231,53 @@ pub fn Engine.finish_next(edit self, record: fn(Transaction)) -> Job {
   touched = @scheduler.finish(job.seq)
   @chains.add(job.seq, job.ticks(), touched)
   job
+}
+
+// Whether this run has finished these transactions, and each depends on the one before it.
+pub spec fn Engine.is_chain(self, chain: [Seq]) -> Bool {
+  (every seq in chain { @started.has(seq) and @has_finished(seq) }) and every i in 1..chain.size {
+    chain[i - 1] < chain[i] and not @may_overlap(chain[i - 1], chain[i])
+  }
+}
+
+pub fn Engine.longest_chain(self) -> List<Link> {
+  // It's a real chain, with each transaction's own ticks and a true reason for each link.
+  claim @is_chain(result.map(link => link.seq))
+  claim every link in result { link.ticks == @ticks_of(link.seq) }
+  claim every i in 1..result.size {
+    result[i].cause is some(cause)
+      and depend_on(
+        @contents.schema,
+        cause.resource,
+        @admitted[result[i - 1].seq],
+        @admitted[result[i].seq],
+      )
+  }
+
+  // Its total is the sum of those ticks, and no chain's is higher.
+  claim (result.last()?.total else 0) == result.sum(link => link.ticks)
+  claim every other: List<Seq> {
+    if @is_chain(other) {
+      other.sum(seq => @ticks_of(seq)) <= (result.last()?.total else 0)
+    }
+  } by {
+    total_bounds_chain(self, other)
+  }
+
+  chain = @chains.longest()
+  prove every i in 1..chain.size {
+    chain[i - 1].seq < chain[i].seq
+      and chain[i].cause is some(cause)
+      and depend_on(
+        @contents.schema,
+        cause.resource,
+        @admitted[chain[i - 1].seq],
+        @admitted[chain[i].seq],
+      )
+  } by {
+    links_agree(self, chain[i - 1], chain[i])
+    links_agree(self, chain[i], chain[i - 1])
+  }
+
+  chain
 }

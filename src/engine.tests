@@ -141,7 +141,7 @@ test "the chain of a run, or of one that fills its gaps, is real and none is lon
   for index, setup in setups {
     var engine = start(replica, setup)
     jobs = run(edit engine, setup, commits, edit finished, if index == 0 { limit } else { length })
-    chain = engine.chains.longest().map(link => link.seq)
+    chain = engine.longest_chain().map(link => link.seq)
     expect every i in 1..chain.size {
       chain[i - 1] < chain[i] and are_dependent(commits[chain[i - 1] - 1], commits[chain[i] - 1])
     }
@@ -160,5 +160,5 @@ test "with a worker for each transaction, a run takes exactly as long as its cha
   setup = Setup { workers: count, window: count, paces }
   var engine = start(Replica(), setup), finished = List<Int>()
   _ = run(edit engine, setup, model.history(seed, count), edit finished, count)
-  expect engine.chains.longest().sum(link => link.ticks) == engine.workers.now
+  expect engine.longest_chain().sum(link => link.ticks) == engine.workers.now
 }

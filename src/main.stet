@@ -93,7 +93,7 @@ fn apply_log(folder: Path, log: Path, options: ApplyOptions) -> u8 {
 
   contents = outcome.engine.contents
   io.write_stdout(report.totals(outcome.totals, options.workers) + report.status(contents.replica))
-  chain = outcome.engine.chains.longest()
+  chain = outcome.engine.longest_chain()
   io.write_stdout(report.chain(chain, outcome.totals.ticks, contents.schema, options.whole_chain))
   stop = outcome.stop else return 0
   report_error(

@@ -3,6 +3,7 @@
 // A transaction can finish in any order, but its writes reach the readers' rows only once all
 // earlier ones have finished. Until then, only workers see them.
 import ./rows { Row, RowId }
+import ./timelines { Timeline }
 import ./transactions { Seq, Transaction }
 
 pub type Replica {
@@ -28,6 +29,29 @@ pub type Replica {
 
   // The position is the last point with no gaps, and not an earlier one.
   claim every seq, transaction in @ahead { transaction.seq == seq and seq > @position + 1 }
+
+  claim @position == (@latest?.seq else 0)
+  claim are_newest_writers(@newest_writer, SpecMap.of(@ahead), @position)
+
+// Whether `writers` has the last of these transactions past `position` to write each row.
+spec fn are_newest_writers(
+  writers: Map<RowId, Seq>,
+  ahead: SpecMap<Seq, Transaction>,
+  position: Int,
+) -> Bool {
+  (every id, seq in writers {
+    seq > position and ahead.has(seq) and ahead[seq].writes.has(id)
+  })
+    and every seq, transaction in ahead {
+      every id, _ in transaction.writes {
+        if seq > position { writers.has(id) and seq <= writers[id] }
+      }
+    }
+}
+
+pub spec fn Replica.timeline(self) -> Timeline {
+  Timeline { position: @position, rows: SpecMap.of(@rows), ahead: SpecMap.of(@ahead) }
+}
 
 spec fn row_after(base: Map<RowId, Row>, history: [Transaction], id: RowId) -> Row? {
   last = history.last() else return base.get(id)
@@ -69,12 +93,11 @@ pub fn Replica.finish(edit self, take transaction: Transaction) {
     identical(waiting, old transaction) or identical((old @ahead).get(seq), some(waiting))
   }
 
-  if transaction.seq - 1 > @position {
-    for id, _ in transaction.writes {
-      edit newest = @newest_writer.get_or_insert(id, transaction.seq)
-      newest = max(newest, transaction.seq)
-    }
+  claim (old self).timeline().with_finished(transaction).advances_to(@timeline())
 
+  spec whole = @timeline().with_finished(transaction)
+  if transaction.seq - 1 > @position {
+    add_writer(edit @newest_writer, transaction)
     @ahead[transaction.seq] = transaction
     return
   }
@@ -92,11 +115,18 @@ pub fn Replica.finish(edit self, take transaction: Transaction) {
 
     invariant (old self).accounts_for(old transaction, @history.size, next)
 
-    write_rows(edit @rows, next)
-    for id, _ in next.writes {
-      if @newest_writer.get(id) == next.seq { @newest_writer.swap_remove(id) }
+    invariant every id: RowId { @rows.get(id) == whole.rows_at(@position).get(id) }
+    invariant next.seq == @position + 1
+      and @position >= old @position
+      and identical(whole.ahead.get(next.seq), some(next))
+    invariant every seq: Seq {
+      identical(@ahead.get(seq), if seq > next.seq { (old @ahead).get(seq) } else { none })
     }
 
+    invariant are_newest_writers(@newest_writer, SpecMap.of(old @ahead), @position)
+
+    write_rows(edit @rows, next)
+    remove_writer(edit @newest_writer, next)
     @position = next.seq
     @history = proof_only(@history + [next])
     @latest = next
@@ -121,6 +151,35 @@ fn write_rows(edit rows: Map<RowId, Row>, transaction: Transaction) {
   }
 }
 
+fn add_writer(edit writers: Map<RowId, Seq>, transaction: Transaction) {
+  claim every id: RowId {
+    was = (old writers).get(id)
+    writers.get(id)
+      == if transaction.writes.has(id) {
+        some(max(was else transaction.seq, transaction.seq))
+      } else {
+        was
+      }
+  }
+
+  for id, _ in transaction.writes {
+    edit newest = writers.get_or_insert(id, transaction.seq)
+    newest = max(newest, transaction.seq)
+  }
+}
+
+fn remove_writer(edit writers: Map<RowId, Seq>, transaction: Transaction) {
+  claim every id: RowId {
+    was = (old writers).get(id)
+    writers.get(id)
+      == if transaction.writes.has(id) and was == transaction.seq { none } else { was }
+  }
+
+  for id, _ in transaction.writes {
+    if writers.get(id) == transaction.seq { writers.swap_remove(id) }
+  }
+}
+
 // Forgets the transactions that finished past a gap.
 pub fn Replica.rewind(edit self) {
   // Readers notice nothing, and whatever they haven't seen can be applied afresh.
@@ -133,6 +192,9 @@ pub fn Replica.rewind(edit self) {
 
 // Returns a row as workers see it, which is with every finished transaction applied.
 pub fn Replica.newest_row(self, id: RowId) -> Row? {
+  claim result == @timeline().newest_rows().get(id)
+
+  proof timelines.row_stays(@timeline(), id, @newest_writer.get(id) else @position, Int.max_value())
   seq = @newest_writer.get(id) else return @rows.get(id)
   @ahead[seq].writes[id].after
 }

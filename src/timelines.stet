@@ -1,0 +1,74 @@
+// For proofs: what a replica's rows would be if its finished transactions were applied one at a
+// time, in the source's order.
+import ./rows { Row, RowId }
+import ./transactions { Seq, Transaction, Write }
+
+pub type Rows = SpecMap<RowId, Row>
+
+pub spec fn applied(rows: Rows, transaction: Transaction) -> Rows {
+  opaque
+
+  claim every id: RowId {
+    result.get(id)
+      == if transaction.writes.get(id) is some(write) { write.after } else { rows.get(id) }
+  }
+
+  with_writes(rows, SpecMap.of(transaction.writes))
+}
+
+spec fn with_writes(rows: Rows, writes: SpecMap<RowId, Write>) -> Rows {
+  decreases writes.size()
+  claim every id: RowId {
+    result.get(id) == if writes.get(id) is some(write) { write.after } else { rows.get(id) }
+  }
+
+  first = writes.entry_list().first() else return rows
+  with_writes(with_row(rows, first.key, first.value.after), writes.without(first.key))
+}
+
+pub spec fn with_row(rows: Rows, id: RowId, row: Row?) -> Rows {
+  if row is some(cells) { rows.with_entry(id, cells) } else { rows.without(id) }
+}
+
+// The rows at a position, and the later transactions that have finished.
+pub spec data Timeline { position: Int, rows: Rows, ahead: SpecMap<Seq, Transaction> }
+
+// The rows after every finished transaction up to `last`. Gaps are passed over.
+pub spec fn Timeline.rows_at(self, last: Int) -> Rows {
+  decreases last - @position
+
+  if last <= @position { return @rows }
+  before = @rows_at(last - 1)
+  if @ahead.get(last) is some(transaction) { applied(before, transaction) } else { before }
+}
+
+pub spec fn Timeline.newest_rows(self) -> Rows { @rows_at(Int.max_value()) }
+
+pub spec fn Timeline.with_finished(self, transaction: Transaction) -> Timeline {
+  Timeline { ..self, ahead: @ahead.with_entry(transaction.seq, transaction) }
+}
+
+// Whether `later` is this timeline, with nothing changed but that its position may have moved on.
+pub spec fn Timeline.advances_to(self, later: Timeline) -> Bool {
+  @position <= later.position and later.rows == @rows_at(later.position) and every seq: Seq {
+    if seq > later.position {
+      identical(later.ahead.get(seq), @ahead.get(seq))
+    } else {
+      not later.ahead.has(seq) and (seq <= @position or @ahead.has(seq))
+    }
+  }
+}
+
+// A row stays as it is until a finished transaction writes it.
+pub proof fn row_stays(timeline: Timeline, id: RowId, from: Int, to: Int) {
+  require from <= to
+  require every seq, transaction in timeline.ahead {
+    if from < seq <= to { not transaction.writes.has(id) }
+  }
+
+  decreases to - from
+
+  claim timeline.rows_at(to).get(id) == timeline.rows_at(from).get(id)
+
+  if from < to { row_stays(timeline, id, from, to - 1) }
+}

@@ -1,7 +1,10 @@
 // What a worker checks before it applies a transaction, and the indexes that it checks against.
+import ./footprints { Resource }
 import ./replica { Replica }
 import ./rows { Row, RowId, UniqueValue, values_in }
 import ./schema { Schema }
+import ./tallies { added_by, added_by_writes, has_value, mentions, points_to, tally }
+import ./timelines { Rows }
 import ./transactions { Transaction }
 
 // How many rows hold each unique value, and how many refer to each parent. It's used both for a
@@ -17,11 +20,50 @@ pub type Misfit =
   | parent_missing(RowId)
   | has_children(RowId)
 
+pub spec fn Counts.get(self, resource: Resource) -> Int {
+  match resource {
+    :row(_) => 0
+    :unique_value(value) => @holders.get(value) else 0
+    :parent(parent) => @children.get(parent) else 0
+  }
+}
+
+pub spec fn Counts.agree_with(self, schema: Schema, rows: Rows) -> Bool {
+  every resource: Resource { @get(resource) == tally(schema, rows, resource) }
+}
+
+pub spec fn Counts.is_difference_of(self, schema: Schema, transaction: Transaction) -> Bool {
+  every resource: Resource { @get(resource) == added_by(schema, transaction, resource) }
+}
+
 // Counts the rows as workers see them.
 pub fn Counts.of(schema: Schema, replica: Replica) -> Counts {
+  claim if replica.timeline().is_unbroken() {
+    result.agree_with(schema, replica.timeline().newest_rows())
+  }
+
   var counts = Counts {}
-  for id, row in replica.rows { counts.add_row(schema, id.table, row, 1) }
-  for _, transaction in replica.ahead { counts.add(difference(schema, transaction)) }
+  for id, row in replica.rows {
+    invariant every resource: Resource {
+      counts.get(resource) + tally(schema, _rest, resource)
+        == tally(schema, SpecMap.of(replica.rows), resource)
+    }
+
+    counts.add_row(schema, id.table, row, 1)
+  }
+
+  proof if replica.timeline().is_unbroken() { tallies.newest_tallies(schema, replica.timeline()) }
+  for _, transaction in replica.ahead {
+    invariant if replica.timeline().is_unbroken() {
+      every resource: Resource {
+        counts.get(resource) + tallies.added_up_to(schema, _rest, Int.max_value(), resource)
+          == tally(schema, replica.timeline().newest_rows(), resource)
+      }
+    }
+
+    counts.add(difference(schema, transaction))
+  }
+
   counts
 }
 
@@ -56,8 +98,12 @@ pub fn Counts.check(self, schema: Schema, replica: Replica, transaction: Transac
 }
 
 pub fn Counts.add(edit self, change: Counts) {
-  for value, added in change.holders { adjust(edit @holders, value, added) }
-  for parent, added in change.children { adjust(edit @children, parent, added) }
+  claim every resource: Resource {
+    @get(resource) == (old self).get(resource) + change.get(resource)
+  }
+
+  adjust_all(edit @holders, change.holders)
+  adjust_all(edit @children, change.children)
 }
 
 fn exists_after(replica: Replica, transaction: Transaction, id: RowId) -> Bool {
@@ -66,8 +112,15 @@ fn exists_after(replica: Replica, transaction: Transaction, id: RowId) -> Bool {
 }
 
 fn difference(schema: Schema, transaction: Transaction) -> Counts {
+  claim result.is_difference_of(schema, transaction)
+
   var change = Counts {}
   for id, write in transaction.writes {
+    invariant every resource: Resource {
+      change.get(resource) + added_by_writes(schema, _rest.entry_list(), resource)
+        == added_by(schema, transaction, resource)
+    }
+
     if write.before is some(row) { change.add_row(schema, id.table, row, -1) }
     if write.after is some(row) { change.add_row(schema, id.table, row, 1) }
   }
@@ -76,19 +129,57 @@ fn difference(schema: Schema, transaction: Transaction) -> Counts {
 }
 
 fn Counts.add_row(edit self, schema: Schema, table: Size, row: Row, added: Int) {
+  claim every resource: Resource {
+    @get(resource) == (old self).get(resource) + added * mentions(schema, table, row, resource)
+  }
+
   for constraint, columns in schema.tables[table].unique {
+    invariant every value: UniqueValue {
+      is_done = value.constraint < constraint and has_value(schema, table, row, value)
+      (@holders.get(value) else 0)
+        == ((old @holders).get(value) else 0) + if is_done { added } else { 0 }
+    }
+
     values = values_in(row, columns) else continue
     adjust(edit @holders, UniqueValue { table, constraint, values }, added)
   }
 
-  for reference in schema.tables[table].references {
+  references = schema.tables[table].references
+  for index, reference in references {
+    invariant every parent: RowId {
+      count = references[..index].count(done => points_to(done, row, parent))
+      (@children.get(parent) else 0) == ((old @children).get(parent) else 0) + added * count
+    }
+
     key = values_in(row, reference.columns) else continue
     adjust(edit @children, RowId { table: reference.parent, key }, added)
   }
 }
 
+fn adjust_all<K: Key + Copy>(edit counts: Map<K, Int>, change: Map<K, Int>) {
+  from change
+
+  claim every key: K {
+    (counts.get(key) else 0) == ((old counts).get(key) else 0) + (change.get(key) else 0)
+  }
+
+  for key, added in change {
+    invariant every other: K {
+      (counts.get(other) else 0) + (_rest.get(other) else 0)
+        == ((old counts).get(other) else 0) + (change.get(other) else 0)
+    }
+
+    adjust(edit counts, key, added)
+  }
+}
+
 fn adjust<K: Key + Copy>(edit counts: Map<K, Int>, key: K, added: Int) {
   from key
+
+  claim every other: K {
+    (counts.get(other) else 0)
+      == ((old counts).get(other) else 0) + if other == key { added } else { 0 }
+  }
 
   edit count = counts.get_or_insert(key, 0)
   count += added

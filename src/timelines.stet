@@ -5,6 +5,11 @@ import ./transactions { Seq, Transaction, Write }
 
 pub type Rows = SpecMap<RowId, Row>
 
+// Whether each row that the transaction writes is as the transaction says it was.
+pub spec fn follows(transaction: Transaction, rows: Rows) -> Bool {
+  every id, write in transaction.writes { rows.get(id) == write.before }
+}
+
 pub spec fn applied(rows: Rows, transaction: Transaction) -> Rows {
   opaque
 
@@ -43,6 +48,10 @@ pub spec fn Timeline.rows_at(self, last: Int) -> Rows {
 }
 
 pub spec fn Timeline.newest_rows(self) -> Rows { @rows_at(Int.max_value()) }
+
+pub spec fn Timeline.is_unbroken(self) -> Bool {
+  every seq, transaction in @ahead { seq > @position and follows(transaction, @rows_at(seq - 1)) }
+}
 
 pub spec fn Timeline.with_finished(self, transaction: Transaction) -> Timeline {
   Timeline { ..self, ahead: @ahead.with_entry(transaction.seq, transaction) }

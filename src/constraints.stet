@@ -1,10 +1,11 @@
 // What a worker checks before it applies a transaction, and the indexes that it checks against.
 import ./footprints { Resource }
+import ./integrity { fits, is_valid }
 import ./replica { Replica }
 import ./rows { Row, RowId, UniqueValue, values_in }
 import ./schema { Schema }
 import ./tallies { added_by, added_by_writes, has_value, mentions, points_to, tally }
-import ./timelines { Rows }
+import ./timelines { Rows, applied, follows }
 import ./transactions { Transaction }
 
 // How many rows hold each unique value, and how many refer to each parent. It's used both for a
@@ -69,6 +70,26 @@ pub fn Counts.of(schema: Schema, replica: Replica) -> Counts {
 
 // Returns the difference that the transaction makes, to `add` once it has finished.
 pub fn Counts.check(self, schema: Schema, replica: Replica, transaction: Transaction) -> Counts {
+  // A transaction is refused if it doesn't fit the rows as workers see them, and not otherwise.
+  spec newest = replica.timeline().newest_rows()
+  claim if is_valid(schema, newest) and @agree_with(schema, newest) {
+    succeeds == fits(schema, newest, transaction)
+  }
+
+  claim if succeeds { result.is_difference_of(schema, transaction) }
+
+  check_rows(replica, transaction)
+  proof integrity.valid_by_tallies(schema, newest)
+  proof integrity.fits_by_tallies(schema, newest, transaction)
+  change = difference(schema, transaction)
+  @check_unique_values(change)
+  @check_parents(replica, transaction, change)
+  change
+}
+
+fn check_rows(replica: Replica, transaction: Transaction) {
+  claim succeeds == follows(transaction, replica.timeline().newest_rows())
+
   for id, write in transaction.writes {
     found = replica.newest_row(id)
     if found == write.before { continue }
@@ -76,10 +97,29 @@ pub fn Counts.check(self, schema: Schema, replica: Replica, transaction: Transac
     if found is none { fail Misfit.row_missing(id) }
     fail Misfit.row_differs(id)
   }
+}
 
-  change = difference(schema, transaction)
+fn Counts.check_unique_values(self, change: Counts) {
+  claim if every value: UniqueValue { @get(:unique_value(value)) <= 1 } {
+    succeeds == every value: UniqueValue {
+      @get(:unique_value(value)) + change.get(:unique_value(value)) <= 1
+    }
+  }
+
   for value, added in change.holders {
     if (@holders.get(value) else 0) + added > 1 { fail Misfit.duplicate(value) }
+  }
+}
+
+fn Counts.check_parents(self, replica: Replica, transaction: Transaction, change: Counts) {
+  spec newest = replica.timeline().newest_rows()
+  claim if every parent: RowId {
+    @get(:parent(parent)) >= 0 and (newest.has(parent) or @get(:parent(parent)) == 0)
+  } {
+    succeeds == every parent: RowId {
+      applied(newest, transaction).has(parent)
+        or @get(:parent(parent)) + change.get(:parent(parent)) <= 0
+    }
   }
 
   for parent, added in change.children {
@@ -93,8 +133,6 @@ pub fn Counts.check(self, schema: Schema, replica: Replica, transaction: Transac
       fail Misfit.has_children(id)
     }
   }
-
-  change
 }
 
 pub fn Counts.add(edit self, change: Counts) {

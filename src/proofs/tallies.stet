@@ -51,7 +51,14 @@ proof fn tally_after_writes(
   }
 }
 
-proof fn tally_with_row(schema: Schema, rows: Rows, id: RowId, row: Row?, resource: Resource) {
+pub proof fn tally_is_zero(schema: Schema, rows: Rows, resource: Resource) {
+  claim (tally(schema, rows, resource) == 0)
+    == every id, row in rows { mentions(schema, id.table, row, resource) == 0 }
+
+  unfold tally(schema, rows, resource)
+}
+
+pub proof fn tally_with_row(schema: Schema, rows: Rows, id: RowId, row: Row?, resource: Resource) {
   claim tally(schema, with_row(rows, id, row), resource)
     == tally(schema, rows, resource)
       + mentions(schema, id.table, row, resource)

@@ -1,11 +1,11 @@
 // For proofs: what it means for rows to keep a schema's constraints, and for a transaction to fit.
 part proofs/integrity
 
-import ./footprints { Resource }
+import ./footprints { Resource, are_independent, changes, touches }
 import ./rows { Row, RowId }
 import ./schema { Schema }
 import ./tallies { added_by, has_value, mentions, points_to, references_of, tally }
-import ./timelines { Rows, applied, follows }
+import ./timelines { Rows, Timeline, applied, follows }
 import ./transactions { Transaction }
 
 // Whether no two rows share a unique value, and no child is without its parent.
@@ -38,4 +38,44 @@ spec fn refers_to(schema: Schema, table: Size, row: Row?, parent: RowId) -> Bool
 
 pub spec fn fits(schema: Schema, rows: Rows, transaction: Transaction) -> Bool {
   follows(transaction, rows) and is_valid(schema, applied(rows, transaction))
+}
+
+// Whether the readers' rows are valid, and each finished transaction fits the rows before it.
+pub spec fn is_sound(schema: Schema, timeline: Timeline) -> Bool {
+  opaque
+  is_valid(schema, timeline.rows) and every seq, transaction in timeline.ahead {
+    seq > timeline.position and fits(schema, timeline.rows_at(seq - 1), transaction)
+  }
+}
+
+// Whether no later transaction that has finished depends on this one.
+pub spec fn may_come_late(schema: Schema, timeline: Timeline, transaction: Transaction) -> Bool {
+  every seq, later in timeline.ahead {
+    if seq > transaction.seq { are_independent(schema, transaction, later) }
+  }
+}
+
+// Overlapping is harmless: if two transactions are independent, then applying one doesn't change
+// whether the other fits, and either order leaves the same rows.
+pub proof fn independent_transactions_commute(
+  schema: Schema,
+  rows: Rows,
+  a: Transaction,
+  b: Transaction,
+) {
+  require are_independent(schema, a, b) and is_valid(schema, rows) and fits(schema, rows, a)
+
+  claim fits(schema, applied(rows, a), b) == fits(schema, rows, b)
+  claim applied(applied(rows, a), b) == applied(applied(rows, b), a)
+
+  write_different_rows(schema, a, b)
+  prove follows(b, applied(rows, a)) == follows(b, rows)
+  if follows(b, rows) {
+    prove every resource: Resource {
+      is_respected(schema, applied(applied(rows, a), b), resource)
+        == is_respected(schema, applied(rows, b), resource)
+    } by {
+      commute_on(schema, rows, a, b, resource)
+    }
+  }
 }

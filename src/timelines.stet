@@ -81,3 +81,14 @@ pub proof fn row_stays(timeline: Timeline, id: RowId, from: Int, to: Int) {
 
   if from < to { row_stays(timeline, id, from, to - 1) }
 }
+
+pub proof fn advancing_keeps_rows(timeline: Timeline, later: Timeline, last: Int) {
+  require timeline.advances_to(later) and last >= later.position
+  decreases last - later.position
+
+  claim every id: RowId {
+    later.rows_at(last).get(id) == timeline.rows_at(last).get(id)
+  }
+
+  if last > later.position { advancing_keeps_rows(timeline, later, last - 1) }
+}

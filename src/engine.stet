@@ -6,8 +6,11 @@ import ./chains { Chains, Link }
 import ./constraints { Counts, Misfit }
 import ./footprints { Resource, are_independent, conflict_on, depend_on, is_footprint }
 import ./intake { Intake }
+import ./integrity { fits, is_sound, may_come_late }
 import ./scheduler { Scheduler }
 import ./store { Contents }
+import ./tallies
+import ./timelines { Timeline, applied }
 import ./transactions { Seq, Transaction }
 import ./workers { Job, Workers }
 
@@ -31,7 +34,9 @@ pub type Engine {
   waiting: Map<Seq, Transaction> = Map(),
   running: Map<Seq, Checked> = Map(),
 
-  // The transactions that this run has had to apply, and the job of each that it has started.
+  // What this run began with, the transactions that it has had to apply, and the job of each that
+  // it has started.
+  pub readonly inherited: ProofOnly<Timeline>,
   pub readonly admitted: ProofOnly<SpecMap<Seq, Transaction>> =
     proof_only(SpecMap<Seq, Transaction>()),
   pub readonly started: ProofOnly<SpecMap<Seq, Job>> = proof_only(SpecMap<Seq, Job>()),
@@ -92,6 +97,40 @@ pub type Engine {
     }
   }
 
+  // Nothing has finished, in this run or an earlier one, that should have waited for a gap.
+  claim every seq, _ in @scheduler.unfinished {
+    @admitted.has(seq) and may_come_late(@contents.schema, @timeline(), @admitted[seq])
+  }
+
+  claim every seq, finished in @contents.replica.ahead {
+    seq <= @intake.last_read or @intake.protects(@contents.schema, finished)
+  }
+
+  // A replica that was sound stays so, whatever the log holds, and the counts agree with its rows.
+  claim if @began_sound() { is_sound(@contents.schema, @timeline()) }
+  claim if @began_sound() {
+    @counts.agree_with(@contents.schema, @timeline().newest_rows())
+  }
+
+  // What a worker found when it checked a transaction stays true while others finish.
+  claim every _, checked in @running {
+    checked.change.is_difference_of(@contents.schema, checked.transaction)
+  }
+  claim if @began_sound() {
+    every seq in @scheduler.running {
+      @admitted.has(seq)
+        and @running.has(seq) == fits(@contents.schema, @timeline().newest_rows(), @admitted[seq])
+    }
+  }
+
+  claim if @rejection is some(rejected) {
+    @scheduler.running.has(rejected.seq) and not @running.has(rejected.seq)
+  }
+
+spec fn Engine.timeline(self) -> Timeline { @contents.replica.timeline() }
+
+pub spec fn Engine.began_sound(self) -> Bool { is_sound(@contents.schema, @inherited) }
+
 spec fn Engine.is_true_link(self, link: Link) -> Bool {
   @has_finished(link.seq)
     and @started.has(link.seq)
@@ -128,10 +167,18 @@ pub fn Engine.new(take contents: Contents, take workers: Workers, window: Window
   proved require workers.jobs().is_empty()
 
   claim identical(result.contents, contents) and result.admitted.is_empty()
+  claim identical(result.inherited, contents.replica.timeline())
 
   intake = Intake(contents.schema, contents.replica)
   counts = Counts.of(contents.schema, contents.replica)
-  Engine { contents, workers, window, intake, counts }
+  Engine {
+    inherited: proof_only(contents.replica.timeline()),
+    contents,
+    workers,
+    window,
+    intake,
+    counts,
+  }
 }
 
 // Returns true if the log's next transaction should be admitted before any more start. That covers
@@ -187,6 +234,10 @@ pub fn Engine.start_next(edit self) -> Job? {
     invariant identical(@started, old @started)
 
     proof scheduler_agrees(self)
+    proof if @began_sound() {
+      integrity.valid_at(@contents.schema, @timeline(), Int.max_value())
+    }
+
     seq = try @scheduler.start_next(@last_to_start())
     transaction = @waiting.swap_remove(seq) else panic("a transaction starts only once")
 
@@ -223,11 +274,13 @@ pub fn Engine.finish_next(edit self, record: fn(Transaction)) -> Job {
     @has_finished(seq) == ((old self).has_finished(seq) or seq == result.seq)
   }
 
+  spec before = self
   job = @workers.finish_next()
   Checked { transaction, change } = @running.swap_remove(job.seq) else panic("a job is running")
   record(transaction)
   @counts.add(change)
   @contents.replica.finish(transaction)
+  proof finishing_is_safe(before, job.seq, @contents.replica.timeline(), @counts)
   touched = @scheduler.finish(job.seq)
   @chains.add(job.seq, job.ticks(), touched)
   job

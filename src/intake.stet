@@ -1,6 +1,8 @@
 // Lines a log up with what the replica has already applied, so that nothing is applied twice or
 // left out.
-import ./footprints { Footprint, Resource, footprint, is_footprint }
+import ./footprints {
+  Access, Footprint, Resource, are_independent, changes, footprint, is_footprint, touches,
+}
 import ./replica { Replica }
 import ./schema { Schema }
 import ./transactions { Seq, Transaction }
@@ -23,19 +25,52 @@ pub type Intake {
   last_changer: Map<Resource, Seq> = Map(),
 }
 
+// Whether the intake would notice a gap being filled with something that this transaction depends
+// on.
+pub spec fn Intake.protects(self, schema: Schema, finished: Transaction) -> Bool {
+  finished.seq <= @last_inherited and every resource: Resource {
+    (if touches(schema, finished, resource) { (@last_user.get(resource) else 0) >= finished.seq })
+      and if changes(schema, finished, resource) {
+        (@last_changer.get(resource) else 0) >= finished.seq
+      }
+  }
+}
+
 pub fn Intake.new(schema: Schema, replica: Replica) -> Intake {
   claim result.last_read == 0
+  claim every _, finished in replica.ahead { result.protects(schema, finished) }
 
   var intake = Intake { last_inherited: replica.highest_finished() }
-  for seq in replica.ahead.keys().sorted() {
-    for resource, access in footprint(schema, replica.ahead[seq]) {
-      intake.last_user[resource] = seq
-      if access is :changes { intake.last_changer[resource] = seq }
+  for seq, finished in replica.ahead {
+    invariant every done, transaction in replica.ahead {
+      _rest.has(done) or intake.protects(schema, transaction)
     }
+
+    intake.inherit(seq, footprint(schema, finished))
   }
 
   intake
 }
+
+fn Intake.inherit(edit self, seq: Seq, touched: Footprint) {
+  claim every resource: Resource {
+    was = (old @last_user).get(resource) else 0
+    (@last_user.get(resource) else 0) == if touched.has(resource) { max(was, seq) } else { was }
+  }
+
+  claim every resource: Resource {
+    was = (old @last_changer).get(resource) else 0
+    (@last_changer.get(resource) else 0)
+      == if touched.get(resource) == :changes { max(was, seq) } else { was }
+  }
+
+  for resource, access in touched {
+    raise(edit @last_user.get_or_insert(resource, seq), seq)
+    if access is :changes { raise(edit @last_changer.get_or_insert(resource, seq), seq) }
+  }
+}
+
+fn raise(edit last: Seq, seq: Seq) { last = max(last, seq) }
 
 // Takes the log's next transaction, and returns its footprint if it has yet to be applied.
 pub fn Intake.accept(
@@ -46,6 +81,16 @@ pub fn Intake.accept(
 ) -> Footprint? {
   claim if succeeds { (result is none) == replica.has_finished(transaction.seq) }
   claim if succeeds and result is some(touched) { is_footprint(touched, schema, transaction) }
+
+  // Nothing that an earlier run finished should have waited for this transaction.
+  claim every finished: Transaction {
+    if succeeds
+        and result is not none
+        and @protects(schema, finished)
+        and finished.seq > transaction.seq {
+      are_independent(schema, transaction, finished)
+    }
+  }
 
   // No transaction is passed over, unless readers already see it.
   claim if succeeds {
@@ -80,11 +125,21 @@ pub fn Intake.accept(
 // What finished past a gap didn't depend on the gap, as the earlier run's log had it. If this log
 // has something else there, that may no longer be so.
 fn Intake.check_gap(self, seq: Seq, take touched: Footprint) -> Footprint {
+  claim if succeeds { identical(result, touched) }
+  claim if succeeds and seq <= @last_inherited {
+    every resource, access in touched { (@rival(resource, access) else 0) <= seq }
+  }
+
   if seq > @last_inherited { return touched }
   for resource, access in touched {
-    rival = if access is :changes { @last_user.get(resource) } else { @last_changer.get(resource) }
-    if rival is some(ahead) and ahead > seq { fail Mismatch.conflicts_with_ahead(seq, ahead) }
+    if @rival(resource, access) is some(ahead) and ahead > seq {
+      fail Mismatch.conflicts_with_ahead(seq, ahead)
+    }
   }
 
   touched
+}
+
+fn Intake.rival(self, resource: Resource, access: Access) -> Seq? {
+  if access is :changes { @last_user.get(resource) } else { @last_changer.get(resource) }
 }

@@ -1,6 +1,6 @@
 // One run of `apply`: reads a log as the engine needs it, and saves transactions as they finish.
 import io
-import ./engine { Engine, Rejection, Window }
+import ./engine { Engine, Rejection, Window, idle_engine_has_caught_up }
 import ./intake { Mismatch }
 import ./schema { Schema }
 import ./script { Script }
@@ -28,6 +28,14 @@ pub data Outcome { engine: Engine, totals: Totals, stop: Stop? }
 
 // A log that contradicts the replica fails with a Mismatch before any of it is applied.
 pub fn apply(folder: Path, log_path: Path, settings: Settings, notify: fn(Event)) -> Outcome {
+  // The clock doesn't move on while a worker is idle and a transaction could start.
+  claim before Engine.finish_next(running, _) {
+    running.workers.next_end() == running.workers.now or running.is_fully_busy()
+  }
+
+  claim if succeeds and result.stop is not some(:killed(_)) { result.engine.has_caught_up() }
+  claim if succeeds and result.stop is none { result.engine.rejection is none }
+
   var log = Feed { reader: io.reader(log_path) }
   var (writer, contents) = store.open(folder)
   var engine = Engine(contents, Workers(settings.workers, settings.script), settings.window)
@@ -43,6 +51,8 @@ pub fn apply(folder: Path, log_path: Path, settings: Settings, notify: fn(Event)
     }
 
     while engine.workers.next_end() == end {
+      invariant engine.workers.now == end or engine.is_fully_busy()
+
       job = engine.finish_next(transaction => writer.record(transaction))
       totals.add(job)
       if writer.unsaved_count >= settings.batch { writer.save(engine.contents) }
@@ -50,6 +60,7 @@ pub fn apply(folder: Path, log_path: Path, settings: Settings, notify: fn(Event)
     }
   }
 
+  proof idle_engine_has_caught_up(engine)
   writer.close(engine.contents)
   stop = if engine.rejection is some(rejection) { some(Stop.rejected(rejection)) } else { log.stop }
   Outcome { engine, totals, stop }
@@ -71,6 +82,8 @@ unique type Feed {
 
 // Gives the engine all that it wants, and returns how many of those it had applied already.
 fn Feed.feed(edit self, edit engine: Engine) -> Int {
+  claim if succeeds { @has_ended or not engine.wants_more() }
+
   var skipped = 0
   while not @has_ended and engine.wants_more() {
     transaction = @next(engine.contents.schema) else {

@@ -127,7 +127,17 @@ pub type Engine {
     @scheduler.running.has(rejected.seq) and not @running.has(rejected.seq)
   }
 
-spec fn Engine.timeline(self) -> Timeline { @contents.replica.timeline() }
+  // Readers see the rows that this run began with, and then each transaction up to their position.
+  claim every seq, _ in @admitted { seq > @inherited.position and not @inherited.ahead.has(seq) }
+  claim every seq, _ in @inherited.ahead { @has_finished(seq) }
+  claim @timeline().is_part_of(@source())
+
+// All that this run knows of the source's history.
+spec fn Engine.source(self) -> Timeline {
+  Timeline { ..@inherited, ahead: @inherited.ahead.union(@admitted) }
+}
+
+pub spec fn Engine.timeline(self) -> Timeline { @contents.replica.timeline() }
 
 pub spec fn Engine.began_sound(self) -> Bool { is_sound(@contents.schema, @inherited) }
 
@@ -205,6 +215,12 @@ pub fn Engine.admit(edit self, take transaction: Transaction) -> Bool {
   touched = @intake.accept(@contents.schema, @contents.replica, transaction) else return false
   @scheduler.add(transaction.seq, touched)
   @admitted = proof_only(@admitted.with_entry(transaction.seq, transaction))
+  proof timelines.same_steps_give_same_rows(
+    (old self).source(),
+    @source(),
+    @inherited.position,
+    @contents.replica.position,
+  )
   @waiting[transaction.seq] = transaction
   true
 }
@@ -223,12 +239,7 @@ pub fn Engine.start_next(edit self) -> Job? {
     identical(@started, old @started)
   }
 
-  // No worker is left idle while a transaction in the window could start.
-  claim if result is none and @workers.jobs().size < @workers.count {
-    every seq: Seq {
-      if @is_in_window(seq) and @may_start(seq) { @started.has(seq) }
-    }
-  }
+  claim if result is none { @is_fully_busy() }
 
   while @workers.has_idle() {
     invariant identical(@started, old @started)
@@ -257,6 +268,13 @@ pub fn Engine.start_next(edit self) -> Job? {
   none
 }
 
+// Whether no worker is idle while a transaction in the window could start.
+pub spec fn Engine.is_fully_busy(self) -> Bool {
+  @workers.jobs().size >= @workers.count or every seq: Seq {
+    if @is_in_window(seq) and @may_start(seq) { @started.has(seq) }
+  }
+}
+
 spec fn Engine.is_in_window(self, seq: Seq) -> Bool {
   seq <= @contents.replica.position + @window
     and if @rejection is some(rejected) { seq < rejected.seq }
@@ -274,16 +292,58 @@ pub fn Engine.finish_next(edit self, record: fn(Transaction)) -> Job {
     @has_finished(seq) == ((old self).has_finished(seq) or seq == result.seq)
   }
 
+  claim @workers.now == (old @workers).next_end()
+
   spec before = self
   job = @workers.finish_next()
   Checked { transaction, change } = @running.swap_remove(job.seq) else panic("a job is running")
   record(transaction)
   @counts.add(change)
   @contents.replica.finish(transaction)
+  proof timelines.finishing_keeps_part(
+    before.timeline(),
+    before.admitted[job.seq],
+    @contents.replica.timeline(),
+    before.source(),
+  )
   proof finishing_is_safe(before, job.seq, @contents.replica.timeline(), @counts)
   touched = @scheduler.finish(job.seq)
   @chains.add(job.seq, job.ticks(), touched)
   job
+}
+
+// Whether readers see all that was read of the log, or else all up to a transaction that really
+// doesn't fit what they see.
+pub spec fn Engine.has_caught_up(self) -> Bool {
+  rejected = @rejection else return @contents.replica.position >= @intake.last_read
+  @contents.replica.position == rejected.seq - 1
+    and @admitted.has(rejected.seq)
+    and if @began_sound() {
+      not fits(@contents.schema, @timeline().rows, @admitted[rejected.seq])
+    }
+}
+
+// The engine never stalls.
+pub proof fn idle_engine_has_caught_up(engine: Engine) {
+  require engine.is_fully_busy() and engine.workers.jobs().is_empty()
+
+  claim engine.has_caught_up()
+
+  prove every seq, _ in engine.running { engine.workers.jobs().count_of(engine.started[seq]) == 1 }
+
+  next = engine.contents.replica.position + 1
+  if next <= engine.intake.last_read {
+    prove engine.may_start(next)
+    prove engine.rejection?.seq == next
+    if engine.began_sound() {
+      integrity.fits_in_its_place(
+        engine.contents.schema,
+        engine.timeline(),
+        engine.admitted[next],
+        Int.max_value(),
+      )
+    }
+  }
 }
 
 // Whether this run has finished these transactions, and each depends on the one before it.

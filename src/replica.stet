@@ -2,7 +2,9 @@
 //
 // A transaction can finish in any order, but its writes reach the readers' rows only once all
 // earlier ones have finished. Until then, only workers see them.
+import ./integrity { is_sound }
 import ./rows { Row, RowId }
+import ./schema { Schema }
 import ./timelines { Timeline }
 import ./transactions { Seq, Transaction }
 
@@ -59,7 +61,11 @@ spec fn row_after(base: Map<RowId, Row>, history: [Transaction], id: RowId) -> R
   row_after(base, history[..history.size - 1], id)
 }
 
-pub fn Replica.new() -> Replica { Replica {} }
+pub fn Replica.new() -> Replica {
+  claim every schema: Schema { is_sound(schema, result.timeline()) }
+
+  Replica {}
+}
 
 // Starts from a snapshot that was taken when `latest` was the last transaction that readers saw.
 pub fn Replica.from_snapshot(take rows: Map<RowId, Row>, take latest: Transaction?) -> Replica {
@@ -185,6 +191,9 @@ pub fn Replica.rewind(edit self) {
   // Readers notice nothing, and whatever they haven't seen can be applied afresh.
   claim @position == old @position and identical(@rows, old @rows)
   claim every seq: Seq { @has_finished(seq) == (seq <= @position) }
+  claim every schema: Schema {
+    if is_sound(schema, (old self).timeline()) { is_sound(schema, @timeline()) }
+  }
 
   @ahead.clear()
   @newest_writer.clear()

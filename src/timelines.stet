@@ -92,3 +92,48 @@ pub proof fn advancing_keeps_rows(timeline: Timeline, later: Timeline, last: Int
 
   if last > later.position { advancing_keeps_rows(timeline, later, last - 1) }
 }
+
+// Whether the rows are the source's at this position, with no gap before it, and all that has
+// finished past it is the source's too.
+pub spec fn Timeline.is_part_of(self, source: Timeline) -> Bool {
+  @position >= source.position
+    and (every id: RowId { @rows.get(id) == source.rows_at(@position).get(id) })
+    and (every seq: Seq {
+      if source.position < seq <= @position { source.ahead.has(seq) }
+    })
+    and every seq, transaction in @ahead { identical(source.ahead.get(seq), some(transaction)) }
+}
+
+pub proof fn same_steps_give_same_rows(a: Timeline, b: Timeline, from: Int, to: Int) {
+  require max(a.position, b.position) <= from <= to
+  require every id: RowId { a.rows_at(from).get(id) == b.rows_at(from).get(id) }
+  require every seq: Seq {
+    if from < seq <= to { identical(a.ahead.get(seq), b.ahead.get(seq)) }
+  }
+
+  decreases to - from
+
+  claim every id: RowId { a.rows_at(to).get(id) == b.rows_at(to).get(id) }
+
+  if from < to { same_steps_give_same_rows(a, b, from, to - 1) }
+}
+
+pub proof fn finishing_keeps_part(
+  timeline: Timeline,
+  transaction: Transaction,
+  later: Timeline,
+  source: Timeline,
+) {
+  require timeline.is_part_of(source)
+    and identical(source.ahead.get(transaction.seq), some(transaction))
+  require timeline.with_finished(transaction).advances_to(later)
+
+  claim later.is_part_of(source)
+
+  same_steps_give_same_rows(
+    timeline.with_finished(transaction),
+    source,
+    timeline.position,
+    later.position,
+  )
+}

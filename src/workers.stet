@@ -54,7 +54,8 @@ pub fn Workers.next_end(self) -> Int? { @busy.peek()?.end }
 
 // Moves the clock on to the end of the next job, and returns that job.
 pub fn Workers.finish_next(edit self) -> Job {
-  claim is_permutation(@jobs() + [result], (old self).jobs()) and @now == result.end
+  claim is_permutation(@jobs() + [result], (old self).jobs())
+  claim @now == result.end and @now == (old self).next_end()
 
   job = @busy.pop(ends_before) else panic("a worker is busy")
   @now = job.end

@@ -8,6 +8,7 @@ import bytes { Bytes }
 import file_changes
 import io
 import ./frames
+import ./records { Records }
 import ./replica { Replica }
 import ./rows { Row, RowId }
 import ./schema { Schema }
@@ -143,7 +144,7 @@ fn read_file(folder: Path) -> Found {
     fail Refusal.no_replica
   }
 
-  var records = Records { reader }
+  var records = Records(reader)
   header = records.next<Header>() else fail records.damaged()
   saved_schema = schema.parse(header.schema) catch _ { fail records.damaged() }
   var rows = Map<RowId, Row>()
@@ -161,17 +162,3 @@ fn read_file(folder: Path) -> Found {
 
   Found { contents: Contents { schema: saved_schema, replica }, tail_if_only_snapshot }
 }
-
-// The records in a file's frames. A frame holds one or more.
-unique type Records { reader: frames.Reader, payload: List<u8> = [], at: Int = 0 }
-
-fn Records.next<T: Bytes<bytes.Anywhere> + Owned>(edit self) -> T? {
-  if @at == @payload.size {
-    @payload = try @reader.next()
-    @at = 0
-  }
-
-  bytes.try_decode_at<T>(@payload, edit @at) else fail @damaged()
-}
-
-fn Records.damaged(self) -> frames.Damaged { frames.Damaged { offset: @reader.tail.offset } }

@@ -8,11 +8,12 @@ import bytes { Bytes }
 import file_changes
 import io
 import ./frames
-import ./records { Records }
+import ./records { Packed, Records }
 import ./replica { Replica }
 import ./rows { Row, RowId }
 import ./schema { Schema }
-import ./transactions { Transaction }
+import ./timelines { Timeline }
+import ./transactions { Seq, Transaction }
 
 const snapshot_frame_size = 1 << 18
 
@@ -29,6 +30,46 @@ pub data Contents { schema: Schema, replica: Replica }
 
 pub type Refusal = no_replica | already_exists | busy
 
+// For proofs: a replica's file, and the values that were written to it.
+spec data SavedFile {
+  packed: Packed,
+  header: Header,
+  rows: Map<RowId, Row>,
+  journal: List<Transaction>,
+}
+
+spec fn SavedFile.is_intact(self) -> Bool {
+  written = @packed.records
+  @packed.is_intact()
+    and @header.row_count == @rows.size
+    and written.size == 1 + @rows.size + @journal.size
+    and bytes.spells(written[0], @header)
+    and (every index, entry in @rows.entry_list() {
+      bytes.spells(written[1 + index], SavedRow { id: entry.key, row: entry.value })
+    })
+    and every index, transaction in @journal {
+      bytes.spells(written[1 + @rows.size + index], Finished { transaction })
+    }
+}
+
+spec fn SavedFile.snapshot(self) -> Timeline { @header.timeline(@rows) }
+
+spec fn Header.timeline(self, rows: Map<RowId, Row>) -> Timeline {
+  seen = Timeline {
+    position: @latest?.seq else 0,
+    rows: SpecMap.of(rows),
+    ahead: SpecMap<Seq, Transaction>(),
+  }
+
+  seen.with_all(@ahead)
+}
+
+// Whether the snapshot and the journal add up to these contents.
+spec fn SavedFile.stores(self, contents: Contents) -> Bool {
+  @header.schema == contents.schema.source
+    and @snapshot().with_all(@journal).advances_to(contents.replica.timeline())
+}
+
 fn file_in(folder: Path) -> Path { "{folder}/replica" }
 
 pub fn create(folder: Path, schema: Schema) {
@@ -39,7 +80,18 @@ pub fn create(folder: Path, schema: Schema) {
 }
 
 // Reads the replica without changing it. An apply may be running meanwhile.
-pub fn load(folder: Path) -> Contents { read_file(folder).contents }
+pub fn load(folder: Path) -> Contents {
+  claim never uses files except [files.read]
+  claim every file: SavedFile {
+    if succeeds
+        and io.holds(file_in(folder).display(), file.packed.image.bytes)
+        and file.is_intact() {
+      file.stores(result)
+    }
+  }
+
+  read_file(folder).contents
+}
 
 // The one run that may change a replica.
 pub unique type Writer {
@@ -140,25 +192,152 @@ fn save_snapshot(folder: Path, schema: Schema, replica: Replica) -> frames.Tail 
 data Found { contents: Contents, tail_if_only_snapshot: frames.Tail? }
 
 fn read_file(folder: Path) -> Found {
+  claim every file: SavedFile {
+    if succeeds
+        and io.holds(file_in(folder).display(), file.packed.image.bytes)
+        and file.is_intact() {
+      file.stores(result.contents)
+        and if result.tail_if_only_snapshot is some(tail) { tail.is_end_of(file.packed.image) }
+    }
+  }
+
   reader = frames.open(file_in(folder)) catch io.Error { reason: :missing, .. } {
     fail Refusal.no_replica
   }
 
-  var records = Records(reader)
-  header = records.next<Header>() else fail records.damaged()
-  saved_schema = schema.parse(header.schema) catch _ { fail records.damaged() }
+  var input = Records(reader)
+  header = read_header(edit input)
+  saved_schema = schema.parse(header.schema) catch _ { fail input.damaged() }
+  rows = read_rows(edit input, header.row_count)
+  tail_if_only_snapshot = if input.reader.is_at_end() { input.reader.tail } else { none }
+  var replica = restore(header, rows, input.reader.tail.offset)
+  read_journal(edit input, edit replica)
+  Found { contents: Contents { schema: saved_schema, replica }, tail_if_only_snapshot }
+}
+
+// Whether the input is this file, and `count` of its records have been read.
+spec fn SavedFile.is_read_up_to(self, input: Records, count: Int) -> Bool {
+  @is_intact() and input.is_reading(@packed) and input.count.value == count
+}
+
+proof fn copies_are_identical() {
+  claim every a: Finished {
+    every b: Finished {
+      if bytes.is_copy(some(a), b) { identical(a, b) }
+    }
+  }
+
+  claim every a: Header {
+    every b: Header {
+      if bytes.is_copy(some(a), b) { identical(a, b) }
+    }
+  }
+
+  maps_go_by_entries()
+}
+
+fn read_header(edit input: Records) -> Header {
+  claim every file: SavedFile {
+    if succeeds
+        and io.holds(input.reader.file.name, file.packed.image.bytes)
+        and file.is_read_up_to(old input, 0) {
+      identical(result, file.header) and file.is_read_up_to(input, 1)
+    }
+  }
+
+  proof copies_are_identical()
+  input.next<Header>() else fail input.damaged()
+}
+
+fn read_rows(edit input: Records, count: Size) -> Map<RowId, Row> {
+  claim every file: SavedFile {
+    if succeeds
+        and io.holds(input.reader.file.name, file.packed.image.bytes)
+        and file.is_read_up_to(old input, 1)
+        and count == file.rows.size {
+      identical(result.entry_list(), file.rows.entry_list())
+        and file.is_read_up_to(input, 1 + count)
+    }
+  }
+
   var rows = Map<RowId, Row>()
-  for _ in 0..header.row_count {
-    saved = records.next<SavedRow>() else fail records.damaged()
+  for done in 0..count {
+    invariant every file: SavedFile {
+      if io.holds(input.reader.file.name, file.packed.image.bytes)
+          and file.is_read_up_to(old input, 1)
+          and count == file.rows.size {
+        identical(rows.entry_list()[..], file.rows.entry_list()[..done])
+          and file.is_read_up_to(input, 1 + done)
+      }
+    }
+
+    saved = input.next<SavedRow>() else fail input.damaged()
     rows.put(saved.id, saved.row)
   }
 
-  tail_if_only_snapshot = if records.reader.is_at_end() { records.reader.tail } else { none }
-  var replica = Replica.from_snapshot(rows, header.latest), ahead = header.ahead
-  while (ahead.pop() else records.next<Finished>()?.transaction) is some(transaction) {
-    if replica.has_finished(transaction.seq) { fail records.damaged() }
-    replica.finish(transaction)
+  rows
+}
+
+fn restore(take header: Header, take rows: Map<RowId, Row>, offset: Size) -> Replica {
+  claim if succeeds { header.timeline(rows).advances_to(result.timeline()) }
+
+  var replica = Replica.from_snapshot(rows, header.latest)
+  spec seen = replica.timeline()
+  for index, transaction in take header.ahead {
+    invariant seen.with_all((old header).ahead[..index]).advances_to(replica.timeline())
+
+    replay(edit replica, transaction, offset)
   }
 
-  Found { contents: Contents { schema: saved_schema, replica }, tail_if_only_snapshot }
+  replica
+}
+
+fn read_journal(edit input: Records, edit replica: Replica) {
+  claim every file: SavedFile {
+    if succeeds
+        and io.holds(input.reader.file.name, file.packed.image.bytes)
+        and file.is_read_up_to(old input, 1 + file.rows.size)
+        and file.snapshot().advances_to((old replica).timeline()) {
+      file.snapshot().with_all(file.journal).advances_to(replica.timeline())
+    }
+  }
+
+  proof copies_are_identical()
+  spec var done = 0
+  loop {
+    invariant every file: SavedFile {
+      if io.holds(input.reader.file.name, file.packed.image.bytes)
+          and file.is_read_up_to(old input, 1 + file.rows.size)
+          and file.snapshot().advances_to((old replica).timeline()) {
+        0 <= done <= file.journal.size
+          and file.is_read_up_to(input, 1 + file.rows.size + done)
+          and file.snapshot().with_all(file.journal[..done]).advances_to(replica.timeline())
+      }
+    }
+
+    finished = input.next<Finished>() else return
+    replay(edit replica, finished.transaction, input.reader.tail.offset)
+    spec done += 1
+  }
+}
+
+// A file that has the same transaction twice is damaged.
+fn replay(edit replica: Replica, take transaction: Transaction, offset: Size) {
+  claim every earlier: Timeline {
+    if succeeds and earlier.advances_to((old replica).timeline()) {
+      earlier.with_finished(transaction).advances_to(replica.timeline())
+    }
+  } by {
+    if succeeds {
+      timelines.finishing_after_advancing(
+        earlier,
+        (old replica).timeline(),
+        transaction,
+        replica.timeline(),
+      )
+    }
+  }
+
+  if replica.has_finished(transaction.seq) { fail frames.Damaged { offset } }
+  replica.finish(transaction)
 }

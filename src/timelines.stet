@@ -57,6 +57,13 @@ pub spec fn Timeline.with_finished(self, transaction: Transaction) -> Timeline {
   Timeline { ..self, ahead: @ahead.with_entry(transaction.seq, transaction) }
 }
 
+pub spec fn Timeline.with_all(self, finished: [Transaction]) -> Timeline {
+  claim result.position == @position and identical(result.rows, @rows)
+
+  last = finished.last() else return self
+  @with_all(finished[..finished.size - 1]).with_finished(last)
+}
+
 // Whether `later` is this timeline, with nothing changed but that its position may have moved on.
 pub spec fn Timeline.advances_to(self, later: Timeline) -> Bool {
   @position <= later.position and later.rows == @rows_at(later.position) and every seq: Seq {
@@ -136,4 +143,37 @@ pub proof fn finishing_keeps_part(
     timeline.position,
     later.position,
   )
+}
+
+pub proof fn advancing_twice(a: Timeline, b: Timeline, c: Timeline) {
+  require a.advances_to(b) and b.advances_to(c)
+
+  claim a.advances_to(c)
+
+  advancing_keeps_rows(a, b, c.position)
+}
+
+pub proof fn advancing_with_finished(a: Timeline, b: Timeline, transaction: Transaction) {
+  require a.advances_to(b) and transaction.seq > b.position
+
+  claim a.with_finished(transaction).advances_to(b.with_finished(transaction))
+
+  same_steps_give_same_rows(a, a.with_finished(transaction), a.position, b.position)
+}
+
+// It makes no difference how far the position had moved when a transaction finished.
+pub proof fn finishing_after_advancing(
+  a: Timeline,
+  b: Timeline,
+  transaction: Transaction,
+  c: Timeline,
+) {
+  require b.with_finished(transaction).advances_to(c) and transaction.seq > b.position
+
+  claim if a.advances_to(b) { a.with_finished(transaction).advances_to(c) }
+
+  if a.advances_to(b) {
+    advancing_with_finished(a, b, transaction)
+    advancing_twice(a.with_finished(transaction), b.with_finished(transaction), c)
+  }
 }

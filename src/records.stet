@@ -1,4 +1,4 @@
-// Reads the records in a file's frames. A frame holds one or more.
+// Reads and writes the records in a file's frames. A frame holds one or more.
 import bytes { Bytes }
 import io
 import ./frames { Image }
@@ -20,7 +20,7 @@ pub spec fn Packed.is_intact(self) -> Bool {
 }
 
 // Whether the rest of one payload, and then these payloads, are made of exactly these records.
-pub spec fn carries(rest: [u8], payloads: [List<u8>], records: [List<u8>]) -> Bool {
+spec fn carries(rest: [u8], payloads: [List<u8>], records: [List<u8>]) -> Bool {
   decreases records.size
 
   first = records.first() else return rest.is_empty() and payloads.is_empty()
@@ -71,6 +71,51 @@ pub fn Records.next<T: Bytes<bytes.Anywhere> + Owned>(edit self) -> T? {
 
 pub fn Records.damaged(self) -> frames.Damaged { frames.Damaged { offset: @reader.tail.offset } }
 
+// Records that are waiting to be written, as one frame.
+pub type Batch {
+  pub readonly payload: List<u8> = [],
+  pub readonly records: ProofOnly<List<List<u8>>> = proof_only([]),
+}
+  claim is_batch(@payload, @records)
+
+pub fn Batch.new() -> Batch { Batch {} }
+
+pub fn Batch.add<T: Bytes<bytes.Anywhere>>(edit self, value: T) {
+  claim @records == old @records + [bytes.written(value)] and bytes.fits(value)
+
+  proof batch_grows(@payload, @records, bytes.written(value))
+  bytes.encode_to(value, edit @payload)
+  @records = proof_only(@records + [bytes.written(value)])
+}
+
+pub fn Batch.clear(edit self) {
+  @payload.clear()
+  @records = proof_only([])
+}
+
+// Returns the bytes to write at the tail, and moves that past them.
+pub fn Batch.frame(self, edit tail: frames.Tail) -> List<u8> {
+  proved require not @records.is_empty()
+
+  claim every file: Packed {
+    if file.ends_at(old tail) { file.with_frame(result, self).ends_at(tail) }
+  } by {
+    if file.is_intact() {
+      batch_is_added(file.image.payloads, file.records, @payload, @records)
+    }
+  }
+
+  tail.frame(@payload)
+}
+
+pub spec fn Packed.ends_at(self, tail: frames.Tail) -> Bool {
+  @is_intact() and tail.is_end_of(@image)
+}
+
+pub spec fn Packed.with_frame(self, frame: [u8], batch: Batch) -> Packed {
+  Packed { image: @image.with_frame(frame, batch.payload), records: @records + batch.records }
+}
+
 proof fn carries_both(
   rest: [u8],
   payloads: [List<u8>],
@@ -101,9 +146,9 @@ proof fn carries_both(
 }
 
 // Whether these bytes are these records, one after another.
-pub spec fn is_batch(batch: [u8], records: [List<u8>]) -> Bool { carries(batch, [], records) }
+spec fn is_batch(batch: [u8], records: [List<u8>]) -> Bool { carries(batch, [], records) }
 
-pub proof fn batch_grows(batch: [u8], records: [List<u8>], record: [u8]) {
+proof fn batch_grows(batch: [u8], records: [List<u8>], record: [u8]) {
   require is_batch(batch, records) and not record.is_empty()
   decreases records.size
 
@@ -116,12 +161,7 @@ pub proof fn batch_grows(batch: [u8], records: [List<u8>], record: [u8]) {
   }
 }
 
-pub proof fn batch_is_added(
-  payloads: [List<u8>],
-  records: [List<u8>],
-  batch: [u8],
-  added: [List<u8>],
-) {
+proof fn batch_is_added(payloads: [List<u8>], records: [List<u8>], batch: [u8], added: [List<u8>]) {
   require carries([], payloads, records) and is_batch(batch, added) and not added.is_empty()
 
   claim carries([], payloads + [batch], records + added)

@@ -8,7 +8,7 @@ import bytes { Bytes }
 import file_changes
 import io
 import ./frames
-import ./records { Packed, Records }
+import ./records { Batch, Packed, Records }
 import ./replica { Replica }
 import ./rows { Row, RowId }
 import ./schema { Schema }
@@ -43,13 +43,16 @@ spec fn SavedFile.is_intact(self) -> Bool {
   @packed.is_intact()
     and @header.row_count == @rows.size
     and written.size == 1 + @rows.size + @journal.size
-    and bytes.spells(written[0], @header)
-    and (every index, entry in @rows.entry_list() {
-      bytes.spells(written[1 + index], SavedRow { id: entry.key, row: entry.value })
-    })
+    and begins_with(written, @header, @rows.entry_list())
     and every index, transaction in @journal {
       bytes.spells(written[1 + @rows.size + index], Finished { transaction })
     }
+}
+
+spec fn begins_with(written: [List<u8>], header: Header, rows: [MapEntry<RowId, Row>]) -> Bool {
+  written.size > rows.size and bytes.spells(written[0], header) and every index, entry in rows {
+    bytes.spells(written[1 + index], SavedRow { id: entry.key, row: entry.value })
+  }
 }
 
 spec fn SavedFile.snapshot(self) -> Timeline { @header.timeline(@rows) }
@@ -76,7 +79,7 @@ pub fn create(folder: Path, schema: Schema) {
   io.make_folders(folder)
   _lock = lock(folder)
   if io.exists(file_in(folder)) { fail Refusal.already_exists }
-  _ = save_snapshot(folder, schema, Replica())
+  _ = save_snapshot(folder, Contents { schema, replica: Replica() })
 }
 
 // Reads the replica without changing it. An apply may be running meanwhile.
@@ -111,8 +114,7 @@ pub fn open(folder: Path) -> (Writer, Contents) {
 
   // A journal that another run left may be torn, or may read back although its sync failed. So
   // nothing is built on it until it has been copied into a new snapshot.
-  tail = found.tail_if_only_snapshot
-    else save_snapshot(folder, found.contents.schema, found.contents.replica)
+  tail = found.tail_if_only_snapshot else save_snapshot(folder, found.contents).tail
   file = io.open_to_write(file_in(folder))
   (Writer { folder, _lock: held, file, snapshot_size: tail.offset, tail }, found.contents)
 }
@@ -137,14 +139,12 @@ pub fn Writer.save(edit self, contents: Contents) {
 
 // Saves like `save`, and leaves no journal, so that any later damage to the file is noticed.
 pub fn Writer.close(take self, contents: Contents) {
-  if @unsaved_count > 0 or @tail.offset > @snapshot_size {
-    _ = save_snapshot(@folder, contents.schema, contents.replica)
-  }
+  if @unsaved_count > 0 or @tail.offset > @snapshot_size { _ = save_snapshot(@folder, contents) }
 }
 
 // Replaces the file with a snapshot of these contents.
 pub fn Writer.replace(edit self, contents: Contents) {
-  @tail = save_snapshot(@folder, contents.schema, contents.replica)
+  @tail = save_snapshot(@folder, contents).tail
   @snapshot_size = @tail.offset
   @file = io.open_to_write(file_in(@folder), create: false)
   @clear_batch()
@@ -163,30 +163,80 @@ fn lock(folder: Path) -> io.Lock {
   }
 }
 
-fn save_snapshot(folder: Path, schema: Schema, replica: Replica) -> frames.Tail {
-  var (tail, start) = frames.new_file()
-  io.save_with(file_in(folder), add => {
-    add(start)
-    var payload = bytes.encode(Header {
-      schema: schema.source,
-      latest: replica.latest,
-      ahead: replica.ahead.values(),
-      row_count: replica.rows.size,
-    })
+// The end of a new file, and what was written to it.
+data Snapshot { tail: frames.Tail, file: ProofOnly<SavedFile> }
 
-    for id, row in replica.rows {
-      if payload.size >= snapshot_frame_size {
-        add(tail.frame(payload))
-        payload.clear()
-      }
+spec fn Snapshot.is_of(self, contents: Contents) -> Bool {
+  @file.is_intact() and @file.stores(contents) and @file.packed.ends_at(@tail)
+}
 
-      bytes.encode_to(SavedRow { id, row }, edit payload)
-    }
+fn save_snapshot(folder: Path, contents: Contents) -> Snapshot {
+  claim if succeeds { result.is_of(contents) and io.save_with returned _ }
 
-    add(tail.frame(payload))
-  })
+  var written: Snapshot? = none
+  io.save_with(file_in(folder), add => { written = write_snapshot(contents, add) })
+  written else panic("a save that succeeds has filled its file")
+}
 
-  tail
+fn write_snapshot(contents: Contents, add: fn([u8]) fails io.Error) -> Snapshot {
+  claim if succeeds { result.is_of(contents) }
+
+  replica = contents.replica
+  header = Header {
+    schema: contents.schema.source,
+    latest: replica.latest,
+    ahead: replica.ahead.values(),
+    row_count: replica.rows.size,
+  }
+
+  var output = Output(add)
+  output.batch.add(header)
+  for index in 0..replica.rows.size {
+    invariant not output.batch.records.is_empty() and output.records().size == 1 + index
+    invariant begins_with(output.records(), header, replica.rows.entry_list()[..index])
+
+    if output.batch.payload.size >= snapshot_frame_size { output.flush(add) }
+    output.batch.add(SavedRow { id: replica.rows.key_at(index), row: replica.rows.value_at(index) })
+  }
+
+  output.flush(add)
+  proof header_has_all_ahead(header, replica)
+  Snapshot {
+    tail: output.tail,
+    file: proof_only(SavedFile { packed: output.written, header, rows: replica.rows, journal: [] }),
+  }
+}
+
+proof fn header_has_all_ahead(header: Header, replica: Replica) {
+  require identical(header.latest, replica.latest)
+    and identical(header.ahead[..], replica.ahead.entry_list().map(entry => entry.value))
+
+  claim header.timeline(replica.rows).advances_to(replica.timeline())
+}
+
+// A new file. Each piece of it is passed to `add`, and `written` is all of those so far.
+type Output { tail: frames.Tail, batch: Batch = Batch(), written: ProofOnly<Packed> }
+  claim @written.ends_at(@tail)
+
+spec fn Output.records(self) -> [List<u8>] { @written.records + @batch.records }
+
+fn Output.new(add: fn([u8]) fails io.Error) -> Output {
+  claim if succeeds { result.records().is_empty() }
+
+  (tail, start) = frames.new_file()
+  add(start)
+  Output { tail, written: proof_only(Packed { image: frames.Image { bytes: start }, records: [] }) }
+}
+
+fn Output.flush(edit self, add: fn([u8]) fails io.Error) {
+  proved require not @batch.records.is_empty()
+
+  claim @written.records == (old self).records() and @batch.records.is_empty()
+
+  frame = @batch.frame(edit @tail)
+  @written = proof_only(@written.with_frame(frame, @batch))
+  @batch.clear()
+  add(frame)
 }
 
 data Found { contents: Contents, tail_if_only_snapshot: frames.Tail? }

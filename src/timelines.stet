@@ -59,6 +59,11 @@ pub spec fn Timeline.with_finished(self, transaction: Transaction) -> Timeline {
 
 pub spec fn Timeline.with_all(self, finished: [Transaction]) -> Timeline {
   claim result.position == @position and identical(result.rows, @rows)
+  claim every transaction in finished { result.ahead.has(transaction.seq) }
+  claim every seq, found in result.ahead {
+    identical(@ahead.get(seq), some(found))
+      or any transaction in finished { transaction.seq == seq and identical(transaction, found) }
+  }
 
   last = finished.last() else return self
   @with_all(finished[..finished.size - 1]).with_finished(last)

@@ -5,6 +5,7 @@ import ./intake { Mismatch }
 import ./schema { Schema }
 import ./script { Script }
 import ./store
+import ./timelines
 import ./transactions
 import ./workers { Job, WorkerCount, Workers }
 
@@ -29,7 +30,7 @@ pub data Outcome { engine: Engine, totals: Totals, stop: Stop? }
 // A log that contradicts the replica fails with a Mismatch before any of it is applied.
 pub fn apply(folder: Path, log_path: Path, settings: Settings, notify: fn(Event)) -> Outcome {
   // The clock doesn't move on while a worker is idle and a transaction could start.
-  claim before Engine.finish_next(running, _) {
+  claim before Engine.finish_next(running) {
     running.workers.next_end() == running.workers.now or running.is_fully_busy()
   }
 
@@ -42,6 +43,8 @@ pub fn apply(folder: Path, log_path: Path, settings: Settings, notify: fn(Event)
   var totals = Totals {}
 
   loop {
+    invariant writer.recorded().advances_to(engine.timeline())
+
     totals.skipped += log.feed(edit engine)
     while engine.start_next() is some(job) { notify(:started(job)) }
     end = engine.workers.next_end() else break
@@ -52,8 +55,9 @@ pub fn apply(folder: Path, log_path: Path, settings: Settings, notify: fn(Event)
 
     while engine.workers.next_end() == end {
       invariant engine.workers.now == end or engine.is_fully_busy()
+      invariant writer.recorded().advances_to(engine.timeline())
 
-      job = engine.finish_next(transaction => writer.record(transaction))
+      job = finish_next(edit engine, edit writer)
       totals.add(job)
       if writer.unsaved_count >= settings.batch { writer.save(engine.contents) }
       notify(:finished(job, engine.contents.replica.position))
@@ -64,6 +68,23 @@ pub fn apply(folder: Path, log_path: Path, settings: Settings, notify: fn(Event)
   writer.close(engine.contents)
   stop = if engine.rejection is some(rejection) { some(Stop.rejected(rejection)) } else { log.stop }
   Outcome { engine, totals, stop }
+}
+
+// Finishes a job, and records its transaction.
+fn finish_next(edit engine: Engine, edit writer: store.Writer) -> Job {
+  proved require writer.recorded().advances_to(engine.timeline())
+
+  claim writer.recorded().advances_to(engine.timeline())
+
+  writer.record(engine.next_to_finish())
+  job = engine.finish_next()
+  proof timelines.finishing_after_advancing(
+    (old writer).recorded(),
+    (old engine).timeline(),
+    engine.admitted[job.seq],
+    engine.timeline(),
+  )
+  job
 }
 
 fn Totals.add(edit self, job: Job) {

@@ -285,8 +285,21 @@ fn Engine.last_to_start(self) -> Int {
   @contents.replica.position.checked_add(@window) else Int.max_value()
 }
 
-// Applies the transaction whose job ends next, after passing it to `record`.
-pub fn Engine.finish_next(edit self, record: fn(Transaction)) -> Job {
+// Returns the transaction that `finish_next` would apply.
+pub fn Engine.next_to_finish(self) -> read Transaction {
+  claim @workers.next_seq() == result.seq and not @has_finished(result.seq)
+  claim identical(@admitted.get(result.seq), some(result))
+
+  seq = @workers.next_seq() else panic("a worker is busy")
+  @running[seq].transaction
+}
+
+// Applies the transaction whose job ends next.
+pub fn Engine.finish_next(edit self) -> Job {
+  claim (old @workers).next_seq() == result.seq
+    and @admitted.get(result.seq) is some(finished)
+    and (old self).timeline().with_finished(finished).advances_to(@timeline())
+
   claim @started.get(result.seq) == result and not (old self).has_finished(result.seq)
   claim every seq: Seq {
     @has_finished(seq) == ((old self).has_finished(seq) or seq == result.seq)
@@ -297,7 +310,6 @@ pub fn Engine.finish_next(edit self, record: fn(Transaction)) -> Job {
   spec before = self
   job = @workers.finish_next()
   Checked { transaction, change } = @running.swap_remove(job.seq) else panic("a job is running")
-  record(transaction)
   @counts.add(change)
   @contents.replica.finish(transaction)
   proof timelines.finishing_keeps_part(

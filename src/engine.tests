@@ -60,7 +60,8 @@ fn run(
     }
 
     if running.is_empty() { break }
-    job = engine.finish_next(transaction => finished.push(transaction.seq))
+    finished.push(engine.next_to_finish().seq)
+    job = engine.finish_next()
     running.retain(other => other != job)
     jobs.push(job)
     expect_prefix(engine.contents.replica, commits, finished)
@@ -112,7 +113,7 @@ test "readers get as far as a transaction that breaks a constraint, and no furth
 
     while engine.start_next() is not none {}
     if engine.workers.next_end() is none { break }
-    _ = engine.finish_next(_ => {})
+    _ = engine.finish_next()
   }
 
   expect engine.rejection?.seq == length + 1

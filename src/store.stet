@@ -57,6 +57,8 @@ spec fn begins_with(written: [List<u8>], header: Header, rows: [MapEntry<RowId, 
 
 spec fn SavedFile.snapshot(self) -> Timeline { @header.timeline(@rows) }
 
+spec fn SavedFile.timeline(self) -> Timeline { @snapshot().with_all(@journal) }
+
 spec fn Header.timeline(self, rows: Map<RowId, Row>) -> Timeline {
   seen = Timeline {
     position: @latest?.seq else 0,
@@ -69,8 +71,7 @@ spec fn Header.timeline(self, rows: Map<RowId, Row>) -> Timeline {
 
 // Whether the snapshot and the journal add up to these contents.
 spec fn SavedFile.stores(self, contents: Contents) -> Bool {
-  @header.schema == contents.schema.source
-    and @snapshot().with_all(@journal).advances_to(contents.replica.timeline())
+  @header.schema == contents.schema.source and @timeline().advances_to(contents.replica.timeline())
 }
 
 fn file_in(folder: Path) -> Path { "{folder}/replica" }
@@ -103,56 +104,174 @@ pub unique type Writer {
   file: io.File,
   tail: frames.Tail,
   snapshot_size: Size,
-  batch: List<u8> = [],
+  batch: Batch = Batch(),
   pub readonly unsaved_count: Size = 0,
+
+  // The replica as it was last loaded or saved, and the transactions that have been recorded since.
+  pub readonly saved: ProofOnly<Timeline>,
+  unsaved: ProofOnly<List<Transaction>> = proof_only([]),
+}
+  claim @unsaved_count == @unsaved.size and @batch.records.size == @unsaved.size
+  claim every index, transaction in @unsaved {
+    @batch.records.get(index) is some(record) and bytes.spells(record, Finished { transaction })
+  }
+  claim every transaction in @unsaved { transaction.seq > @saved.position }
+
+// What the file will hold after the next save.
+pub spec fn Writer.recorded(self) -> Timeline { @saved.with_all(@unsaved) }
+
+// Whether this file has what was last saved, and the writer is at its end.
+spec fn Writer.continues(self, file: SavedFile) -> Bool {
+  file.is_intact() and file.packed.ends_at(@tail) and file.timeline().advances_to(@saved)
 }
 
 pub fn open(folder: Path) -> (Writer, Contents) {
+  claim if succeeds { identical(result.0.recorded(), result.1.replica.timeline()) }
+  claim if succeeds {
+    last read_file returned found and identical(found.contents, result.1)
+  }
+
+  claim every file: SavedFile {
+    if succeeds
+        and io.holds(file_in(folder).display(), file.packed.image.bytes)
+        and file.is_intact() {
+      file.stores(result.1)
+        and (result.0.continues(file)
+          or any save_snapshot returned snapshot { result.0.continues(snapshot.file) })
+    }
+  }
+
   held = lock(folder)
   found = read_file(folder)
   _ = file_changes.remove_temps(folder)
-
-  // A journal that another run left may be torn, or may read back although its sync failed. So
-  // nothing is built on it until it has been copied into a new snapshot.
-  tail = found.tail_if_only_snapshot else save_snapshot(folder, found.contents).tail
+  tail = end_of_snapshot(folder, found)
   file = io.open_to_write(file_in(folder))
-  (Writer { folder, _lock: held, file, snapshot_size: tail.offset, tail }, found.contents)
+  saved: ProofOnly<Timeline> = proof_only(found.contents.replica.timeline())
+  (Writer { folder, _lock: held, file, snapshot_size: tail.offset, tail, saved }, found.contents)
+}
+
+// A journal that another run left may be torn, or may read back although its sync failed. So
+// nothing is built on it until it has been copied into a new snapshot.
+fn end_of_snapshot(folder: Path, found: Found) -> frames.Tail {
+  claim if succeeds {
+    found.tail_if_only_snapshot == result or any save_snapshot returned snapshot {
+      snapshot.is_of(found.contents) and snapshot.tail == result
+    }
+  }
+
+  found.tail_if_only_snapshot else save_snapshot(folder, found.contents).tail
 }
 
 // Notes a transaction that has finished. It isn't in the file until the next save.
 pub fn Writer.record(edit self, transaction: Transaction) {
-  bytes.encode_to(Finished { transaction }, edit @batch)
+  proved require transaction.seq > @saved.position
+
+  claim identical(@recorded(), (old self).recorded().with_finished(transaction))
+
+  @batch.add(Finished { transaction })
+  @unsaved = proof_only(@unsaved + [transaction])
   @unsaved_count += 1
 }
 
-// Makes the recorded transactions durable. `contents` has to include those, and no later ones.
+// Makes the recorded transactions durable.
 pub fn Writer.save(edit self, contents: Contents) {
+  proved require @recorded().advances_to(contents.replica.timeline())
+
+  claim if succeeds {
+    @unsaved_count == 0 and @saved.advances_to(contents.replica.timeline())
+  }
+
   if @unsaved_count == 0 { return }
 
   // Once the journal has outgrown the snapshot, a new snapshot costs less than it took to write.
-  if @tail.offset - @snapshot_size > @snapshot_size { return @replace(contents) }
+  if @tail.offset - @snapshot_size > @snapshot_size {
+    @replace(contents)
+  } else {
+    @append(contents)
+  }
+}
+
+fn Writer.append(edit self, contents: Contents) {
+  proved require @recorded().advances_to(contents.replica.timeline()) and @unsaved_count > 0
+
+  claim if succeeds {
+    @unsaved_count == 0 and identical(@saved, contents.replica.timeline())
+  }
+
+  // Its one write goes at the end of the file, which then stores these contents, and is synced.
+  claim io.File.write_at.calls.size <= 1
+  claim every file: SavedFile {
+    if succeeds and (old self).continues(file) {
+      last io.File.write_at(_, offset, frame) returned _
+        and offset == file.packed.image.bytes.size
+        and @continues((old self).appended_to(file, frame))
+    }
+  } by {
+    if (old self).continues(file) {
+      timelines.finishing_all_after_advancing(
+        file.snapshot(),
+        file.journal,
+        old @saved,
+        old @unsaved,
+        contents.replica.timeline(),
+      )
+    }
+  }
+
+  claim if succeeds {
+    after io.File.write_at returned _ { io.File.sync returned _ }
+  }
+
   offset = @tail.offset
-  @file.write_at(offset, @tail.frame(@batch))
+  @file.write_at(offset, @batch.frame(edit @tail))
   @file.sync()
-  @clear_batch()
+  @mark_saved(contents)
+}
+
+spec fn Writer.appended_to(self, file: SavedFile, frame: [u8]) -> SavedFile {
+  SavedFile {
+    ..file,
+    packed: file.packed.with_frame(frame, @batch),
+    journal: file.journal + @unsaved,
+  }
 }
 
 // Saves like `save`, and leaves no journal, so that any later damage to the file is noticed.
 pub fn Writer.close(take self, contents: Contents) {
+  proved require @recorded().advances_to(contents.replica.timeline())
+
+  claim if succeeds {
+    if last save_snapshot returned snapshot {
+      snapshot.is_of(contents)
+    } else {
+      @saved.advances_to(contents.replica.timeline())
+    }
+  }
+
   if @unsaved_count > 0 or @tail.offset > @snapshot_size { _ = save_snapshot(@folder, contents) }
 }
 
 // Replaces the file with a snapshot of these contents.
 pub fn Writer.replace(edit self, contents: Contents) {
+  claim if succeeds {
+    @unsaved_count == 0 and identical(@saved, contents.replica.timeline())
+  }
+
+  claim if succeeds {
+    last save_snapshot returned snapshot and @continues(snapshot.file)
+  }
+
   @tail = save_snapshot(@folder, contents).tail
   @snapshot_size = @tail.offset
   @file = io.open_to_write(file_in(@folder), create: false)
-  @clear_batch()
+  @mark_saved(contents)
 }
 
-fn Writer.clear_batch(edit self) {
+fn Writer.mark_saved(edit self, contents: Contents) {
   @batch.clear()
   @unsaved_count = 0
+  @unsaved = proof_only([])
+  @saved = proof_only(contents.replica.timeline())
 }
 
 fn lock(folder: Path) -> io.Lock {
@@ -348,7 +467,7 @@ fn read_journal(edit input: Records, edit replica: Replica) {
         and io.holds(input.reader.file.name, file.packed.image.bytes)
         and file.is_read_up_to(old input, 1 + file.rows.size)
         and file.snapshot().advances_to((old replica).timeline()) {
-      file.snapshot().with_all(file.journal).advances_to(replica.timeline())
+      file.timeline().advances_to(replica.timeline())
     }
   }
 

@@ -182,3 +182,33 @@ pub proof fn finishing_after_advancing(
     advancing_twice(a.with_finished(transaction), b.with_finished(transaction), c)
   }
 }
+
+proof fn advancing_with_all(a: Timeline, first: [Transaction], b: Timeline, more: [Transaction]) {
+  require a.with_all(first).advances_to(b)
+    and every transaction in more { transaction.seq > b.position }
+
+  claim a.with_all(first + more).advances_to(b.with_all(more))
+
+  if more.last() is some(last) {
+    earlier = more[..more.size - 1]
+    advancing_with_all(a, first, b, earlier)
+    advancing_with_finished(a.with_all(first + earlier), b.with_all(earlier), last)
+    prove identical((first + more)[..first.size + more.size - 1], first + earlier)
+  }
+}
+
+pub proof fn finishing_all_after_advancing(
+  a: Timeline,
+  first: [Transaction],
+  b: Timeline,
+  more: [Transaction],
+  c: Timeline,
+) {
+  require a.with_all(first).advances_to(b) and b.with_all(more).advances_to(c)
+  require every transaction in more { transaction.seq > b.position }
+
+  claim a.with_all(first + more).advances_to(c)
+
+  advancing_with_all(a, first, b, more)
+  advancing_twice(a.with_all(first + more), b.with_all(more), c)
+}

@@ -52,10 +52,13 @@ pub fn Workers.assign(edit self, seq: Seq, row_count: Size) -> Job {
 // Returns the tick at which the next job ends, or none if all workers are idle.
 pub fn Workers.next_end(self) -> Int? { @busy.peek()?.end }
 
+// Returns the transaction of the job that ends next.
+pub fn Workers.next_seq(self) -> Seq? { @busy.peek()?.seq }
+
 // Moves the clock on to the end of the next job, and returns that job.
 pub fn Workers.finish_next(edit self) -> Job {
   claim is_permutation(@jobs() + [result], (old self).jobs())
-  claim @now == result.end and @now == (old self).next_end()
+  claim @now == result.end and @now == (old self).next_end() and result.seq == (old self).next_seq()
 
   job = @busy.pop(ends_before) else panic("a worker is busy")
   @now = job.end

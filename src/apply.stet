@@ -4,7 +4,7 @@ import ./engine { Engine, Rejection, Window, idle_engine_has_caught_up }
 import ./intake { Mismatch }
 import ./schema { Schema }
 import ./script { Script }
-import ./store
+import ./store { keeps_sound }
 import ./timelines
 import ./transactions
 import ./workers { Job, WorkerCount, Workers }
@@ -31,11 +31,22 @@ pub data Outcome { engine: Engine, totals: Totals, stop: Stop? }
 pub fn apply(folder: Path, log_path: Path, settings: Settings, notify: fn(Event)) -> Outcome {
   // The clock doesn't move on while a worker is idle and a transaction could start.
   claim before Engine.finish_next(running) {
-    running.workers.next_end() == running.workers.now or running.is_fully_busy()
+    running.workers.next_end() == running.workers.now or may_move_clock(running)
   }
 
   claim if succeeds and result.stop is not some(:killed(_)) { result.engine.has_caught_up() }
   claim if succeeds and result.stop is none { result.engine.rejection is none }
+
+  // A run that reports no stop has read its whole log, and any run saves all that it reports.
+  claim if succeeds and result.stop is none { io.Reader.read_line returned none }
+  claim if succeeds {
+    (last store.Writer.close(_, closed) returned _ and identical(closed, result.engine.contents))
+      or (last store.Writer.save(_, saved) returned _ and identical(saved, result.engine.contents))
+  }
+
+  // Whatever the log holds, all that's saved is sound if the replica that was opened was.
+  claim before store.Writer.save(_, saved) { keeps_sound(saved) }
+  claim before store.Writer.close(_, saved) { keeps_sound(saved) }
 
   var log = Feed { reader: io.reader(log_path) }
   var (writer, contents) = store.open(folder)
@@ -44,9 +55,11 @@ pub fn apply(folder: Path, log_path: Path, settings: Settings, notify: fn(Event)
 
   loop {
     invariant writer.recorded().advances_to(engine.timeline())
+    invariant began_with_opened(engine)
+    invariant if log.has_ended { log.has_reason_to_end() }
 
     totals.skipped += log.feed(edit engine)
-    while engine.start_next() is some(job) { notify(:started(job)) }
+    start_all(edit engine, notify)
     end = engine.workers.next_end() else break
     if settings.script.kill_at is some(tick) and tick < end {
       writer.save(engine.contents)
@@ -54,8 +67,9 @@ pub fn apply(folder: Path, log_path: Path, settings: Settings, notify: fn(Event)
     }
 
     while engine.workers.next_end() == end {
-      invariant engine.workers.now == end or engine.is_fully_busy()
+      invariant engine.workers.now == end or may_move_clock(engine)
       invariant writer.recorded().advances_to(engine.timeline())
+      invariant began_with_opened(engine)
 
       job = finish_next(edit engine, edit writer)
       totals.add(job)
@@ -70,11 +84,31 @@ pub fn apply(folder: Path, log_path: Path, settings: Settings, notify: fn(Event)
   Outcome { engine, totals, stop }
 }
 
+// Whether the log has been read as far as the window goes, and all has started that can.
+spec fn may_move_clock(engine: Engine) -> Bool {
+  engine.is_fully_busy()
+    and (not engine.wants_more() or io.Reader.read_line returned none or has_met_bad_line())
+}
+
+spec fn began_with_opened(engine: Engine) -> Bool {
+  any store.open returned opened { opened.1.is_sound() == engine.began_sound() }
+}
+
+fn start_all(edit engine: Engine, notify: fn(Event)) {
+  claim engine.is_fully_busy() and engine.began_sound() == (old engine).began_sound()
+  claim identical(engine.contents, old engine.contents)
+  claim if engine.wants_more() { (old engine).wants_more() }
+
+  while engine.start_next() is some(job) { notify(:started(job)) }
+}
+
 // Finishes a job, and records its transaction.
 fn finish_next(edit engine: Engine, edit writer: store.Writer) -> Job {
   proved require writer.recorded().advances_to(engine.timeline())
 
   claim writer.recorded().advances_to(engine.timeline())
+  claim engine.began_sound() == (old engine).began_sound()
+  claim if engine.began_sound() { engine.contents.is_sound() }
 
   writer.record(engine.next_to_finish())
   job = engine.finish_next()
@@ -101,9 +135,24 @@ unique type Feed {
   stop: Stop? = none,
 }
 
+spec fn Feed.has_reason_to_end(self) -> Bool {
+  io.Reader.read_line returned none or (@stop is not none and has_met_bad_line())
+}
+
+spec fn has_met_bad_line() -> Bool { transactions.parse failed _ or Engine.admit failed _ }
+
 // Gives the engine all that it wants, and returns how many of those it had applied already.
 fn Feed.feed(edit self, edit engine: Engine) -> Int {
   claim if succeeds { @has_ended or not engine.wants_more() }
+  claim if old @has_ended {
+    @stop == old @stop
+  } else if succeeds and @has_ended {
+    @has_reason_to_end()
+  }
+
+  claim before Engine.admit(_, admitted) {
+    last transactions.parse returned parsed and identical(parsed, admitted)
+  }
 
   var skipped = 0
   while not @has_ended and engine.wants_more() {
@@ -126,6 +175,8 @@ fn Feed.feed(edit self, edit engine: Engine) -> Int {
 }
 
 fn Feed.next(edit self, schema: Schema) -> transactions.Transaction? {
+  claim if succeeds and result is none { @has_reason_to_end() }
+
   loop {
     line = try @reader.read_line()
     @line_number += 1

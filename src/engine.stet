@@ -240,6 +240,7 @@ pub fn Engine.start_next(edit self) -> Job? {
   }
 
   claim if result is none { @is_fully_busy() }
+  claim if old @rejection is not none { @rejection is not none }
 
   while @workers.has_idle() {
     invariant identical(@started, old @started)
@@ -270,6 +271,8 @@ pub fn Engine.start_next(edit self) -> Job? {
 
 // Whether no worker is idle while a transaction in the window could start.
 pub spec fn Engine.is_fully_busy(self) -> Bool {
+  opaque
+
   @workers.jobs().size >= @workers.count or every seq: Seq {
     if @is_in_window(seq) and @may_start(seq) { @started.has(seq) }
   }
@@ -327,6 +330,8 @@ pub fn Engine.finish_next(edit self) -> Job {
 // Whether readers see all that was read of the log, or else all up to a transaction that really
 // doesn't fit what they see.
 pub spec fn Engine.has_caught_up(self) -> Bool {
+  opaque
+
   rejected = @rejection else return @contents.replica.position >= @intake.last_read
   @contents.replica.position == rejected.seq - 1
     and @admitted.has(rejected.seq)
@@ -339,7 +344,7 @@ pub spec fn Engine.has_caught_up(self) -> Bool {
 pub proof fn idle_engine_has_caught_up(engine: Engine) {
   require engine.is_fully_busy() and engine.workers.jobs().is_empty()
 
-  claim engine.has_caught_up()
+  claim engine.has_caught_up() and (engine.wants_more() or engine.rejection is not none)
 
   prove every seq, _ in engine.running { engine.workers.jobs().count_of(engine.started[seq]) == 1 }
 

@@ -40,6 +40,9 @@ const refused_code: u8 = 1
 const trouble_code: u8 = 2
 const killed_code: u8 = 3
 
+// Only these three change a replica, and each claims to keep it sound.
+claim never uses files except [files.read, store.create, apply.apply, rewind]
+
 fn main() -> u8 {
   command = cli.read<Command>("catchup") catch e { return cli.report(e) }
   run(command) catch failure {
@@ -109,6 +112,8 @@ fn read_script(path: Path) -> Script {
 }
 
 fn rewind(folder: Path) {
+  claim before store.Writer.replace(_, saved) { store.keeps_sound(saved) }
+
   var (writer, contents) = store.open(folder)
   contents.replica.rewind()
   writer.replace(contents)

@@ -8,6 +8,7 @@ import bytes { Bytes }
 import file_changes
 import io
 import ./frames
+import ./integrity
 import ./records { Batch, Packed, Records }
 import ./replica { Replica }
 import ./rows { Row, RowId }
@@ -28,10 +29,12 @@ Finished is Bytes { is_saved = true }
 
 pub data Contents { schema: Schema, replica: Replica }
 
+pub spec fn Contents.is_sound(self) -> Bool { integrity.is_sound(@schema, @replica.timeline()) }
+
 pub type Refusal = no_replica | already_exists | busy
 
 // For proofs: a replica's file, and the values that were written to it.
-spec data SavedFile {
+pub spec type SavedFile {
   packed: Packed,
   header: Header,
   rows: Map<RowId, Row>,
@@ -77,6 +80,8 @@ spec fn SavedFile.stores(self, contents: Contents) -> Bool {
 fn file_in(folder: Path) -> Path { "{folder}/replica" }
 
 pub fn create(folder: Path, schema: Schema) {
+  claim before save_snapshot(_, contents) { contents.is_sound() }
+
   io.make_folders(folder)
   _lock = lock(folder)
   if io.exists(file_in(folder)) { fail Refusal.already_exists }
@@ -95,6 +100,32 @@ pub fn load(folder: Path) -> Contents {
   }
 
   read_file(folder).contents
+}
+
+// So what's loaded is what was saved, since a file can store only one replica.
+pub proof fn loaded_is_saved(file: SavedFile, saved: Contents, loaded: Contents) {
+  require file.stores(saved) and file.stores(loaded)
+
+  claim loaded.schema.source == saved.schema.source
+  claim loaded.replica.position == saved.replica.position
+  claim loaded.replica.rows == saved.replica.rows
+  claim every seq: Seq {
+    identical(loaded.replica.ahead.get(seq), saved.replica.ahead.get(seq))
+  }
+
+  claim if saved.is_sound() and loaded.schema == saved.schema { loaded.is_sound() }
+
+  prove not file.timeline().ahead.has(saved.replica.position + 1)
+  prove not file.timeline().ahead.has(loaded.replica.position + 1)
+  prove saved.replica.timeline().advances_to(loaded.replica.timeline())
+
+  if saved.is_sound() {
+    integrity.advancing_keeps_sound(
+      saved.schema,
+      saved.replica.timeline(),
+      loaded.replica.timeline(),
+    )
+  }
 }
 
 // The one run that may change a replica.
@@ -150,6 +181,11 @@ pub fn open(folder: Path) -> (Writer, Contents) {
   (Writer { folder, _lock: held, file, snapshot_size: tail.offset, tail, saved }, found.contents)
 }
 
+// Whether these contents are sound, if those that were opened were.
+pub spec fn keeps_sound(contents: Contents) -> Bool {
+  any open returned opened { not opened.1.is_sound() or contents.is_sound() }
+}
+
 // A journal that another run left may be torn, or may read back although its sync failed. So
 // nothing is built on it until it has been copied into a new snapshot.
 fn end_of_snapshot(folder: Path, found: Found) -> frames.Tail {
@@ -178,7 +214,7 @@ pub fn Writer.save(edit self, contents: Contents) {
   proved require @recorded().advances_to(contents.replica.timeline())
 
   claim if succeeds {
-    @unsaved_count == 0 and @saved.advances_to(contents.replica.timeline())
+    @unsaved_count == 0 and @recorded().advances_to(contents.replica.timeline())
   }
 
   if @unsaved_count == 0 { return }

@@ -71,6 +71,8 @@ pub spec fn Timeline.with_all(self, finished: [Transaction]) -> Timeline {
 
 // Whether `later` is this timeline, with nothing changed but that its position may have moved on.
 pub spec fn Timeline.advances_to(self, later: Timeline) -> Bool {
+  opaque
+
   @position <= later.position and later.rows == @rows_at(later.position) and every seq: Seq {
     if seq > later.position {
       identical(later.ahead.get(seq), @ahead.get(seq))

@@ -157,3 +157,16 @@ test "whatever logs fill the gaps, readers see what a serial replica would accep
     model.expect_saved()
   }
 }
+
+test "readers move on a batch at a time" {
+  store.create("db", schema.parse(parts_json))
+  io.save("log", List.filled_by(7, index => shop.line(index + 1, [])).join(""))
+  var seen = List<Int>()
+  _ = apply("db", "log", Settings { workers: 1, window: 1, batch: 3, script: Script() }, event => {
+    if event is :finished(_, _) {
+      seen.push(store.load("db").replica.position catch _ { panic("the replica can be read") })
+    }
+  })
+
+  expect seen == [0, 0, 3, 3, 3, 6, 6] and store.load("db").replica.position == 7
+}

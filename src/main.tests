@@ -151,6 +151,7 @@ test "a log that contradicts the replica changes nothing" with scenarios {
     write_file("other", backlog.utf8_lossy().replace("desk", "sofa"))
     expect run_command("apply db other --window 1").stderr
       .contains("transaction 6 in the log isn't")
+    expect run_command("apply db other --window 1 --batch 1 --trace").stdout.is_empty()
     expect run_command("status db") == status
   })
 }
@@ -188,6 +189,22 @@ test "options and scripts are checked, and any count from 1 up will do" with sce
       == failure(1, "line 1 of the script: workers and transactions are numbered from 1")
     expect run_command("apply db log --{option} {each(1, Int.max_value())}").stdout
       .contains("readers see 8")
+  })
+}
+
+test "nothing starts past the window, and a kill comes after what ends on its tick" with scenarios {
+  with_replica(() => {
+    write_file("empty", List.filled_by(4, index => line(index + 1, [])).join(""))
+    write_file("slow", "transaction 1 takes 3\nkill at 3")
+    expect run_command("apply db empty --window 2 --script slow --trace").stdout.starts_with("""
+      tick 0: worker 1 starts 1
+      tick 0: worker 2 starts 2
+      tick 1: worker 2 finishes 2, no gaps up to 0
+      tick 3: worker 1 finishes 1, no gaps up to 2
+      tick 3: worker 1 starts 3
+      tick 3: worker 2 starts 4
+      applied 2 transactions
+      """)
   })
 }
 

@@ -65,6 +65,42 @@ test "a snapshot of several frames is read whole, and is damaged if any is missi
   expect load("db") fails frames.Damaged { .. }
 }
 
+// Leaves the file of a run that saved 1 and 3 in its journal, and then ended.
+fn leave_closed_file() {
+  create("db", shop())
+  var (writer, contents) = open("db")
+  for seq in [3, 1] { finish(edit writer, edit contents, seq) }
+  writer.save(contents)
+  writer.close(contents)
+}
+
+test "the schema and the last transaction that readers saw are loaded as they were saved" {
+  if each(false, true) { leave_journal() } else { leave_closed_file() }
+  loaded = load("db")
+  expect loaded.schema == shop()
+  expect loaded.replica.latest == transaction(1, [insert(user(1, "1"))])
+}
+
+test "once a run has ended, a change to any byte or a cut anywhere is noticed" {
+  leave_closed_file()
+  whole = copy Fs.files["db/replica"]
+  for at in 0..whole.size {
+    io.save("db/replica", concat([whole[..at], [whole[at] ^ 1], whole[at + 1..]]))
+    expect load("db") fails frames.Damaged { .. }
+    io.save("db/replica", whole[..at])
+    expect load("db") fails frames.Damaged { .. }
+  }
+}
+
+test "a journal that repeats a finished transaction is damaged" {
+  leave_closed_file()
+  var (writer, _) = open("db")
+  var batch = Batch()
+  batch.add(Finished { transaction: transaction(each(1, 3), []) })
+  Fs.files["db/replica"].append(batch.frame(edit writer.tail))
+  expect load("db") fails frames.Damaged { .. }
+}
+
 test "there's one writer at a time, and a replica isn't created twice" {
   expect load("db") fails Refusal.no_replica
   expect open("db") fails Refusal.no_replica

@@ -132,6 +132,17 @@ pub type Engine {
   claim every seq, _ in @inherited.ahead { @has_finished(seq) }
   claim @timeline().is_part_of(@source())
 
+  // No method can meet those claims by forgetting what the run began with, or has been given.
+  claim every method {
+    identical(@inherited, old @inherited)
+      and identical(@contents.schema, old @contents.schema)
+      and @window == old @window
+      and @workers.count == old @workers.count
+  }
+
+  claim every method except [admit] { identical(@admitted, old @admitted) }
+  claim every method except [start_next] { identical(@started, old @started) }
+
 // All that this run knows of the source's history.
 spec fn Engine.source(self) -> Timeline {
   Timeline { ..@inherited, ahead: @inherited.ahead.union(@admitted) }
@@ -178,6 +189,7 @@ pub fn Engine.new(take contents: Contents, take workers: Workers, window: Window
 
   claim identical(result.contents, contents) and result.admitted.is_empty()
   claim identical(result.inherited, contents.replica.timeline())
+  claim identical(result.workers, workers) and result.window == window
 
   intake = Intake(contents.schema, contents.replica)
   counts = Counts.of(contents.schema, contents.replica)
@@ -323,6 +335,8 @@ pub fn Engine.finish_next(edit self) -> Job {
   )
   proof finishing_is_safe(before, job.seq, @contents.replica.timeline(), @counts)
   touched = @scheduler.finish(job.seq)
+  prove is_footprint(touched, @contents.schema, @admitted[job.seq])  // This steadies the proof.
+  prove job.end - job.start == before.ticks_of(job.seq)              // So does this.
   @chains.add(job.seq, job.ticks(), touched)
   job
 }

@@ -46,6 +46,12 @@ pub fn parse(source: Str) -> Schema {
 }
 
 pub fn Schema.find_table(self, name: Str) -> Size? {
+  claim if result is some(position) {
+    position < @tables.size and @tables[position].name == name
+  } else {
+    every table in @tables { table.name != name }
+  }
+
   @tables.find_where(table => table.name == name)
 }
 

@@ -277,11 +277,8 @@ pub fn Writer.close(take self, contents: Contents) {
   proved require @recorded().advances_to(contents.replica.timeline())
 
   claim if succeeds {
-    if last save_snapshot returned snapshot {
-      snapshot.is_of(contents)
-    } else {
-      @saved.advances_to(contents.replica.timeline())
-    }
+    @saved.advances_to(contents.replica.timeline())
+      or any save_snapshot returned snapshot { snapshot.is_of(contents) }
   }
 
   if @unsaved_count > 0 or @tail.offset > @snapshot_size { _ = save_snapshot(@folder, contents) }
@@ -322,6 +319,8 @@ fn lock(folder: Path) -> io.Lock {
 data Snapshot { tail: frames.Tail, file: ProofOnly<SavedFile> }
 
 spec fn Snapshot.is_of(self, contents: Contents) -> Bool {
+  opaque
+
   @file.is_intact() and @file.stores(contents) and @file.packed.ends_at(@tail)
 }
 

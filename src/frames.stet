@@ -99,7 +99,6 @@ pub fn Tail.frame(edit self, payload: [u8]) -> List<u8> {
   frame.put_le64(u64(payload.size))
   frame.put_le32(crc.crc32(0, payload))
   frame.put_le32(@header_checksum(@offset, frame))
-  prove is_header_of(frame, @salt, @offset, payload)
   frame.extend(payload)
   @offset += frame.size
   frame
@@ -110,13 +109,6 @@ proof fn frame_is_added(tail: Tail, image: Image, frame: [u8], payload: [u8]) {
   require is_header_of(frame[..header_size], tail.salt, tail.offset, payload)
 
   claim if tail.is_end_of(image) { image.with_frame(frame, payload).is_intact() }
-
-  if tail.is_end_of(image) {
-    prove has_frame(image.bytes + frame, tail.offset, payload)
-    prove every index, earlier in image.payloads {
-      has_frame(image.bytes + frame, end_of(image.payloads[..index]), earlier)
-    }
-  }
 }
 
 // A frame that a kill has cut short leaves the file as intact as it was, with the same payloads.
@@ -135,16 +127,6 @@ pub proof fn cut_frame_is_ignored(
 
   prove every index, earlier in image.payloads {
     has_frame(cut, end_of(image.payloads[..index]), earlier)
-  }
-
-  prove has_frame(image.bytes + frame, tail.offset, payload) by {
-    prove (image.payloads + [payload])[..image.payloads.size] == image.payloads
-    prove (image.payloads + [payload])[image.payloads.size] == payload
-  }
-
-  if size >= header_size {
-    prove cut[tail.offset..tail.offset + header_size]
-      == (image.bytes + frame)[tail.offset..tail.offset + header_size]
   }
 }
 
@@ -205,8 +187,6 @@ pub fn Reader.next(edit self) -> List<u8>? {
 
   prove every image: Image {
     if @is_reading(image) { image.has_only_its_payload_at(@done.size) }
-  } by {
-    next_frame(image, @done.size)
   }
 
   if @whole_payload() is some(payload) {
@@ -228,12 +208,6 @@ spec fn Image.has_only_its_payload_at(self, index: Int) -> Bool {
     and every payload: List<u8> {
       has_frame(@bytes, offset, payload) == (@payloads.get(index) == payload)
     }
-}
-
-proof fn next_frame(image: Image, index: Int) {
-  claim if image.is_intact() and 0 <= index <= image.payloads.size {
-    image.has_only_its_payload_at(index)
-  }
 }
 
 // Returns true if there's nothing after the frames that have been read, not even a torn one.

@@ -69,7 +69,6 @@ pub proof fn independent_transactions_commute(
   claim applied(applied(rows, a), b) == applied(applied(rows, b), a)
 
   write_different_rows(schema, a, b)
-  prove follows(b, applied(rows, a)) == follows(b, rows)
   if follows(b, rows) {
     prove every resource: Resource {
       is_respected(schema, applied(applied(rows, a), b), resource)

@@ -129,9 +129,7 @@ proof fn carries_both(
   claim carries(rest, payloads + more_payloads, records + more_records)
 
   if records.first() is some(first) {
-    prove (records + more_records)[1..] == records[1..] + more_records
     if rest.is_empty() {
-      prove (payloads + more_payloads)[1..] == payloads[1..] + more_payloads
       carries_both(
         payloads[0][first.size..],
         payloads[1..],
@@ -154,19 +152,13 @@ proof fn batch_grows(batch: [u8], records: [List<u8>], record: [u8]) {
 
   claim is_batch(batch + record, records + [record])
 
-  if records.first() is some(first) {
-    batch_grows(batch[first.size..], records[1..], record)
-    prove (records + [record])[1..] == records[1..] + [record]
-    prove (batch + record)[first.size..] == batch[first.size..] + record
-  }
+  if records.first() is some(first) { batch_grows(batch[first.size..], records[1..], record) }
 }
 
 proof fn batch_is_added(payloads: [List<u8>], records: [List<u8>], batch: [u8], added: [List<u8>]) {
   require carries([], payloads, records) and is_batch(batch, added) and not added.is_empty()
 
   claim carries([], payloads + [batch], records + added)
-
-  prove carries([], [batch], added)
 
   carries_both([], payloads, records, [batch], added)
 }

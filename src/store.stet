@@ -278,7 +278,7 @@ pub fn Writer.close(take self, contents: Contents) {
 
   claim if succeeds {
     @saved.advances_to(contents.replica.timeline())
-      or any save_snapshot returned snapshot { snapshot.is_of(contents) }
+      or any save_snapshot(_, given) returned _ { identical(given, contents) }
   }
 
   if @unsaved_count > 0 or @tail.offset > @snapshot_size { _ = save_snapshot(@folder, contents) }

@@ -164,8 +164,6 @@ pub proof fn advancing_with_finished(a: Timeline, b: Timeline, transaction: Tran
   require a.advances_to(b) and transaction.seq > b.position
 
   claim a.with_finished(transaction).advances_to(b.with_finished(transaction))
-
-  same_steps_give_same_rows(a, a.with_finished(transaction), a.position, b.position)
 }
 
 // It makes no difference how far the position had moved when a transaction finished.
@@ -180,7 +178,7 @@ pub proof fn finishing_after_advancing(
   claim if a.advances_to(b) { a.with_finished(transaction).advances_to(c) }
 
   if a.advances_to(b) {
-    advancing_with_finished(a, b, transaction)
+    advancing_with_finished(a, b, transaction)  // This is the first of the two advances.
     advancing_twice(a.with_finished(transaction), b.with_finished(transaction), c)
   }
 }
@@ -195,7 +193,6 @@ proof fn advancing_with_all(a: Timeline, first: [Transaction], b: Timeline, more
     earlier = more[..more.size - 1]
     advancing_with_all(a, first, b, earlier)
     advancing_with_finished(a.with_all(first + earlier), b.with_all(earlier), last)
-    prove identical((first + more)[..first.size + more.size - 1], first + earlier)
   }
 }
 

@@ -13,7 +13,6 @@ proof fn respected_by_tally(schema: Schema, rows: Rows, resource: Resource) {
   claim is_respected(schema, rows, resource)
     == allows(rows, resource, tally(schema, rows, resource))
 
-  tallies.tally_is_zero(schema, rows, resource)
   if resource is :unique_value(value) {
     prove every id, row in rows {
       mentions(schema, id.table, row, resource) == Int(has_value(schema, id.table, row, value))
@@ -33,8 +32,6 @@ proof fn respected_by_tally(schema: Schema, rows: Rows, resource: Resource) {
       (mentions(schema, id.table, row, resource) > 0) == refers_to(schema, id.table, row, parent)
     }
   }
-
-  unfold is_respected(schema, rows, resource)
 }
 
 pub proof fn valid_by_tallies(schema: Schema, rows: Rows) {
@@ -46,8 +43,6 @@ pub proof fn valid_by_tallies(schema: Schema, rows: Rows) {
   } by {
     respected_by_tally(schema, rows, resource)
   }
-
-  unfold is_valid(schema, rows)
 }
 
 pub proof fn fits_by_tallies(schema: Schema, rows: Rows, transaction: Transaction) {
@@ -77,40 +72,13 @@ proof fn write_different_rows(schema: Schema, a: Transaction, b: Transaction) {
 
 proof fn untouched_tally_stays(schema: Schema, transaction: Transaction, resource: Resource) {
   claim touches(schema, transaction, resource) or added_by(schema, transaction, resource) == 0
-
-  if not touches(schema, transaction, resource) {
-    prove every id, write in transaction.writes {
-      mentions(schema, id.table, write.after, resource)
-        == mentions(schema, id.table, write.before, resource)
-    } by {
-      if resource is :parent(parent) {
-        count_same(
-          references_of(schema, id.table),
-          reference => points_to(reference, write.after, parent),
-          reference => points_to(reference, write.before, parent),
-        )
-      }
-    }
-  }
 }
 
 proof fn only_parents_have_children(schema: Schema, rows: Rows, parent: RowId) {
   claim schema.is_parent(parent.table) or is_respected(schema, rows, :parent(parent))
 }
 
-proof fn unchanged_parent_stays(
-  schema: Schema,
-  rows: Rows,
-  transaction: Transaction,
-  parent: RowId,
-) {
-  require follows(transaction, rows)
-
-  claim if schema.is_parent(parent.table) and not changes(schema, transaction, :parent(parent)) {
-    applied(rows, transaction).has(parent) == rows.has(parent)
-  }
-}
-
+// One of the two leaves the resource alone, unless it's a parent that neither creates or deletes.
 proof fn commute_on(
   schema: Schema,
   rows: Rows,
@@ -140,9 +108,6 @@ proof fn commute_on(
   if resource is :parent(parent) {
     only_parents_have_children(schema, after_b, parent)
     only_parents_have_children(schema, after_both, parent)
-    unchanged_parent_stays(schema, rows, a, parent)
-    unchanged_parent_stays(schema, rows, b, parent)
-    unchanged_parent_stays(schema, after_a, b, parent)
   }
 }
 
@@ -152,7 +117,6 @@ proof fn equal_rows_are_as_valid(schema: Schema, a: Rows, b: Rows) {
   claim is_valid(schema, a) == is_valid(schema, b)
 
   valid_by_tallies(schema, a)
-  valid_by_tallies(schema, b)
   prove every resource: Resource { tally(schema, a, resource) == tally(schema, b, resource) } by {
     tallies.order_is_ignored(schema, a, b, resource)
   }
@@ -172,7 +136,6 @@ pub proof fn valid_at(schema: Schema, timeline: Timeline, last: Int) {
 
   claim is_valid(schema, timeline.rows_at(last))
 
-  unfold is_sound(schema, timeline)
   if last > timeline.position { valid_at(schema, timeline, last - 1) }
 }
 
@@ -195,7 +158,6 @@ pub proof fn fits_in_its_place(
     fits_in_its_place(schema, timeline, transaction, last - 1)
     if timeline.ahead.get(last) is some(later) {
       valid_at(schema, timeline, last - 1)
-      prove fits(schema, timeline.rows_at(last - 1), later) by { unfold is_sound(schema, timeline) }
       independent_transactions_commute(schema, timeline.rows_at(last - 1), later, transaction)
     }
   }
@@ -241,14 +203,12 @@ proof fn later_still_fits(schema: Schema, timeline: Timeline, transaction: Trans
   rows_with_finished(schema, timeline, transaction, seq - 1)
   before = timeline.rows_at(seq - 1)
   if filled.ahead.get(seq) is some(other) {
-    prove fits(schema, before, other) by { unfold is_sound(schema, timeline) }
+    prove fits(schema, before, other)
     if seq > transaction.seq {
       valid_at(schema, timeline, seq - 1)
       fits_in_its_place(schema, timeline, transaction, seq - 1)
       independent_transactions_commute(schema, before, transaction, other)
       equal_rows_fit_alike(schema, filled.rows_at(seq - 1), applied(before, transaction), other)
-    } else {
-      equal_rows_fit_alike(schema, filled.rows_at(seq - 1), before, other)
     }
   }
 }
@@ -263,15 +223,9 @@ pub proof fn advancing_keeps_sound(schema: Schema, timeline: Timeline, later: Ti
   prove every seq, transaction in later.ahead {
     fits(schema, later.rows_at(seq - 1), transaction)
   } by {
-    prove fits(schema, timeline.rows_at(seq - 1), transaction) by {
-      unfold is_sound(schema, timeline)
-    }
-
     timelines.advancing_keeps_rows(timeline, later, seq - 1)
     equal_rows_fit_alike(schema, later.rows_at(seq - 1), timeline.rows_at(seq - 1), transaction)
   }
-
-  unfold is_sound(schema, later)
 }
 
 // Finishing a transaction in a gap has the effect of applying it to the newest rows.
@@ -298,11 +252,8 @@ pub proof fn finishing_keeps_sound(
     later_still_fits(schema, timeline, transaction, seq)
   }
 
-  prove is_sound(schema, filled) by {
-    unfold is_sound(schema, filled)
-    unfold is_sound(schema, timeline)
-  }
-
+  // So the timeline is sound with the gap filled, before its position moves.
+  prove is_sound(schema, filled)
   advancing_keeps_sound(schema, filled, later)
   timelines.advancing_keeps_rows(filled, later, Int.max_value())
   rows_with_finished(schema, timeline, transaction, Int.max_value())

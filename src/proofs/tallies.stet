@@ -14,7 +14,6 @@ pub proof fn tally_after(schema: Schema, rows: Rows, transaction: Transaction, r
     SpecMap.of(transaction.writes),
     resource,
   )
-  unfold added_by(schema, transaction, resource)
 }
 
 proof fn tally_after_writes(
@@ -54,8 +53,6 @@ proof fn tally_after_writes(
 pub proof fn tally_is_zero(schema: Schema, rows: Rows, resource: Resource) {
   claim (tally(schema, rows, resource) == 0)
     == every id, row in rows { mentions(schema, id.table, row, resource) == 0 }
-
-  unfold tally(schema, rows, resource)
 }
 
 pub proof fn tally_with_row(schema: Schema, rows: Rows, id: RowId, row: Row?, resource: Resource) {
@@ -67,13 +64,10 @@ pub proof fn tally_with_row(schema: Schema, rows: Rows, id: RowId, row: Row?, re
   prove tally(schema, rows.without(id), resource)
     == tally(schema, rows, resource)
       - if rows.get(id) is some(was) { mentions(schema, id.table, was, resource) } else { 0 }
-  prove tally(schema, rows.without(id), resource)
-    == tally(schema, rows, resource) - mentions(schema, id.table, rows.get(id), resource)
 
   if row is some(cells) {
     prove tally(schema, rows.with_entry(id, cells), resource)
       == tally(schema, rows.without(id), resource) + mentions(schema, id.table, cells, resource)
-    prove mentions(schema, id.table, cells, resource) == mentions(schema, id.table, row, resource)
   }
 }
 
@@ -84,11 +78,7 @@ pub proof fn order_is_ignored(schema: Schema, a: Rows, b: Rows, resource: Resour
   claim tally(schema, a, resource) == tally(schema, b, resource)
 
   if a.entry_list().first() is some(first) {
-    tally_with_row(schema, a, first.key, none, resource)
-    tally_with_row(schema, b, first.key, none, resource)
     order_is_ignored(schema, a.without(first.key), b.without(first.key), resource)
-  } else {
-    prove b.is_empty()
   }
 }
 
@@ -114,7 +104,6 @@ proof fn tally_at(schema: Schema, timeline: Timeline, last: Int, resource: Resou
 
   if last > timeline.position {
     tally_at(schema, timeline, last - 1, resource)
-    added_at(schema, timeline.ahead, last, resource)
     if timeline.ahead.get(last) is some(transaction) {
       tally_after(schema, timeline.rows_at(last - 1), transaction, resource)
     }
@@ -129,19 +118,4 @@ pub spec fn added_up_to(
 ) -> Int {
   ahead.entry_list()
     .sum(entry => if entry.key <= last { added_by(schema, entry.value, resource) } else { 0 })
-}
-
-proof fn added_at(schema: Schema, ahead: SpecMap<Seq, Transaction>, last: Int, resource: Resource) {
-  decreases ahead.size()
-
-  claim added_up_to(schema, ahead, last, resource) - added_up_to(schema, ahead, last - 1, resource)
-    == if ahead.get(last) is some(transaction) {
-      added_by(schema, transaction, resource)
-    } else {
-      0
-    }
-
-  if ahead.entry_list().first() is some(first) {
-    added_at(schema, ahead.without(first.key), last, resource)
-  }
 }

@@ -36,6 +36,9 @@ pub fn apply(folder: Path, log_path: Path, settings: Settings, notify: fn(Event)
 
   claim if succeeds and result.stop is not some(:killed(_)) { result.engine.has_caught_up() }
   claim if succeeds and result.stop is none { result.engine.rejection is none }
+  claim if succeeds and result.stop is some(:rejected(reported)) {
+    result.engine.rejection == reported
+  }
 
   // A run that reports no stop has read its whole log, and any run saves all that it reports.
   claim if succeeds and result.stop is none { io.Reader.read_line returned none }
@@ -134,6 +137,7 @@ unique type Feed {
   has_ended: Bool = false,
   stop: Stop? = none,
 }
+  claim if @stop is some(stop) { stop is :bad_line(_, _) | :mismatch(_) }
 
 spec fn Feed.has_reason_to_end(self) -> Bool {
   io.Reader.read_line returned none or (@stop is not none and has_met_bad_line())
@@ -150,6 +154,9 @@ fn Feed.feed(edit self, edit engine: Engine) -> Int {
     @has_reason_to_end()
   }
 
+  // The engine is given every transaction that's parsed, and nothing else.
+  claim after transactions.parse returned _ { Engine.admit called }
+  claim before transactions.parse { transactions.parse.calls.size == Engine.admit.calls.size }
   claim before Engine.admit(_, admitted) {
     last transactions.parse returned parsed and identical(parsed, admitted)
   }

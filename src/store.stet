@@ -217,6 +217,10 @@ pub fn Writer.save(edit self, contents: Contents) {
     @unsaved_count == 0 and @recorded().advances_to(contents.replica.timeline())
   }
 
+  claim if succeeds and old @unsaved_count > 0 {
+    Writer.append returned _ or Writer.replace returned _
+  }
+
   if @unsaved_count == 0 { return }
 
   // Once the journal has outgrown the snapshot, a new snapshot costs less than it took to write.

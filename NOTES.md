@@ -14,6 +14,9 @@
 - **Which values can a row hold?** Here they're strings, 64-bit integers, booleans and null, and
   are compared exactly. So a decimal has to be sent as a string, and two emails that differ only in
   case are different unique values.
+- **Does a new log have to repeat what finished past a gap?** Here it doesn't. If it fills the gap
+  and ends there, readers go on to see what the earlier log left past it. So after a bad log, either
+  `rewind`, or give the mended log whole, so that any difference is noticed.
 
 ## Rules that must always hold
 1. Readers always see an exact prefix of the source's commit order: every transaction up to the
@@ -30,6 +33,8 @@
 ## Other rules
 - A key has no nulls. A row with a null in a unique constraint or a reference holds no value there,
   and needs no parent. Deletes don't cascade, so a log has to list the children's too.
+- A line's changes are made in order, and it's refused if two changes to a row don't follow each
+  other. An update may change a row's key.
 - A parent's delete waits for its children to leave. Children of one parent don't wait for each
   other, or for an update of the parent's other columns.
 - A log may begin anywhere up to the first gap, and its numbers then go up by one. Blank lines are
@@ -39,7 +44,7 @@
 - A log is refused before it changes anything if it differs from the last transaction that readers
   see, or contradicts one that finished past a gap. Earlier ones are skipped by their number alone.
 - Readers move on a batch at a time. A real kill loses the batch that wasn't saved, which the next
-  run does again. A scripted kill first saves all that has finished.
+  run does again. A scripted kill first saves all that has finished, even on the kill's own tick.
 - One command at a time can change a replica. Another is refused at once, and doesn't wait.
 - The earliest transaction that's free to start goes to the idle worker with the lowest number.
   Those that end on the same tick finish in the source's order.

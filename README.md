@@ -86,35 +86,76 @@ million rows) took about 4 seconds and 410 MB.
 
 ## What's proved, and what's tested
 
-These are proved of the engine's parts, in memory:
+The numbers are those of the rules in [NOTES.md](NOTES.md). A *sound* replica is one whose readers'
+rows keep the schema's constraints, and in which each transaction past a gap fits the rows before
+it.
 
-- Readers' rows are exactly the snapshot that was loaded, plus every transaction from there up to
-  the first gap, each once and in the source's order. A rewind doesn't change them.
-- Two transactions conflict if they write the same row, if one frees a unique value that the other
-  takes, or if one creates or deletes a parent that the other gives a child or takes one from.
-- The scheduler never starts a transaction while an earlier conflicting one that it was given is
-  unfinished, and the engine gives a worker only what the scheduler has started.
-- Where a log is accepted, it passes over no transaction that readers haven't seen, and a
-  transaction is skipped exactly when it has already finished.
-- In the chain that's found, each transaction conflicts with the one before for the reason given,
-  and no chain of the run's transactions took longer.
+### Proved of a run
 
-That no transaction finishes twice is also checked at run time, each time that one does.
+These hold for any schema, log, script, window and number of workers, and with any gaps left over.
 
-The rest is only tested:
+- **A line** (`fold`). Its one write for each row fits the same rows as its changes do in order, and
+  leaves the same. Once its JSON is read, it's refused only if a change is malformed, or if no row
+  could go through its changes.
+- **Dependencies** (`depend_on`). Two transactions depend on each other if they write the same row,
+  if both take or free the same unique value, or if one creates or deletes a parent that the other
+  gives a child or takes one from. The engine sees a conflict in just those cases. If both fit some
+  valid rows and are independent, either order is accepted and leaves the same rows.
+- **Rules 1 and 3** (`Engine`, `Replica`). Readers' rows are exactly those that the run loaded, plus
+  every transaction from there up to the first gap, each once and in the source's order. Each is as
+  the log gave it, or as an earlier run finished it. A rewind doesn't change those rows.
+- **Rule 2** (`Engine`). A transaction starts only when every earlier one has finished or is
+  independent of it. A gap isn't filled with something that a finished transaction depends on.
+- **Rule 4** (`apply`). The clock doesn't move while a worker is idle and a transaction in the
+  window could start, unless that comes after a fault in the log. A run that reports no fault or
+  kill has read to its log's end, and readers see every transaction that it parsed.
+- **Rule 5** (`Engine.longest_chain`). The chain has only transactions that this run finished, each
+  with the ticks of its own job. Each depends on the one before, for the reason given, and no chain
+  of the run's transactions took longer.
+- **Rule 6** (`Engine`, `Counts.check`). A worker sees the newest finished write to each row. A new
+  replica is sound. If the replica that `apply` or `rewind` loads is sound, so is each one that it
+  saves, and the engine's counts of unique values and children agree with the rows. A run that
+  reports that a transaction can't be applied has brought readers up to it, and it really doesn't
+  fit what they see.
 
-- That the parts work together, that good logs are accepted and bad ones refused, and that no worker
-  is idle while a transaction in the window could start. Generated histories are compared with a
-  serial model at every step, across restarts with other numbers of workers.
-- That the prefix and "exactly once" survive in the file. Simulations try kills, power cuts, failing
-  disks and commands that run at the same time, and test/backlog.py kills the built program in a
-  backlog of 200,000 transactions.
-- Reading schemas, logs and scripts, and all that's printed.
+### Proved of the file
+
+- The bytes that are made for a snapshot store the schema's text, the position, the rows and what
+  finished past a gap. A batch is written once, at the file's end, and then synced, and the file
+  then stores all that has finished. A run that prints its report has saved all that it reports.
+- If a file holds those bytes and a load succeeds, it gives those four things back as they were
+  saved (`load`, `loaded_is_saved`). That's also so if a kill has cut the next batch short.
+
+### Where the proofs stop
+
+They're about calls that return, so they don't rule out a panic or a run that never ends. They take
+Stet's JSON, byte format and file calls as given. Nothing checks the constraints again when a
+replica is loaded. That no transaction finishes twice is also checked at run time, each time that
+one does.
+
+These are only tested:
+
+- That the bytes reach the right file and stay there, so that the prefix and "exactly once" survive.
+  Simulations try kills, power cuts, failing disks and commands that run at the same time, and
+  test/backlog.py kills the built program in a backlog of 200,000 transactions.
+- That a good file loads, that a damaged one is refused, and that the tables and the last
+  transaction that readers saw come back the same.
+- That a log which lines up with the replica isn't refused as a mismatch, and that one which
+  contradicts it is refused before it changes anything.
+- Reading schemas, scripts and a log's JSON, how many ticks a script gives a job, which worker gets
+  it, and all that's printed, including the rows of `read` and the chain's report.
+
+Two serial models, which share no code with the proofs, also check whole runs across restarts. One
+follows every step of generated histories. The other gives each run a different log, with faults.
 
 ## The code
 
 A transaction goes through the modules in src/ in this order: `transactions` parses it, `intake`
 lines it up with what has been applied, `footprints` works out what it touches, `scheduler` lets it
 start, `constraints` checks it and `workers` times it. Then `replica` holds it back from readers
-until there's no gap before it, `chains` notes what it followed, and `store` saves it. `engine` joins
-the parts in memory, and `apply` joins those to the files.
+until there's no gap before it, `chains` notes what it followed, and `store` saves it. `engine`
+joins the parts in memory, and `apply` joins those to the files.
+
+`store` writes `records` into checksummed `frames`. Three modules are only for proofs: `timelines`
+replays a replica in the source's order, `tallies` counts its rows' unique values and children, and
+`integrity` says when it's sound. The longer lemmas are in src/proofs/.

@@ -160,7 +160,7 @@ test "whatever logs fill the gaps, readers see what a serial replica would accep
 
 test "readers move on a batch at a time" {
   store.create("db", schema.parse(parts_json))
-  io.save("log", List.filled_by(7, index => shop.line(index + 1, [])).join(""))
+  write_empty_log(7)
   var seen = List<Int>()
   _ = apply("db", "log", Settings { workers: 1, window: 1, batch: 3, script: Script() }, event => {
     if event is :finished(_, _) {
@@ -169,4 +169,35 @@ test "readers move on a batch at a time" {
   })
 
   expect seen == [0, 0, 3, 3, 3, 6, 6] and store.load("db").replica.position == 7
+}
+
+const one_at_a_time = Settings { workers: 1, window: 1, batch: 1, script: Script() }
+
+fn write_empty_log(length: Int) {
+  io.save("log", List.filled_by(length, index => shop.line(index + 1, [])).join(""))
+}
+
+// Creates a replica in which readers see this many empty transactions.
+fn create_at(folder: Path, position: Int) {
+  store.create(folder, shop.shop())
+  write_empty_log(position)
+  _ = apply(folder, "log", one_at_a_time, _ => {})
+}
+
+fn rename(from: Path, to: Path) {
+  io.rename(from, to) catch e { panic("{e}") }
+}
+
+test "a run whose folder is moved doesn't overwrite the replica that takes its name" {
+  create_at("db", 0)
+  create_at("other", 20)
+  write_empty_log(6)
+  _ = apply("db", "log", one_at_a_time, event => {
+    if event is :finished(_, 3) {
+      rename("db", "moved")
+      rename("other", "db")
+    }
+  })
+
+  expect store.load("db").replica.position == 20 and store.load("moved").replica.position == 6
 }

@@ -1,5 +1,6 @@
 // Runs that are each given another log, on a table that's its own parent twice over, and whose key
 // and constraints have several columns. The model here shares no code with the engine or its specs.
+import file_details
 import random
 import system { FakeDisk }
 import ./rows
@@ -200,4 +201,37 @@ test "a run whose folder is moved doesn't overwrite the replica that takes its n
   })
 
   expect store.load("db").replica.position == 20 and store.load("moved").replica.position == 6
+}
+
+// A run of six transactions, and the one after which something else happens to its replica.
+data Interrupted { batch: Step, after: Step, kill_at: Step? }
+type Step = Int where 1 <= it <= 6
+
+// Returns the position that the run reports.
+fn Interrupted.run(self, meddle: fn() fails io.Error) -> Int {
+  write_empty_log(6)
+  kill = @kill_at.map(tick => "kill at {max(tick, @after)}") else ""
+  settings = Settings { ..one_at_a_time, batch: @batch, script: script.parse(kill) }
+  outcome = apply("db", "log", settings, event => {
+    if event is :finished(job, _) and job.seq == @after { meddle() catch e { panic("{e}") } }
+  })
+
+  outcome.engine.contents.replica.position
+}
+
+test "wherever its path comes to lead, a run saves to the replica that it locked, and no other" (
+  interrupted: Interrupted,
+  is_by_link: Bool,
+) {
+  create_at("own", 0)
+  create_at("other", 20)
+  others_file = io.read("other/replica")
+  if is_by_link { file_details.make_symlink("own", "db") } else { io.rename("own", "db") }
+  reported = interrupted.run(() => {
+    io.rename("db", "moved")
+    if is_by_link { file_details.make_symlink("other", "db") } else { io.rename("other", "db") }
+  })
+
+  expect io.read("db/replica") == others_file
+  expect store.load("moved").replica.position == reported
 }

@@ -43,6 +43,17 @@ const killed_code: u8 = 3
 // Only these three change a replica, and each claims to keep it sound.
 claim never uses files except [files.read, store.create, apply.apply, rewind]
 
+// Once a replica is open, nothing is written by its path, which may lead to another by then.
+claim never uses files except [
+  files.read,
+  store.create,
+  store.open,
+  io.Folder.save_with,
+  io.Folder.open_to_write,
+  io.File.write_at,
+  io.File.sync,
+]
+
 fn main() -> u8 {
   command = cli.read<Command>("catchup") catch e { return cli.report(e) }
   run(command) catch failure {

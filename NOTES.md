@@ -46,6 +46,8 @@
 - Readers move on a batch at a time. A real kill loses the batch that wasn't saved, which the next
   run does again. A scripted kill first saves all that has finished, even on the kill's own tick.
 - One command at a time can change a replica. Another is refused at once, and doesn't wait.
+- A run stays with the replica that it began on, even if its folder is moved or a link to it is
+  changed. The folder may be reached through a link, but the file in it can't be changed through one.
 - The earliest transaction that's free to start goes to the idle worker with the lowest number.
   Those that end on the same tick finish in the source's order.
 - Of two chains that took equally long, the one that ended first is reported.

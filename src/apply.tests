@@ -213,7 +213,9 @@ fn Interrupted.run(self, meddle: fn() fails io.Error) -> Int {
   kill = @kill_at.map(tick => "kill at {max(tick, @after)}") else ""
   settings = Settings { ..one_at_a_time, batch: @batch, script: script.parse(kill) }
   outcome = apply("db", "log", settings, event => {
-    if event is :finished(job, _) and job.seq == @after { meddle() catch e { panic("{e}") } }
+    if event is :finished(job, _) and job.seq == @after {
+      meddle() catch e { panic("{e}") }
+    }
   })
 
   outcome.engine.contents.replica.position

@@ -157,18 +157,15 @@ spec fn Reader.is_open_on(self, contents: [u8]) -> Bool {
   @size == contents.size and @tail.has_salt_of(contents)
 }
 
-pub fn open(path: Path) -> Reader {
-  claim if succeeds {
-    result.file.name == path.display() and result.done.is_empty()
-  }
+pub fn Reader.new(take file: io.File) -> Reader {
+  claim if succeeds { result.file.name == file.name and result.done.is_empty() }
 
   claim every image: Image {
-    if succeeds and io.holds(path.display(), image.bytes) and image.is_intact() {
+    if succeeds and io.holds(file.name, image.bytes) and image.is_intact() {
       result.is_reading(image)
     }
   }
 
-  file = io.open(path)
   start = file.read_exact(0, start_size) else fail Damaged { offset: 0 }
   salt = start.strip_prefix(signature) else fail Damaged { offset: 0 }
   size = file.size()

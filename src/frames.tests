@@ -11,7 +11,7 @@ fn file_of(payloads: [Str]) -> List<u8> {
 
 fn payloads_in(contents: [u8]) -> List<Text> {
   io.save("file", contents)
-  var reader = open("file"), payloads = List<Text>()
+  var reader = Reader(io.open("file")), payloads = List<Text>()
   while reader.next() is some(payload) { payloads.push(payload.utf8_lossy()) }
   payloads
 }

@@ -16,6 +16,7 @@ import ./schema { Schema }
 import ./timelines { Timeline }
 import ./transactions { Seq, Transaction }
 
+const file_name = "replica"
 const snapshot_frame_size = 1 << 18
 
 // The file's records are a Header, its `row_count` rows, and then any number of Finished.
@@ -77,29 +78,34 @@ spec fn SavedFile.stores(self, contents: Contents) -> Bool {
   @header.schema == contents.schema.source and @timeline().advances_to(contents.replica.timeline())
 }
 
-fn file_in(folder: Path) -> Path { "{folder}/replica" }
-
-pub fn create(folder: Path, schema: Schema) {
+pub fn create(path: Path, schema: Schema) {
   claim before save_snapshot(_, contents) { contents.is_sound() }
 
-  io.make_folders(folder)
+  folder = io.Folder.open_or_create(path)
   _lock = lock(folder)
-  if io.exists(file_in(folder)) { fail Refusal.already_exists }
+  if folder.exists(file_name) { fail Refusal.already_exists }
   _ = save_snapshot(folder, Contents { schema, replica: Replica() })
 }
 
 // Reads the replica without changing it. An apply may be running meanwhile.
-pub fn load(folder: Path) -> Contents {
+pub fn load(path: Path) -> Contents {
   claim never uses files except [files.read]
   claim every file: SavedFile {
     if succeeds
-        and io.holds(file_in(folder).display(), file.packed.image.bytes)
+        and io.holds(file_in(path).display(), file.packed.image.bytes)
         and file.is_intact() {
       file.stores(result)
     }
   }
 
-  read_file(folder).contents
+  read_file(io.open(file_in(path)) catch e { fail_to_open(e) }).contents
+}
+
+fn file_in(path: Path) -> Path { "{path}/{file_name}" }
+
+fn fail_to_open(take error: io.Error) -> never {
+  if error.reason is :missing { fail Refusal.no_replica }
+  fail error
 }
 
 // So what's loaded is what was saved, since a file can store only one replica.
@@ -128,9 +134,9 @@ pub proof fn loaded_is_saved(file: SavedFile, saved: Contents, loaded: Contents)
   }
 }
 
-// The one run that may change a replica.
+// The one run that may change a replica. It keeps the folder that it locked, even if that's moved.
 pub unique type Writer {
-  folder: Path,
+  folder: io.Folder,
   _lock: io.Lock,
   file: io.File,
   tail: frames.Tail,
@@ -156,7 +162,7 @@ spec fn Writer.continues(self, file: SavedFile) -> Bool {
   file.is_intact() and file.packed.ends_at(@tail) and file.timeline().advances_to(@saved)
 }
 
-pub fn open(folder: Path) -> (Writer, Contents) {
+pub fn open(path: Path) -> (Writer, Contents) {
   claim if succeeds { identical(result.0.recorded(), result.1.replica.timeline()) }
   claim if succeeds {
     last read_file returned found and identical(found.contents, result.1)
@@ -164,7 +170,7 @@ pub fn open(folder: Path) -> (Writer, Contents) {
 
   claim every file: SavedFile {
     if succeeds
-        and io.holds(file_in(folder).display(), file.packed.image.bytes)
+        and io.holds(result.0.folder.name_of(file_name), file.packed.image.bytes)
         and file.is_intact() {
       file.stores(result.1)
         and (result.0.continues(file)
@@ -172,11 +178,12 @@ pub fn open(folder: Path) -> (Writer, Contents) {
     }
   }
 
+  folder = io.Folder.open_to_edit(path) catch e { fail_to_open(e) }
   held = lock(folder)
-  found = read_file(folder)
-  _ = file_changes.remove_temps(folder)
+  found = read_file(folder.open(file_name) catch e { fail_to_open(e) })
+  _ = file_changes.remove_temps(path)
   tail = end_of_snapshot(folder, found)
-  file = io.open_to_write(file_in(folder))
+  file = folder.open_to_write(file_name)
   saved: ProofOnly<Timeline> = proof_only(found.contents.replica.timeline())
   (Writer { folder, _lock: held, file, snapshot_size: tail.offset, tail, saved }, found.contents)
 }
@@ -188,7 +195,7 @@ pub spec fn keeps_sound(contents: Contents) -> Bool {
 
 // A journal that another run left may be torn, or may read back although its sync failed. So
 // nothing is built on it until it has been copied into a new snapshot.
-fn end_of_snapshot(folder: Path, found: Found) -> frames.Tail {
+fn end_of_snapshot(folder: io.Folder, found: Found) -> frames.Tail {
   claim if succeeds {
     found.tail_if_only_snapshot == result or any save_snapshot returned snapshot {
       snapshot.is_of(found.contents) and snapshot.tail == result
@@ -300,7 +307,7 @@ pub fn Writer.replace(edit self, contents: Contents) {
 
   @tail = save_snapshot(@folder, contents).tail
   @snapshot_size = @tail.offset
-  @file = io.open_to_write(file_in(@folder), create: false)
+  @file = @folder.open_to_write(file_name, create: false)
   @mark_saved(contents)
 }
 
@@ -311,12 +318,8 @@ fn Writer.mark_saved(edit self, contents: Contents) {
   @saved = proof_only(contents.replica.timeline())
 }
 
-fn lock(folder: Path) -> io.Lock {
-  io.lock("{folder}/", 0s) catch e {
-    if e.reason is :busy { fail Refusal.busy }
-    if e.reason is :missing { fail Refusal.no_replica }
-    fail e
-  }
+fn lock(folder: io.Folder) -> io.Lock {
+  folder.lock(0s) catch io.Error { reason: :busy, .. } { fail Refusal.busy }
 }
 
 // The end of a new file, and what was written to it.
@@ -328,11 +331,11 @@ spec fn Snapshot.is_of(self, contents: Contents) -> Bool {
   @file.is_intact() and @file.stores(contents) and @file.packed.ends_at(@tail)
 }
 
-fn save_snapshot(folder: Path, contents: Contents) -> Snapshot {
-  claim if succeeds { result.is_of(contents) and io.save_with returned _ }
+fn save_snapshot(folder: io.Folder, contents: Contents) -> Snapshot {
+  claim if succeeds { result.is_of(contents) and io.Folder.save_with returned _ }
 
   var written: Snapshot? = none
-  io.save_with(file_in(folder), add => { written = write_snapshot(contents, add) })
+  folder.save_with(file_name, add => { written = write_snapshot(contents, add) })
   written else panic("a save that succeeds has filled its file")
 }
 
@@ -399,21 +402,15 @@ fn Output.flush(edit self, add: fn([u8]) fails io.Error) {
 
 data Found { contents: Contents, tail_if_only_snapshot: frames.Tail? }
 
-fn read_file(folder: Path) -> Found {
+fn read_file(take opened: io.File) -> Found {
   claim every file: SavedFile {
-    if succeeds
-        and io.holds(file_in(folder).display(), file.packed.image.bytes)
-        and file.is_intact() {
+    if succeeds and io.holds(opened.name, file.packed.image.bytes) and file.is_intact() {
       file.stores(result.contents)
         and if result.tail_if_only_snapshot is some(tail) { tail.is_end_of(file.packed.image) }
     }
   }
 
-  reader = frames.open(file_in(folder)) catch io.Error { reason: :missing, .. } {
-    fail Refusal.no_replica
-  }
-
-  var input = Records(reader)
+  var input = Records(frames.Reader(opened))
   header = read_header(edit input)
   saved_schema = schema.parse(header.schema) catch _ { fail input.damaged() }
   rows = read_rows(edit input, header.row_count)

@@ -237,3 +237,18 @@ test "wherever its path comes to lead, a run saves to the replica that it locked
   expect io.read("db/replica") == others_file
   expect store.load("moved").replica.position == reported
 }
+
+// Writes over a file as `cp` does, so that it stays the same file.
+fn overwrite(path: Path, contents: [u8]) {
+  file = io.open_to_write(path)
+  file.resize(0)
+  file.write_at(0, contents)
+}
+
+test "a backup that's copied over the file during a run isn't damaged" {
+  create_at("db", 0)
+  create_at("backup", 20)
+  interrupted = Interrupted { batch: 1, after: 1, kill_at: 2 }
+  _ = interrupted.run(() => overwrite("db/replica", io.read("backup/replica"))) catch _ { 0 }
+  expect io.read("db/replica") == io.read("backup/replica")
+}

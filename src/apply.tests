@@ -252,3 +252,32 @@ test "a backup that's copied over the file during a run isn't damaged" {
   _ = interrupted.run(() => overwrite("db/replica", io.read("backup/replica"))) catch _ { 0 }
   expect io.read("db/replica") == io.read("backup/replica")
 }
+
+type Meddling = copy_over | rename_over | remove
+
+test "once someone else has changed its file, a run saves nothing and doesn't claim to" (
+  interrupted: Interrupted,
+  meddling: Meddling,
+) {
+  create_at("db", 0)
+  create_at("backup", 20)
+  backup = io.read("backup/replica")
+  reported = some(interrupted.run(() => match meddling {
+    :copy_over => overwrite("db/replica", backup)
+    :rename_over => io.rename("backup/replica", "db/replica")
+    :remove => io.remove("db/replica")
+  })) catch store.Refusal(_) {
+    none
+  }
+
+  // A run can only end well if it had already saved all that it reports.
+  if reported is some(position) {
+    expect position == interrupted.after and position % interrupted.batch == 0
+  }
+
+  if meddling is :remove {
+    expect io.list_names("db").is_empty()
+  } else {
+    expect io.list_names("db") == ["replica"] and io.read("db/replica") == backup
+  }
+}

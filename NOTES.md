@@ -46,6 +46,9 @@
 - Readers move on a batch at a time. A real kill loses the batch that wasn't saved, which the next
   run does again. A scripted kill first saves all that has finished, even on the kill's own tick.
 - One command at a time can change a replica. Another is refused at once, and doesn't wait.
+- If anything else changes, replaces or removes the replica's file during a run, the run stops at
+  its next save and leaves it alone. It goes by the file's identity, size and time, so it can miss a
+  change that's made in the instant of a save.
 - A run stays with the replica that it began on, even if its folder is moved or a link to it is
   changed. The folder may be reached through a link, but the file in it can't be changed through one.
 - The earliest transaction that's free to start goes to the idle worker with the lowest number.

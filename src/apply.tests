@@ -249,7 +249,9 @@ test "a backup that's copied over the file during a run isn't damaged" {
   create_at("db", 0)
   create_at("backup", 20)
   interrupted = Interrupted { batch: 1, after: 1, kill_at: 2 }
-  _ = interrupted.run(() => overwrite("db/replica", io.read("backup/replica"))) catch _ { 0 }
+  expect interrupted.run(
+    () => overwrite("db/replica", io.read("backup/replica"))
+  ) fails store.Refusal.changed
   expect io.read("db/replica") == io.read("backup/replica")
 }
 
@@ -266,7 +268,7 @@ test "once someone else has changed its file, a run saves nothing and doesn't cl
     :copy_over => overwrite("db/replica", backup)
     :rename_over => io.rename("backup/replica", "db/replica")
     :remove => io.remove("db/replica")
-  })) catch store.Refusal(_) {
+  })) catch store.Refusal(:changed) {
     none
   }
 

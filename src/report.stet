@@ -15,6 +15,7 @@ pub table store_refusal(refusal: store.Refusal) -> Str {
   :no_replica     => "there is no replica in that folder"
   :already_exists => "there is already a replica in that folder"
   :busy           => "another run is changing the replica"
+  :changed        => "something else changed the replica's file, so this run has left it alone"
 }
 
 pub fn mismatch(found: Mismatch) -> Text {

@@ -32,7 +32,7 @@ pub data Contents { schema: Schema, replica: Replica }
 
 pub spec fn Contents.is_sound(self) -> Bool { integrity.is_sound(@schema, @replica.timeline()) }
 
-pub type Refusal = no_replica | already_exists | busy
+pub type Refusal = no_replica | already_exists | busy | changed
 
 // For proofs: a replica's file, and the values that were written to it.
 pub spec type SavedFile {
@@ -79,12 +79,13 @@ spec fn SavedFile.stores(self, contents: Contents) -> Bool {
 }
 
 pub fn create(path: Path, schema: Schema) {
-  claim before save_snapshot(_, contents) { contents.is_sound() }
+  claim before save_snapshot(_, contents, _) { contents.is_sound() }
 
   folder = io.Folder.open_or_create(path)
   _lock = lock(folder)
   if folder.exists(file_name) { fail Refusal.already_exists }
-  _ = save_snapshot(folder, Contents { schema, replica: Replica() })
+  var last_seen: io.Stat? = none
+  _ = save_snapshot(folder, Contents { schema, replica: Replica() }, edit last_seen)
 }
 
 // Reads the replica without changing it. An apply may be running meanwhile.
@@ -139,6 +140,7 @@ pub unique type Writer {
   folder: io.Folder,
   _lock: io.Lock,
   file: io.File,
+  last_seen: io.Stat?,  // the file as this run found it, or last left it
   tail: frames.Tail,
   snapshot_size: Size,
   batch: Batch = Batch(),
@@ -180,12 +182,16 @@ pub fn open(path: Path) -> (Writer, Contents) {
 
   folder = io.Folder.open_to_edit(path) catch e { fail_to_open(e) }
   held = lock(folder)
+  var last_seen = folder.stat(file_name)
   found = read_file(folder.open(file_name) catch e { fail_to_open(e) })
   _ = file_changes.remove_temps(path)
-  tail = end_of_snapshot(folder, found)
+  tail = end_of_snapshot(folder, found, edit last_seen)
   file = folder.open_to_write(file_name)
   saved: ProofOnly<Timeline> = proof_only(found.contents.replica.timeline())
-  (Writer { folder, _lock: held, file, snapshot_size: tail.offset, tail, saved }, found.contents)
+  (
+    Writer { folder, _lock: held, file, last_seen, snapshot_size: tail.offset, tail, saved },
+    found.contents,
+  )
 }
 
 // Whether these contents are sound, if those that were opened were.
@@ -195,14 +201,14 @@ pub spec fn keeps_sound(contents: Contents) -> Bool {
 
 // A journal that another run left may be torn, or may read back although its sync failed. So
 // nothing is built on it until it has been copied into a new snapshot.
-fn end_of_snapshot(folder: io.Folder, found: Found) -> frames.Tail {
+fn end_of_snapshot(folder: io.Folder, found: Found, edit last_seen: io.Stat?) -> frames.Tail {
   claim if succeeds {
     found.tail_if_only_snapshot == result or any save_snapshot returned snapshot {
       snapshot.is_of(found.contents) and snapshot.tail == result
     }
   }
 
-  found.tail_if_only_snapshot else save_snapshot(folder, found.contents).tail
+  found.tail_if_only_snapshot else save_snapshot(folder, found.contents, edit last_seen).tail
 }
 
 // Notes a transaction that has finished. It isn't in the file until the next save.
@@ -269,8 +275,10 @@ fn Writer.append(edit self, contents: Contents) {
     after io.File.write_at returned _ { io.File.sync returned _ }
   }
 
+  check_unchanged(@folder, @last_seen)
   offset = @tail.offset
   @file.write_at(offset, @batch.frame(edit @tail))
+  @last_seen = @file.stat()
   @file.sync()
   @mark_saved(contents)
 }
@@ -289,10 +297,12 @@ pub fn Writer.close(take self, contents: Contents) {
 
   claim if succeeds {
     @saved.advances_to(contents.replica.timeline())
-      or any save_snapshot(_, given) returned _ { identical(given, contents) }
+      or any save_snapshot(_, given, _) returned _ { identical(given, contents) }
   }
 
-  if @unsaved_count > 0 or @tail.offset > @snapshot_size { _ = save_snapshot(@folder, contents) }
+  if @unsaved_count > 0 or @tail.offset > @snapshot_size {
+    _ = save_snapshot(@folder, contents, edit @last_seen)
+  }
 }
 
 // Replaces the file with a snapshot of these contents.
@@ -305,7 +315,7 @@ pub fn Writer.replace(edit self, contents: Contents) {
     last save_snapshot returned snapshot and @continues(snapshot.file)
   }
 
-  @tail = save_snapshot(@folder, contents).tail
+  @tail = save_snapshot(@folder, contents, edit @last_seen).tail
   @snapshot_size = @tail.offset
   @file = @folder.open_to_write(file_name, create: false)
   @mark_saved(contents)
@@ -322,6 +332,11 @@ fn lock(folder: io.Folder) -> io.Lock {
   folder.lock(0s) catch io.Error { reason: :busy, .. } { fail Refusal.busy }
 }
 
+// The lock keeps out other runs, but not someone who restores a backup.
+fn check_unchanged(folder: io.Folder, last_seen: io.Stat?) {
+  if folder.stat(file_name) != last_seen { fail Refusal.changed }
+}
+
 // The end of a new file, and what was written to it.
 data Snapshot { tail: frames.Tail, file: ProofOnly<SavedFile> }
 
@@ -331,11 +346,16 @@ spec fn Snapshot.is_of(self, contents: Contents) -> Bool {
   @file.is_intact() and @file.stores(contents) and @file.packed.ends_at(@tail)
 }
 
-fn save_snapshot(folder: io.Folder, contents: Contents) -> Snapshot {
+fn save_snapshot(folder: io.Folder, contents: Contents, edit last_seen: io.Stat?) -> Snapshot {
   claim if succeeds { result.is_of(contents) and io.Folder.save_with returned _ }
 
   var written: Snapshot? = none
-  folder.save_with(file_name, add => { written = write_snapshot(contents, add) })
+  folder.save_with(file_name, add => {
+    written = write_snapshot(contents, add)
+    check_unchanged(folder, last_seen)  // This comes last, since the writing may take long.
+  })
+
+  last_seen = folder.stat(file_name)
   written else panic("a save that succeeds has filled its file")
 }
 

@@ -1,3 +1,4 @@
+import sim
 import ./shop { delete, insert, order, shop, transaction, update, user }
 
 // Checks the changes against users 1 and 2, of whom 1 has an order. That data is either what
@@ -47,4 +48,12 @@ test "no child is left without its parent at the end of a transaction" {
   expect verdict([delete(user(1, "a")), update(order(1, 1), order(2, 1))])
     == "the deleted row users id=1 still has children"
   expect verdict([update(user(1, "a"), user(3, "a")), update(order(1, 1), order(1, 3))]) == "fits"
+}
+
+test "checking a child doesn't copy its parent" {
+  var replica = Replica()
+  replica.finish(transaction(1, [insert(user(1, "a", "x".repeat(100_000)))]))
+  counts = Counts.of(shop(), replica)
+  (schema, child) = (shop(), transaction(2, [insert(order(1, 1))]))
+  expect sim.bytes_allocated(() => { _ = counts.check(schema, replica, child) }) < 10_000
 }

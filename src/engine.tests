@@ -1,9 +1,10 @@
 import random
+import sim
 import ./model { Commit, are_dependent }
 import ./replica { Replica }
 import ./rows
 import ./script
-import ./shop { shop }
+import ./shop { delete, insert, order, shop, transaction, update, user }
 
 data Setup { workers: Few, window: Span, paces: u32 }
 type Few = Int where 1 <= it <= 8
@@ -162,4 +163,42 @@ test "with a worker for each transaction, a run takes exactly as long as its cha
   var engine = start(Replica(), setup), finished = List<Int>()
   _ = run(edit engine, setup, model.history(seed, count), edit finished, count)
   expect engine.longest_chain().sum(link => link.ticks) == engine.workers.now
+}
+
+// The bytes that are allocated to apply these changes, when users 1 and 2 and order 1 each
+// hold a text of this size.
+fn cost_of(changes: [Text], padding_size: Int, is_past_gap: Bool) -> Int {
+  padding = "x".repeat(padding_size)
+  large = [user(1, "a", padding), user(2, "b", padding), order(1, 1, padding)]
+  earlier = [
+    transaction(1, []),
+    transaction(2, large.map(row => insert(row)) + [insert(order(2, 1))]),
+  ]
+  var replica = Replica()
+  replica.finish(earlier[1])
+  if not is_past_gap { replica.finish(earlier[0]) }
+
+  // The gap is the slowest, so it's still open when the changes finish.
+  workers = Workers(2, script.parse("transaction 1 takes 9"))
+  var engine = Engine(Contents { schema: shop(), replica }, workers, 9)
+  for logged in earlier { _ = engine.admit(logged) }
+  next = transaction(3, changes)
+  sim.bytes_allocated(() => {
+    _ = engine.admit(next)
+    while engine.start_next() is not none {}
+    expect engine.finish_next().seq == 3
+  })
+}
+
+test "a transaction's cost doesn't depend on the size of rows that it doesn't write" {
+  changes = each(
+    [insert(order(3, 1))],
+    [update(order(2, 1), order(2, 2))],
+    [update(order(2, 1), order(3, 1))],
+    [delete(order(2, 1))],
+    [insert(user(3, "c"))],
+  )
+
+  is_past_gap = each(false, true)
+  expect cost_of(changes, 10_000, is_past_gap) == cost_of(changes, 1, is_past_gap)
 }

@@ -202,6 +202,7 @@ pub fn Replica.rewind(edit self) {
 // Returns a row as workers see it, which is with every finished transaction applied.
 pub fn Replica.newest_row(self, id: RowId) -> Row? {
   claim result == @timeline().newest_rows().get(id)
+  claim never allocates  // A row may be far larger than the transaction that asks for it.
 
   proof timelines.row_stays(@timeline(), id, @newest_writer.get(id) else @position, Int.max_value())
   seq = @newest_writer.get(id) else return @rows.get(id)

@@ -183,11 +183,14 @@ fn cost_of(changes: [Text], padding_size: Int, is_past_gap: Bool) -> Int {
   var engine = Engine(Contents { schema: shop(), replica }, workers, 9)
   for logged in earlier { _ = engine.admit(logged) }
   next = transaction(3, changes)
-  sim.bytes_allocated(() => {
+  cost = sim.bytes_allocated(() => {
     _ = engine.admit(next)
     while engine.start_next() is not none {}
-    expect engine.finish_next().seq == 3
+    _ = engine.finish_next()
   })
+
+  expect engine.contents.replica.has_finished(3)
+  cost
 }
 
 test "a transaction's cost doesn't depend on the size of rows that it doesn't write" {

@@ -200,7 +200,9 @@ pub fn Replica.rewind(edit self) {
 }
 
 // Returns a row as workers see it, which is with every finished transaction applied.
-pub fn Replica.newest_row(self, id: RowId) -> Row? {
+pub fn Replica.newest_row(self, id: RowId) -> read Row? {
+  from self
+
   claim result == @timeline().newest_rows().get(id)
   claim never allocates  // A row may be far larger than the transaction that asks for it.
 

@@ -51,3 +51,9 @@ test "a line that doesn't fit the schema or itself is refused" {
   expect refusal(good.replace("after", "aftre")).contains("aftre")
   expect refusal(good[..each(0..good.size - 1)]) != "accepted"
 }
+
+test "a refused value's column is named" {
+  good = line(1, [insert(user(1, "a"))])
+  bad = good.replace(`"a"`, each("9.99", "[]", "9223372036854775808", `"a","email":"b"`))
+  expect refusal(bad).starts_with(`"changes[0].after.email": `)
+}

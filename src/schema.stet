@@ -35,7 +35,7 @@ pub data InvalidSchema { reason: Text }
 
 pub fn parse(source: Str) -> Schema {
   definition = json.decode_strict<Definition>(source) catch e {
-    fail InvalidSchema { reason: "{e}" }
+    fail InvalidSchema { reason: e.public_message() }
   }
 
   if first_repeat(definition.tables.map(table => table.name)) is some(name) {

@@ -24,7 +24,7 @@ pub fn parse(schema: Schema, text: [u8]) -> Transaction {
     }
   }
 
-  line = json.decode_strict<Line>(text) catch e { fail InvalidLine { reason: "{e}" } }
+  line = json.decode_strict<Line>(text) catch e { fail InvalidLine { reason: e.public_message() } }
   fold(schema, line)
 }
 

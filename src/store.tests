@@ -111,3 +111,12 @@ test "there's one writer at a time, and a replica isn't created twice" {
   writer.close(contents)
   expect open("db") succeeds
 }
+
+test "a run removes the temporary files that a killed one left, and no others" {
+  create("db", shop())
+  _ = file_changes.create_temp("db")
+  io.save("db/replica.tmp", "someone's own file")
+  expect io.list_names("db").size == 3
+  _ = open("db")
+  expect io.list_names("db") == ["replica", "replica.tmp"]
+}

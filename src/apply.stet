@@ -29,6 +29,10 @@ pub data Outcome { engine: Engine, totals: Totals, stop: Stop? }
 
 // A log that contradicts the replica fails with a Mismatch before any of it is applied.
 pub fn apply(folder: Path, log_path: Path, settings: Settings, notify: fn(Event)) -> Outcome {
+  claim before Engine.new(_, given, window) {
+    given.count == settings.workers and window == settings.window
+  }
+
   // The clock doesn't move on while a worker is idle and a transaction could start.
   claim before Engine.finish_next(running) {
     running.workers.next_end() == running.workers.now or may_move_clock(running)

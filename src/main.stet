@@ -94,6 +94,12 @@ fn init(folder: Path, schema_path: Path) {
 }
 
 fn apply_log(folder: Path, log: Path, options: ApplyOptions) -> u8 {
+  claim before apply.apply(_, _, given, _) {
+    given.workers == options.workers
+      and given.window == options.window
+      and given.batch == options.batch
+  }
+
   settings = apply.Settings {
     workers: options.workers,
     window: options.window,
@@ -124,6 +130,12 @@ fn read_script(path: Path) -> Script {
 
 fn rewind(folder: Path) {
   claim before store.Writer.replace(_, saved) { store.keeps_sound(saved) }
+  claim before store.Writer.replace(_, saved) {
+    any store.open returned opened {
+      saved.replica.position == opened.1.replica.position
+        and identical(saved.replica.rows, opened.1.replica.rows)
+    }
+  }
 
   var (writer, contents) = store.open(folder)
   contents.replica.rewind()

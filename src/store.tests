@@ -120,3 +120,13 @@ test "a run removes the temporary files that a killed one left, and no others" {
   _ = open("db")
   expect io.list_names("db") == ["replica", "replica.tmp"]
 }
+
+test "a batch that a reader has seen survives a power cut, though its run never synced it" {
+  create("db", shop())
+  var (writer, contents) = open("db")
+  finish(edit writer, edit contents, 1)
+  writer.file.write_at(writer.snapshot_size, writer.batch.frame(edit writer.tail))
+  expect saved_progress() == (1, 1, [])
+  Disk.restart(each(0..10))
+  expect saved_progress() == (1, 1, [])
+}

@@ -310,6 +310,18 @@ test "whatever fails, readers see a prefix and the next run applies just the res
   })
 }
 
+test "wherever a run is killed, a power cut takes back nothing that a reader saw" with scenarios {
+  with_replica(() => {
+    _ = write_history(7, 6)
+    _ = simulate(only: [:crash], () => run_command("apply db log --script uneven --batch 1"))
+    reader = each("read db", "status db")
+    seen = run_command(reader)
+    main_host().power_loss()
+    main_host().start()
+    expect seen.exit_code == 0 and run_command(reader) == seen
+  })
+}
+
 test "readers see longer and longer prefixes while a run goes on" with scenarios {
   with_replica(() => {
     commits = write_history(7, 12)

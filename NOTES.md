@@ -45,6 +45,8 @@
   see, or contradicts one that finished past a gap. Earlier ones are skipped by their number alone.
 - Readers move on a batch at a time. A real kill loses the batch that wasn't saved, which the next
   run does again. A scripted kill first saves all that has finished, even on the kill's own tick.
+- What `read` or `status` has shown survives a power cut, unless the disk failed to save it. Then
+  readers may go back to an earlier prefix, and the next run applies the rest again.
 - One command at a time can change a replica. Another is refused at once, and doesn't wait.
 - If anything else changes, replaces or removes the replica's file during a run, the run stops at
   its next save and leaves it alone. It goes by the file's identity, size and time, so it can miss a

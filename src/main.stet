@@ -41,11 +41,12 @@ const trouble_code: u8 = 2
 const killed_code: u8 = 3
 
 // Only these three change a replica, and each claims to keep it sound.
-claim never uses files except [files.read, store.create, apply.apply, rewind]
+claim never uses files except [files.read, io.sync, store.create, apply.apply, rewind]
 
 // Once a replica is open, nothing is written by its path, which may lead to another by then.
 claim never uses files except [
   files.read,
+  io.sync,
   store.create,
   store.open,
   io.Folder.save_with,

@@ -90,7 +90,7 @@ pub fn create(path: Path, schema: Schema) {
 
 // Reads the replica without changing it. An apply may be running meanwhile.
 pub fn load(path: Path) -> Contents {
-  claim never uses files except [files.read]
+  claim never uses files except [files.read, io.sync]
   claim every file: SavedFile {
     if succeeds
         and io.holds(file_in(path).display(), file.packed.image.bytes)
@@ -99,7 +99,18 @@ pub fn load(path: Path) -> Contents {
     }
   }
 
-  read_file(io.open(file_in(path)) catch e { fail_to_open(e) }).contents
+  found = read_file(io.open(file_in(path)) catch e { fail_to_open(e) })
+
+  // A run may not have synced its last batch, or its snapshot's name. What a reader shows has to
+  // last.
+  sync_if_possible(file_in(path))
+  sync_if_possible(path)
+  found.contents
+}
+
+// A replica can still be read where it can't be synced, as on a read-only disk.
+fn sync_if_possible(path: Path) {
+  io.sync(path) catch io.Error { reason: :read_only | :denied | :invalid | :unsupported, .. } {}
 }
 
 fn file_in(path: Path) -> Path { "{path}/{file_name}" }

@@ -1,3 +1,4 @@
+import file_details
 import system { FakeDisk }
 import ./shop { insert, shop, transaction, user }
 
@@ -129,4 +130,12 @@ test "a batch that a reader has seen survives a power cut, though its run never 
   expect saved_progress() == (1, 1, [])
   Disk.restart(each(0..10))
   expect saved_progress() == (1, 1, [])
+}
+
+test "a replica can be read by someone who can't change it, and on a disk that can't sync" {
+  leave_journal()
+  file_details.chmod("db/replica", 0o444)
+  file_details.chmod("db", each(0o555, 0o111))
+  Disk.sync_yielding.answer_next(:failed(each(:read_only, :invalid, :unsupported)))
+  expect saved_progress() == (1, 1, [3])
 }

@@ -286,7 +286,7 @@ fn missing_up_to(last: Int) -> List<Int> {
 test "whatever fails, readers see a prefix and the next run applies just the rest" with scenarios {
   with_replica(() => {
     commits = write_history(7, 12)
-    var position = 0, saved = List<Int>()
+    var saved = List<Int>()
     for workers in [4, 2] {
       traced = simulate(() => {
         run_command("apply db log --workers {workers} --script uneven --batch 1 --trace")
@@ -295,12 +295,14 @@ test "whatever fails, readers see a prefix and the next run applies just the res
       // In batches of one, a transaction is saved before the trace shows it.
       expect finished_in(traced).all(seq => not saved.has(seq))
       saved.append(finished_in(traced))
+      first_missing = missing_up_to(12).first() else 13
       position = expect_prefix(run_command("read db"), commits)
+      expect position == first_missing - 1
       if traced.exit_code == 0 { expect position == 12 }
     }
 
     missing = missing_up_to(12)
-    expect missing.all(seq => not saved.has(seq)) and (missing.first() else 13) == position + 1
+    expect missing.all(seq => not saved.has(seq))
     last_run = run_command("apply db log --workers 3 --trace")
     expect last_run.exit_code == 0 and finished_in(last_run) == missing
 

@@ -1,6 +1,17 @@
 # Notes
 
 ## Open questions about the spec
+- **Should what a refused log left past a gap be kept?** Here it is, and a new log doesn't have to
+  repeat it. Say that transaction 5 is refused, and 6, which is wrong but fits, has already finished
+  on another worker. A mended log that ends at 5 then shows readers the wrong 6, with no warning and
+  no way back. On one worker it wouldn't. So after a bad log, either `rewind`, or give the mended log
+  whole. The alternatives both repeat or hold up finished work: rewind whenever a transaction is
+  refused, which misses a run that's killed first, or show nothing until the current log has it too.
+- **How is a log known to come from this replica's source?** Here it's only by overlap. Another
+  source's log is applied if it starts just after the readers' position and fits, and is skipped
+  with exit code 0 if it ends before that. The alternative is a source's name in each log.
+- **Should a replica's constraints be checked whenever it's loaded?** Here only its checksums are.
+  So a file that's edited, with its checksums made anew, is believed.
 - **What does a log look like?** The spec doesn't say. Here it's a line of JSON for each
   transaction, with its number in the source's commit order and whole rows before and after each
   change. It has no checksum, so damage is noticed only if it leaves a line that can't be read or
@@ -14,9 +25,6 @@
 - **Which values can a row hold?** Here they're strings, 64-bit integers, booleans and null, and
   are compared exactly. So a decimal has to be sent as a string, and two emails that differ only in
   case are different unique values.
-- **Does a new log have to repeat what finished past a gap?** Here it doesn't. If it fills the gap
-  and ends there, readers go on to see what the earlier log left past it. So after a bad log, either
-  `rewind`, or give the mended log whole, so that any difference is noticed.
 
 ## Rules that must always hold
 1. Readers always see an exact prefix of the source's commit order: every transaction up to the
@@ -40,7 +48,8 @@
 - A log may begin anywhere up to the first gap, and its numbers then go up by one. Blank lines are
   ignored.
 - A log is applied up to its first bad line, wrong number or transaction that doesn't fit. Readers
-  get that far, and a mended log goes on from there.
+  get that far, and a mended log goes on from there. Later transactions that finished before a
+  misfit was found are kept past the gap.
 - A log is refused before it changes anything if it differs from the last transaction that readers
   see, or contradicts one that finished past a gap. Earlier ones are skipped by their number alone.
 - Readers move on a batch at a time. A real kill loses the batch that wasn't saved, which the next
@@ -56,5 +65,7 @@
 - The earliest transaction that's free to start goes to the idle worker with the lowest number.
   Those that end on the same tick finish in the source's order.
 - Of two chains that took equally long, the one that ended first is reported.
-- A damaged replica is refused. But damage to the last batch that a killed run saved looks like a
-  torn write, so that batch is applied again.
+- A damaged replica is refused. But after a kill, damage that runs to the file's end looks like a
+  torn write, as long as it spares the snapshot. Readers go back to before the batches that it took,
+  with no warning, and the next run applies those again.
+- The file is added to in place, so a backup has to be a copy, and not a hard link.

@@ -46,7 +46,7 @@ that chain alone limited the run's speed
 | `apply FOLDER LOG` | Applies what's new in a log. After a kill, run it again. |
 | `status FOLDER` | Shows how far readers see, and any gaps. |
 | `read FOLDER [TABLE]` | Prints the readers' position, and then the rows there in the order of their keys. |
-| `rewind FOLDER` | Forgets what finished past a gap. It's for when that came from a bad log, and changes nothing that readers see. |
+| `rewind FOLDER` | Forgets what finished past a gap. Run it after a bad log, whose later transactions would otherwise be kept. It changes nothing that readers see. |
 
 `status` and `read` can run during an `apply`, which has these options:
 
@@ -125,9 +125,11 @@ These hold for any schema, log, script, window and number of workers, and with a
   then stores all that has finished. A run that prints its report has saved all that it reports.
 - If a file holds those bytes and a load succeeds, it gives those four things back as they were
   saved (`load`, `loaded_is_saved`). That's also so if a kill has cut the next batch short.
+- Once a run has opened a replica, it writes only through the open folder, and never by its path.
 
 ### Where the proofs stop
 
+They take each log at its word, even one that's later refused (see the first question in NOTES.md).
 They're about calls that return, so they don't rule out a panic or a run that never ends. They take
 Stet's JSON, byte format and file calls as given. Nothing checks the constraints again when a
 replica is loaded. That no transaction finishes twice is also checked at run time, each time that
@@ -138,6 +140,9 @@ These are only tested:
 - That the bytes reach the right file and stay there, so that the prefix and "exactly once" survive.
   Simulations try kills, power cuts, failing disks and commands that run at the same time, and
   test/backlog.py kills the built program in a backlog of 200,000 transactions.
+- That a run stops if something else has changed its file, and that a power cut takes back nothing
+  that a reader has seen.
+- That a run saves after each batch, and is killed only when its script says so.
 - That a good file loads, that a damaged one is refused, and that the tables and the last
   transaction that readers saw come back the same.
 - That a log which lines up with the replica isn't refused as a mismatch, and that one which

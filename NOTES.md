@@ -65,7 +65,7 @@
 - The earliest transaction that's free to start goes to the idle worker with the lowest number.
   Those that end on the same tick finish in the source's order.
 - Of two chains that took equally long, the one that ended first is reported.
-- A damaged replica is refused. But after a kill, damage that runs to the file's end looks like a
-  torn write, as long as it spares the snapshot. Readers go back to before the batches that it took,
-  with no warning, and the next run applies those again.
+- A damaged replica is refused. But after a kill, damage to the last batch, or a cut anywhere in the
+  journal, looks like a torn write. Readers go back to before it, with no warning, and the next run
+  applies those batches again.
 - The file is added to in place, so a backup has to be a copy, and not a hard link.

@@ -156,6 +156,45 @@ test "a log that contradicts the replica changes nothing" with scenarios {
   })
 }
 
+// Transaction 5 inserts user 2 again. On several workers, 6, which is wrong but fits, finishes
+// before that's found.
+fn bad_backlog() -> Text {
+  backlog.utf8_lossy().replace(`3,"email":"ann`, `2,"email":"x`).replace("desk", "dusk")
+}
+
+test "readers are never shown what a refused log left past a gap" with scenarios {
+  with_replica(() => {
+    write_file("bad", bad_backlog())
+    refused = run_command("apply db bad")
+    expect refused.exit_code == 1
+    expect refused.stderr
+      == "catchup: transaction 5 can't be applied: the row users id=2 already exists\n"
+
+    write_file("five", backlog.utf8_lossy().lines()[..5].join("\n"))
+    expect run_command("apply db five").stdout.lines() == [
+      "applied 1 transaction on 4 workers: 1 tick of work in 1 tick",
+      "skipped 4 transactions already applied",
+      "readers see 5 transactions and 4 rows",
+      "longest dependency chain: 1 transaction, 1 tick",
+      "  5 took 1 tick",
+      "that chain alone limited the run's speed",
+    ]
+
+    expect refused.stdout.lines() == [
+      "applied 5 transactions on 4 workers: 5 ticks of work in 2 ticks",
+      "forgot 1 transaction that finished past a gap",
+      "readers see 4 transactions and 3 rows",
+      "longest dependency chain: 2 transactions, 2 ticks",
+      "  1 took 1 tick",
+      "  3 took 1 tick, after 1 because of row users id=1",
+      "that chain alone limited the run's speed",
+    ]
+
+    expect run_command("apply db log").exit_code == 0
+    expect run_command("read db").stdout.contains("desk")
+  })
+}
+
 test "after a rewind, the right log replaces what a bad one left past a gap" with scenarios {
   with_replica(() => {
     // Transaction 6 is wrong but fits, and finishes while 5, which doesn't fit, waits for 3.

@@ -6,7 +6,7 @@ import ./schema { Schema }
 import ./script { Script }
 import ./store { keeps_sound }
 import ./timelines
-import ./transactions
+import ./transactions { Seq }
 import ./workers { Job, WorkerCount, Workers }
 
 pub type BatchSize = Int where it >= 1, "must be at least 1"
@@ -42,6 +42,13 @@ pub fn apply(folder: Path, log_path: Path, settings: Settings, notify: fn(Event)
   claim if succeeds and result.stop is none { result.engine.rejection is none }
   claim if succeeds and result.stop is some(:rejected(reported)) {
     result.engine.rejection == reported
+  }
+
+  // A run that reports a misfit leaves exactly the transactions before it.
+  claim if succeeds and result.stop is some(:rejected(reported)) {
+    every seq: Seq {
+      result.engine.contents.replica.has_finished(seq) == (seq < reported.seq)
+    }
   }
 
   // A run that reports no stop has read its whole log, and any run saves all that it reports.

@@ -141,7 +141,10 @@ fn Model.run(edit self, edit rng: random.Rng) {
   for seq in finished { @finish(seq, log[seq]) }
   match outcome.stop {
     none => expect @position == last_good and not log.has(last_good + 1)
-    some(:rejected(rejection)) => expect @position == last_good and rejection.seq == last_good + 1
+    some(:rejected(rejection)) => {
+      expect @position == last_good and rejection.seq == last_good + 1
+      @ahead.clear()
+    }
     some(:bad_line(number, reason)) => {
       expect @position == last_good and log.key_at(number - 1) == last_good + 1
       expect reason.ends_with("don't follow each other")
@@ -155,6 +158,7 @@ test "whatever logs fill the gaps, readers see what a serial replica would accep
   var rng = random.new(seed), model = Model {}
   for _ in 0..6 {
     model.run(edit rng)
+    Disk.restart(rng.below(10))  // The power fails.
     model.expect_saved()
   }
 }

@@ -351,6 +351,26 @@ test "whatever fails, readers see a prefix and the next run applies just the res
   })
 }
 
+test "whatever fails, a reported misfit leaves just the transactions before it" with scenarios {
+  with_replica(() => {
+    // A killed run leaves 4 and the wrong 6 past a gap, and the next is refused at 3 or at 5.
+    write_file("bad", bad_backlog())
+    expect run_command("apply db bad --workers 3 --script kill").exit_code == 3
+    expect missing_up_to(8) == [3, 5, 7, 8]
+    misfit = each(3, 5)
+    if misfit == 3 { write_file("bad", line(3, [insert(order(20, 9))])) }
+
+    command = "apply db bad --batch {each(1, 1000)}"
+    var refused = simulate(() => run_command(command))
+    if refused.exit_code != 1 { refused = run_command(command) }
+    expect refused.exit_code == 1 and refused.stderr.contains("{misfit} can't be applied")
+
+    main_host().power_loss()
+    main_host().start()
+    expect missing_up_to(8) == List.filled_by(9 - misfit, index => misfit + index)
+  })
+}
+
 test "wherever a run is killed, a power cut takes back nothing that a reader saw" with scenarios {
   with_replica(() => {
     _ = write_history(7, 6)

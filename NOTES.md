@@ -1,12 +1,6 @@
 # Notes
 
 ## Open questions about the spec
-- **Should what a refused log left past a gap be kept?** Here it is, and a new log doesn't have to
-  repeat it. Say that transaction 5 is refused, and 6, which is wrong but fits, has already finished
-  on another worker. A mended log that ends at 5 then shows readers the wrong 6, with no warning and
-  no way back. On one worker it wouldn't. So after a bad log, either `rewind`, or give the mended log
-  whole. The alternatives both repeat or hold up finished work: rewind whenever a transaction is
-  refused, which misses a run that's killed first, or show nothing until the current log has it too.
 - **How is a log known to come from this replica's source?** Here it's only by overlap. Another
   source's log is applied if it starts just after the readers' position and fits, and is skipped
   with exit code 0 if it ends before that. The alternative is a source's name in each log.
@@ -37,6 +31,9 @@
 5. The chain that's reported is a real chain of dependencies, and no other took longer.
 6. A log that doesn't fit the replica is refused, and never leaves it with a duplicate unique value
    or a child without its parent.
+7. Once a run has reported that a transaction can't be applied, the replica holds exactly the
+   transactions before that one, whatever the workers, window, batch or script, and even if the
+   power then fails.
 
 ## Other rules
 - A key has no nulls. A row with a null in a unique constraint or a reference holds no value there,
@@ -48,8 +45,7 @@
 - A log may begin anywhere up to the first gap, and its numbers then go up by one. Blank lines are
   ignored.
 - A log is applied up to its first bad line, wrong number or transaction that doesn't fit. Readers
-  get that far, and a mended log goes on from there. Later transactions that finished before a
-  misfit was found are kept past the gap.
+  get that far, and a mended log goes on from there.
 - A log is refused before it changes anything if it differs from the last transaction that readers
   see, or contradicts one that finished past a gap. Earlier ones are skipped by their number alone.
 - Readers move on a batch at a time. A real kill loses the batch that wasn't saved, which the next

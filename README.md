@@ -46,7 +46,7 @@ that chain alone limited the run's speed
 | `apply FOLDER LOG` | Applies what's new in a log. After a kill, run it again. |
 | `status FOLDER` | Shows how far readers see, and any gaps. |
 | `read FOLDER [TABLE]` | Prints the readers' position, and then the rows there in the order of their keys. |
-| `rewind FOLDER` | Forgets what finished past a gap. Run it after a bad log, whose later transactions would otherwise be kept. It changes nothing that readers see. |
+| `rewind FOLDER` | Forgets what finished past a gap. It changes nothing that readers see. [After a bad log](#after-a-bad-log) says when it's needed. |
 
 `status` and `read` can run during an `apply`, which has these options:
 
@@ -61,6 +61,19 @@ that chain alone limited the run's speed
 
 The exit code is 0 for success, 1 if a log, a schema, a script or a table's name is refused, 2 for a
 wrong command line or trouble with a file or the replica, and 3 for a scripted kill.
+
+## After a bad log
+
+If a transaction can't be applied, readers get everything before it. Before the run says so, it
+forgets all that has finished past a gap, whichever run finished it, since that may be wrong too.
+The report then has a line such as `forgot 2 transactions that finished past a gap`. Its first line
+and its chain still describe all the work that the run did.
+
+No other ending forgets anything: not a kill, a bad line, a wrong number, or a log that's refused
+before it changes anything. So a run that's killed, or whose disk fails, before it reports a misfit
+still keeps what it saved. That's when `rewind` is still needed: if `status` shows transactions past
+a gap, and they came from a log that you don't trust, run it before you apply another. Otherwise a
+log that contradicts them is refused, and one that only fills the gap shows them to readers.
 
 ## Files
 
@@ -117,6 +130,9 @@ These hold for any schema, log, script, window and number of workers, and with a
   saves, and the engine's counts of unique values and children agree with the rows. A run that
   reports that a transaction can't be applied has brought readers up to it, and it really doesn't
   fit what they see.
+- **Rule 7** (`apply`). What such a run saves last has exactly the transactions before that one, and
+  its count of those that it forgot is right. Any other run that prints its report saves all that
+  has finished.
 
 ### Proved of the file
 
@@ -129,7 +145,7 @@ These hold for any schema, log, script, window and number of workers, and with a
 
 ### Where the proofs stop
 
-They take each log at its word, even one that's later refused (see the first question in NOTES.md).
+They take each log at its word, even a bad one whose run was killed before it could be refused.
 They're about calls that return, so they don't rule out a panic or a run that never ends. They take
 Stet's JSON, byte format and file calls as given. Nothing checks the constraints again when a
 replica is loaded. That no transaction finishes twice is also checked at run time, each time that
@@ -141,7 +157,7 @@ These are only tested:
   Simulations try kills, power cuts, failing disks and commands that run at the same time, and
   test/backlog.py kills the built program in a backlog of 200,000 transactions.
 - That a run stops if something else has changed its file, and that a power cut takes back nothing
-  that a reader has seen.
+  that a reader has seen, and brings back nothing that a run has forgotten.
 - That a run saves after each batch, and is killed only when its script says so.
 - That a good file loads, that a damaged one is refused, and that the tables and the last
   transaction that readers saw come back the same.

@@ -1,10 +1,11 @@
 // One run of `apply`: reads a log as the engine needs it, and saves transactions as they finish.
 import io
+import ./chains { Link }
 import ./engine { Engine, Rejection, Window, idle_engine_has_caught_up }
 import ./intake { Mismatch }
 import ./schema { Schema }
 import ./script { Script }
-import ./store { keeps_sound }
+import ./store { Contents, keeps_sound }
 import ./timelines
 import ./transactions { Seq }
 import ./workers { Job, WorkerCount, Workers }
@@ -23,9 +24,31 @@ pub type Stop =
   | mismatch(Mismatch)
 
 // `work` is the ticks of all jobs together, and `ticks` is the time until the last one ended.
-pub data Totals { applied: Int = 0, skipped: Int = 0, work: Int = 0, ticks: Int = 0 }
+pub data Totals {
+  applied: Int = 0,
+  skipped: Int = 0,
+  forgotten: Int = 0,
+  work: Int = 0,
+  ticks: Int = 0,
+}
 
-pub data Outcome { engine: Engine, totals: Totals, stop: Stop? }
+pub data Outcome {
+  contents: Contents,  // what the run has left in the replica
+  chain: List<Link>,
+  totals: Totals,
+  stop: Stop?,
+  engine: ProofOnly<Engine>,  // as it was when the work ended, before anything was forgotten
+}
+
+fn Outcome.new(take engine: Engine, totals: Totals, take stop: Stop?) -> Outcome {
+  Outcome {
+    engine: proof_only(engine),
+    chain: engine.longest_chain(),
+    contents: engine.into_contents(),
+    totals,
+    stop,
+  }
+}
 
 // A log that contradicts the replica fails with a Mismatch before any of it is applied.
 pub fn apply(folder: Path, log_path: Path, settings: Settings, notify: fn(Event)) -> Outcome {
@@ -47,20 +70,33 @@ pub fn apply(folder: Path, log_path: Path, settings: Settings, notify: fn(Event)
   // A run that reports a misfit leaves exactly the transactions before it.
   claim if succeeds and result.stop is some(:rejected(reported)) {
     every seq: Seq {
-      result.engine.contents.replica.has_finished(seq) == (seq < reported.seq)
+      result.contents.replica.has_finished(seq) == (seq < reported.seq)
+    }
+  }
+
+  // It forgets nothing that readers see, and counts what it does. No other ending forgets anything.
+  claim if succeeds {
+    finished = result.engine.contents
+    if result.stop is some(:rejected(_)) {
+      identical(result.contents.replica.rows, finished.replica.rows)
+        and result.totals.forgotten == finished.replica.ahead.size
+    } else {
+      identical(result.contents, finished) and result.totals.forgotten == 0
     }
   }
 
   // A run that reports no stop has read its whole log, and any run saves all that it reports.
   claim if succeeds and result.stop is none { io.Reader.read_line returned none }
   claim if succeeds {
-    (last store.Writer.close(_, closed) returned _ and identical(closed, result.engine.contents))
-      or (last store.Writer.save(_, saved) returned _ and identical(saved, result.engine.contents))
+    (last store.Writer.close(_, closed) returned _ and identical(closed, result.contents))
+      or (last store.Writer.save(_, saved) returned _ and identical(saved, result.contents))
+      or (last store.Writer.replace(_, rewound) returned _ and identical(rewound, result.contents))
   }
 
   // Whatever the log holds, all that's saved is sound if the replica that was opened was.
   claim before store.Writer.save(_, saved) { keeps_sound(saved) }
   claim before store.Writer.close(_, saved) { keeps_sound(saved) }
+  claim before store.Writer.replace(_, saved) { keeps_sound(saved) }
 
   var log = Feed { reader: io.reader(log_path) }
   var (writer, contents) = store.open(folder)
@@ -77,7 +113,7 @@ pub fn apply(folder: Path, log_path: Path, settings: Settings, notify: fn(Event)
     end = engine.workers.next_end() else break
     if settings.script.kill_at is some(tick) and tick < end {
       writer.save(engine.contents)
-      return Outcome { engine, totals, stop: :killed(tick) }
+      return Outcome(engine, totals, :killed(tick))
     }
 
     while engine.workers.next_end() == end {
@@ -93,9 +129,19 @@ pub fn apply(folder: Path, log_path: Path, settings: Settings, notify: fn(Event)
   }
 
   proof idle_engine_has_caught_up(engine)
-  writer.close(engine.contents)
   stop = if engine.rejection is some(rejection) { some(Stop.rejected(rejection)) } else { log.stop }
-  Outcome { engine, totals, stop }
+  var outcome = Outcome(engine, totals, stop)
+
+  // What finished past a misfit may be from the same bad log, so filling the gap mustn't show it.
+  if outcome.stop is some(:rejected(_)) and not outcome.contents.replica.ahead.is_empty() {
+    outcome.totals.forgotten = outcome.contents.replica.ahead.size
+    outcome.contents.replica.rewind()
+    writer.replace(outcome.contents)
+  } else {
+    writer.close(outcome.contents)
+  }
+
+  outcome
 }
 
 // Whether the log has been read as far as the window goes, and all has started that can.

@@ -222,7 +222,7 @@ fn Interrupted.run(self, meddle: fn() fails io.Error) -> Int {
     }
   })
 
-  outcome.engine.contents.replica.position
+  outcome.contents.replica.position
 }
 
 test "wherever its path comes to lead, a run saves to the replica that it locked, and no other" (

@@ -341,6 +341,8 @@ pub fn Engine.finish_next(edit self) -> Job {
   job
 }
 
+pub fn Engine.into_contents(take self) -> Contents { @contents }
+
 // Whether readers see all that was read of the log, or else all up to a transaction that really
 // doesn't fit what they see.
 pub spec fn Engine.has_caught_up(self) -> Bool {

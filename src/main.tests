@@ -195,19 +195,38 @@ test "readers are never shown what a refused log left past a gap" with scenarios
   })
 }
 
+test "a misfit forgets what an earlier run left past a gap, and no other fault does"
+    with scenarios {
+  with_replica(() => {
+    expect run_command("apply db log --workers 3 --script kill").exit_code == 3
+    expect_refusal(line(2, [])[..9], "line 1 of the log: ", 2)
+    expect_refusal(line(1, []) + line(3, []), "the log goes from transaction 1 to 3", 2)
+    expect missing_up_to(8) == [3, 5, 7, 8]
+
+    write_file("bad", line(3, [insert(order(20, 9))]))
+    expect run_command("apply db bad").stdout.lines() == [
+      "applied 0 transactions on 4 workers: 0 ticks of work in 0 ticks",
+      "forgot 2 transactions that finished past a gap",
+      "readers see 2 transactions and 2 rows",
+    ]
+    expect run_command("apply db bad").stdout.lines()[1..]
+      == ["readers see 2 transactions and 2 rows"]
+  })
+}
+
 test "after a rewind, the right log replaces what a bad one left past a gap" with scenarios {
   with_replica(() => {
-    // Transaction 6 is wrong but fits, and finishes while 5, which doesn't fit, waits for 3.
-    bad_log =
-      backlog.utf8_lossy().replace(`3,"email":"ann`, `3,"email":"lee`).replace("desk", "sofa")
-    expect_refusal(bad_log, "transaction 5 can't be applied", 4)
+    // The run has found that 5 doesn't fit, but is killed while it waits for 3, and so keeps 6.
+    write_file("bad", bad_backlog())
+    expect run_command("apply db bad --script kill").exit_code == 3
+    expect missing_up_to(8) == [3, 5, 7, 8]
     expect run_command("apply db log").stderr.contains("run `catchup rewind` first")
 
     seen = run_command("read db")
     expect run_command("rewind db")
-      == CommandResult { stdout: "readers see 4 transactions and 3 rows\n" }
+      == CommandResult { stdout: "readers see 2 transactions and 2 rows\n" }
     expect run_command("read db") == seen
-    expect run_command("apply db log").stdout.starts_with("applied 4 transactions")
+    expect run_command("apply db log").stdout.starts_with("applied 6 transactions")
     expect run_command("read db").stdout.contains("desk")
   })
 }

@@ -55,6 +55,10 @@ pub fn totals(run: Totals, workers: Int) -> Text {
     text.add("skipped {transactions(run.skipped)} already applied\n")
   }
 
+  if run.forgotten > 0 {
+    text.add("forgot {transactions(run.forgotten)} that finished past a gap\n")
+  }
+
   text
 }
 

@@ -4,7 +4,7 @@ import server/scenarios {
   CommandResult, check_all_or_nothing, check_concurrent, main_host, run_command, write_file,
 }
 import ./model { Commit }
-import ./shop { insert, line, order, update, user }
+import ./shop { delete, insert, line, order, update, user }
 
 const backlog: [u8] = embed "../demo/backlog.jsonl"
 const kill_script: [u8] = embed "../demo/kill.script"
@@ -59,7 +59,7 @@ test "the demo is killed with gaps, and another number of workers fills them" wi
     killed = run_command("apply db log --workers 3 --script kill --trace")
     expect killed.exit_code == 3
     expect killed.stderr == "catchup: killed at tick 6, as the script says\n"
-    expect killed.stdout.starts_with("""
+    expect killed.stdout == """
       tick 0: worker 1 starts 1
       tick 0: worker 2 starts 2
       tick 1: worker 1 finishes 1, no gaps up to 1
@@ -70,8 +70,16 @@ test "the demo is killed with gaps, and another number of workers fills them" wi
       tick 2: worker 2 starts 4
       tick 3: worker 2 finishes 4, no gaps up to 2
       tick 3: worker 2 starts 8
-      applied 4 transactions on 3 workers: 5 ticks of work in 3 ticks
-      """)
+      applied 4 transactions on 3 workers: 5 ticks of work in 6 ticks
+      readers see 2 transactions and 2 rows
+      gaps: 3, 5
+      finished past a gap: 4, 6
+      longest dependency chain: 2 transactions, 3 ticks
+        2 took 2 ticks
+        4 took 1 tick, after 2 because of parent users id=2
+      still running at the kill: 3, 8
+
+      """
     expect run_command("status db").stdout
       == "readers see 2 transactions and 2 rows\ngaps: 3, 5\nfinished past a gap: 4, 6\n"
     expect run_command("read db").stdout.lines() == [
@@ -228,6 +236,54 @@ test "after a rewind, the right log replaces what a bad one left past a gap" wit
     expect run_command("read db") == seen
     expect run_command("apply db log").stdout.starts_with("applied 6 transactions")
     expect run_command("read db").stdout.contains("desk")
+  })
+}
+
+test "each report tells what its run did, through kills and a misfit" with scenarios {
+  with_replica(() => {
+    write_file("five", backlog.utf8_lossy().lines()[..5].join("\n"))
+    expect run_command("apply db five").exit_code == 0
+
+    write_file("slow", "transaction 6 takes 10\nkill at 5")
+    expect run_command("apply db log --script slow").stdout.lines() == [
+      "applied 2 transactions on 4 workers: 3 ticks of work in 5 ticks",
+      "skipped 5 transactions already applied",
+      "readers see 5 transactions and 4 rows",
+      "gaps: 6",
+      "finished past a gap: 7-8",
+      "longest dependency chain: 1 transaction, 2 ticks",
+      "  8 took 2 ticks",
+      "still running at the kill: 6",
+    ]
+
+    write_file("six", line(6, [delete(order(99, 1, "desk"))]))
+    expect run_command("apply db six").stdout.lines() == [
+      "applied 0 transactions on 4 workers: 0 ticks of work in 0 ticks",
+      "forgot 2 transactions that finished past a gap",
+      "readers see 5 transactions and 4 rows",
+    ]
+
+    write_file("now", "kill at 0")
+    expect run_command("apply db log --script now").stdout.lines() == [
+      "applied 0 transactions on 4 workers: 0 ticks of work in 0 ticks",
+      "skipped 5 transactions already applied",
+      "readers see 5 transactions and 4 rows",
+      "still running at the kill: 6-8",
+    ]
+
+    expect run_command("apply db log --workers 1").stdout.lines() == [
+      "applied 3 transactions on 1 worker: 4 ticks of work in 4 ticks",
+      "skipped 5 transactions already applied",
+      "readers see 8 transactions and 4 rows",
+      "longest dependency chain: 1 transaction, 2 ticks",
+      "  8 took 2 ticks",
+      "waiting for a worker or for the window added 2 ticks",
+    ]
+    expect run_command("read db orders").stdout.lines() == [
+      `{"position":8}`,
+      `{"table":"orders","row":{"id":11,"user":1,"item":"desk"}}`,
+      `{"table":"orders","row":{"id":12,"user":3,"item":"rug"}}`,
+    ]
   })
 }
 

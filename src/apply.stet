@@ -85,6 +85,11 @@ pub fn apply(folder: Path, log_path: Path, settings: Settings, notify: fn(Event)
     }
   }
 
+  // A killed run took until the tick that its script gives.
+  claim if succeeds and result.stop is some(:killed(tick)) {
+    settings.script.kill_at == tick and result.totals.ticks == tick
+  }
+
   // A run that reports no stop has read its whole log, and any run saves all that it reports.
   claim if succeeds and result.stop is none { io.Reader.read_line returned none }
   claim if succeeds {

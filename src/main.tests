@@ -388,6 +388,49 @@ fn finished_in(traced: CommandResult) -> List<Int> {
     .sorted()
 }
 
+fn started_in(traced: CommandResult) -> List<Int> {
+  traced.stdout.lines().filter_map(event => (try event.cut_text(" starts ").1).to_int()).sorted()
+}
+
+// The numbers in a list such as "3, 6-8".
+fn numbers_in(spans: Str) -> List<Int> {
+  spans.split_text(", ").list().flat_map(span => {
+    ends = span.split('-').map(end => end.to_int() else panic("a span is of numbers"))
+    List.filled_by(ends[ends.size - 1] - ends[0] + 1, index => ends[0] + index)
+  })
+}
+
+data KilledRun { workers: Few, window: Few, tick: Early }
+type Few = Int where 1 <= it <= 8
+type Early = Int where 0 <= it <= 12
+
+test "a killed run reports each transaction that it started as applied or as still running" (
+  seed: u32,
+  runs: [KilledRun; 2],
+) with scenarios {
+  with_replica(() => {
+    // The misfit never starts, though a run may have found it by the kill.
+    write_file("log", model.log_of(model.history(seed, 10, ends_badly: true)))
+    for run in runs {
+      write_file("kill", "worker 1 takes 9 1\nworker 2 takes 1 4\nkill at {run.tick}")
+      options = "--workers {run.workers} --window {run.window}"
+      traced = run_command("apply db log {options} --script kill --trace")
+      finished = finished_in(traced)
+      unfinished = started_in(traced).filter(seq => not finished.has(seq))
+      printed = traced.stdout.lines().filter(text => not text.starts_with("tick "))
+      expect printed[0].starts_with("applied {finished.size} transaction")
+      expect traced.exit_code == if unfinished.is_empty() { 1 } else { 3 }
+
+      listed = printed[printed.size - 1].strip_prefix("still running at the kill: ")
+      expect (listed.map(spans => numbers_in(spans)) else []) == unfinished
+      if traced.exit_code == 3 {
+        expect printed[0].trim_suffix("s").ends_with(" of work in {run.tick} tick")
+        expect not traced.stdout.contains("limited") and not traced.stdout.contains("waiting")
+      }
+    }
+  })
+}
+
 // The transactions up to `last` that the replica's file doesn't have.
 fn missing_up_to(last: Int) -> List<Int> {
   replica = main_host().run_function(() => {

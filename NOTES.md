@@ -34,6 +34,8 @@
 7. Once a run has reported that a transaction can't be applied, the replica holds exactly the
    transactions before that one, whatever the workers, window, batch or script, and even if the
    power then fails.
+8. A killed run's report accounts for each transaction that it started, as applied or as still
+   running, and never both.
 
 ## Other rules
 - A key has no nulls. A row with a null in a unique constraint or a reference holds no value there,

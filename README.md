@@ -14,14 +14,14 @@ the run before that has finished:
 ```console
 $ tmp/main init tmp/db demo/schema.json
 $ tmp/main apply tmp/db demo/backlog.jsonl --workers 3 --script demo/kill.script
-applied 4 transactions on 3 workers: 5 ticks of work in 3 ticks
+applied 4 transactions on 3 workers: 5 ticks of work in 6 ticks
 readers see 2 transactions and 2 rows
 gaps: 3, 5
 finished past a gap: 4, 6
 longest dependency chain: 2 transactions, 3 ticks
   2 took 2 ticks
   4 took 1 tick, after 2 because of parent users id=2
-that chain alone limited the run's speed
+still running at the kill: 3, 8
 catchup: killed at tick 6, as the script says
 $ tmp/main read tmp/db
 {"position":2}
@@ -37,6 +37,9 @@ longest dependency chain: 3 transactions, 3 ticks
   7 took 1 tick, after 5 because of parent users id=3
 that chain alone limited the run's speed
 ```
+
+A killed run's time is the tick of the kill, but its work and its chain count only what finished. So
+it doesn't say what limited its speed, and lists what was still running instead.
 
 ## Commands
 
@@ -133,6 +136,9 @@ These hold for any schema, log, script, window and number of workers, and with a
 - **Rule 7** (`apply`). What such a run saves last has exactly the transactions before that one, and
   its count of those that it forgot is right. Any other run that prints its report saves all that
   has finished.
+- **Rule 8** (`apply`). After a scripted kill, the transactions that are listed as running are just
+  those that the run started and didn't finish, and the rest of those that it started are counted as
+  applied. Its time is the tick that the script gives for the kill.
 
 ### Proved of the file
 

@@ -18,12 +18,13 @@ pub type Event = started(Job) | finished(Job, position: Int)
 
 // Why a run didn't get to the end of its log.
 pub type Stop =
-  | killed(tick: Int)
+  | killed(tick: Int, running: List<Seq>)
   | rejected(Rejection)
   | bad_line(line_number: Int, reason: Text)
   | mismatch(Mismatch)
 
-// `work` is the ticks of all jobs together, and `ticks` is the time until the last one ended.
+// `work` is the ticks of all finished jobs together, and `ticks` is the time until the last one
+// ended, or until the kill.
 pub data Totals {
   applied: Int = 0,
   skipped: Int = 0,
@@ -61,7 +62,7 @@ pub fn apply(folder: Path, log_path: Path, settings: Settings, notify: fn(Event)
     running.workers.next_end() == running.workers.now or may_move_clock(running)
   }
 
-  claim if succeeds and result.stop is not some(:killed(_)) { result.engine.has_caught_up() }
+  claim if succeeds and result.stop is not some(:killed(_, _)) { result.engine.has_caught_up() }
   claim if succeeds and result.stop is none { result.engine.rejection is none }
   claim if succeeds and result.stop is some(:rejected(reported)) {
     result.engine.rejection == reported
@@ -86,8 +87,16 @@ pub fn apply(folder: Path, log_path: Path, settings: Settings, notify: fn(Event)
   }
 
   // A killed run took until the tick that its script gives.
-  claim if succeeds and result.stop is some(:killed(tick)) {
+  claim if succeeds and result.stop is some(:killed(tick, _)) {
     settings.script.kill_at == tick and result.totals.ticks == tick
+  }
+
+  // Each transaction that it started is counted as applied or listed as running, and never both.
+  claim if succeeds and result.stop is some(:killed(_, running)) {
+    result.totals.applied + running.size == result.engine.started.size() and every seq: Seq {
+      running.has(seq)
+        == (result.engine.started.has(seq) and not result.contents.replica.has_finished(seq))
+    }
   }
 
   // A run that reports no stop has read its whole log, and any run saves all that it reports.
@@ -111,6 +120,7 @@ pub fn apply(folder: Path, log_path: Path, settings: Settings, notify: fn(Event)
   loop {
     invariant writer.recorded().advances_to(engine.timeline())
     invariant began_with_opened(engine)
+    invariant totals.applied == engine.finished_count()
     invariant if log.has_ended { log.has_reason_to_end() }
 
     totals.skipped += log.feed(edit engine)
@@ -118,13 +128,15 @@ pub fn apply(folder: Path, log_path: Path, settings: Settings, notify: fn(Event)
     end = engine.workers.next_end() else break
     if settings.script.kill_at is some(tick) and tick < end {
       writer.save(engine.contents)
-      return Outcome(engine, totals, :killed(tick))
+      running = engine.still_running()
+      return Outcome(engine, Totals { ..totals, ticks: tick }, :killed(tick, running))
     }
 
     while engine.workers.next_end() == end {
       invariant engine.workers.now == end or may_move_clock(engine)
       invariant writer.recorded().advances_to(engine.timeline())
       invariant began_with_opened(engine)
+      invariant totals.applied == engine.finished_count()
 
       job = finish_next(edit engine, edit writer)
       totals.add(job)
@@ -162,6 +174,7 @@ spec fn began_with_opened(engine: Engine) -> Bool {
 fn start_all(edit engine: Engine, notify: fn(Event)) {
   claim engine.is_fully_busy() and engine.began_sound() == (old engine).began_sound()
   claim identical(engine.contents, old engine.contents)
+  claim engine.finished_count() == (old engine).finished_count()
   claim if engine.wants_more() { (old engine).wants_more() }
 
   while engine.start_next() is some(job) { notify(:started(job)) }
@@ -174,6 +187,7 @@ fn finish_next(edit engine: Engine, edit writer: store.Writer) -> Job {
   claim writer.recorded().advances_to(engine.timeline())
   claim engine.began_sound() == (old engine).began_sound()
   claim if engine.began_sound() { engine.contents.is_sound() }
+  claim engine.finished_count() == (old engine).finished_count() + 1
 
   writer.record(engine.next_to_finish())
   job = engine.finish_next()

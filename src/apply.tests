@@ -149,7 +149,7 @@ fn Model.run(edit self, edit rng: random.Rng) {
       expect @position == last_good and log.key_at(number - 1) == last_good + 1
       expect reason.ends_with("don't follow each other")
     }
-    some(stop) => expect stop is :killed(_)
+    some(stop) => expect stop is :killed(_, _)
   }
 }
 

@@ -142,6 +142,7 @@ pub type Engine {
 
   claim every method except [admit] { identical(@admitted, old @admitted) }
   claim every method except [start_next] { identical(@started, old @started) }
+  claim every method except [finish_next] { @finished_count() == (old self).finished_count() }
 
 // All that this run knows of the source's history.
 spec fn Engine.source(self) -> Timeline {
@@ -151,6 +152,9 @@ spec fn Engine.source(self) -> Timeline {
 pub spec fn Engine.timeline(self) -> Timeline { @contents.replica.timeline() }
 
 pub spec fn Engine.began_sound(self) -> Bool { is_sound(@contents.schema, @inherited) }
+
+// How many transactions this run has finished.
+pub spec fn Engine.finished_count(self) -> Int { @started.size() - @running.size }
 
 spec fn Engine.is_true_link(self, link: Link) -> Bool {
   @has_finished(link.seq)
@@ -321,6 +325,7 @@ pub fn Engine.finish_next(edit self) -> Job {
   }
 
   claim @workers.now == (old @workers).next_end()
+  claim @finished_count() == (old self).finished_count() + 1
 
   spec before = self
   job = @workers.finish_next()
@@ -339,6 +344,16 @@ pub fn Engine.finish_next(edit self) -> Job {
   prove job.end - job.start == before.ticks_of(job.seq)              // So does this.
   @chains.add(job.seq, job.ticks(), touched)
   job
+}
+
+// Returns the transactions that have started and not finished, in the source's order.
+pub fn Engine.still_running(self) -> List<Seq> {
+  claim result.size == @started.size() - @finished_count()
+  claim every seq: Seq {
+    result.has(seq) == (@started.has(seq) and not @has_finished(seq))
+  }
+
+  @running.keys().sorted()
 }
 
 pub fn Engine.into_contents(take self) -> Contents { @contents }

@@ -112,15 +112,11 @@ fn apply_log(folder: Path, log: Path, options: ApplyOptions) -> u8 {
     if options.trace { Console.print(report.event(event)) }
   })
 
-  contents = outcome.contents
-  io.write_stdout(report.totals(outcome.totals, options.workers) + report.status(contents.replica))
-  io.write_stdout(
-    report.chain(outcome.chain, outcome.totals.ticks, contents.schema, options.whole_chain)
-  )
+  io.write_stdout(report.outcome(outcome, options.workers, options.whole_chain))
   stop = outcome.stop else return 0
   report_error(
-    if stop is :killed(_) { killed_code } else { refused_code },
-    report.stop(stop, contents.schema),
+    if stop is :killed(_, _) { killed_code } else { refused_code },
+    report.stop(stop, outcome.contents.schema),
   )
 }
 

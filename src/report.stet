@@ -1,5 +1,5 @@
 // The words that the command prints for people.
-import ./apply { Event, Stop, Totals }
+import ./apply { Event, Outcome, Stop, Totals }
 import ./chains { Link }
 import ./intake { Mismatch }
 import ./replica { Replica }
@@ -32,7 +32,7 @@ pub fn mismatch(found: Mismatch) -> Text {
 
 pub fn stop(cause: Stop, schema: Schema) -> Text {
   match cause {
-    :killed(tick) => "killed at tick {tick}, as the script says"
+    :killed(tick, _) => "killed at tick {tick}, as the script says"
     :rejected(rejection) =>
       "transaction {rejection.seq} can't be applied: {rejection.misfit.describe(schema)}"
     :bad_line(line_number, reason) => "line {line_number} of the log: {reason}"
@@ -48,7 +48,22 @@ pub fn event(happened: Event) -> Text {
   }
 }
 
-pub fn totals(run: Totals, workers: Int) -> Text {
+pub fn outcome(run: Outcome, workers: Int, is_whole_chain: Bool) -> Text {
+  text = totals(run.totals, workers)
+    + status(run.contents.replica)
+    + chain(run.chain, run.contents.schema, is_whole_chain)
+
+  // The chain leaves out what was still running, so it can't say what limited a killed run.
+  if run.stop is some(:killed(_, running)) {
+    return text + "still running at the kill: {describe_spans(spans(running))}\n"
+  }
+
+  last = run.chain.last() else return text
+  if last.total == run.totals.ticks { return text + "that chain alone limited the run's speed\n" }
+  text + "waiting for a worker or for the window added {ticks(run.totals.ticks - last.total)}\n"
+}
+
+fn totals(run: Totals, workers: Int) -> Text {
   var text = "applied {transactions(run.applied)} on {workers.with_noun("worker", "workers")}"
   text.add(": {ticks(run.work)} of work in {ticks(run.ticks)}\n")
   if run.skipped > 0 {
@@ -62,8 +77,7 @@ pub fn totals(run: Totals, workers: Int) -> Text {
   text
 }
 
-// Describes the longest chain of a run that took `run_ticks`.
-pub fn chain(links: [Link], run_ticks: Int, schema: Schema, is_whole: Bool) -> Text {
+fn chain(links: [Link], schema: Schema, is_whole: Bool) -> Text {
   last = links.last() else return ""
   var text = "longest dependency chain: {transactions(links.size)}, {ticks(last.total)}\n"
   hidden_count = links.size - 2 * chain_end_size
@@ -76,8 +90,7 @@ pub fn chain(links: [Link], run_ticks: Int, schema: Schema, is_whole: Bool) -> T
     }
   }
 
-  if last.total == run_ticks { return text + "that chain alone limited the run's speed\n" }
-  text + "waiting for a worker or for the window added {ticks(run_ticks - last.total)}\n"
+  text
 }
 
 fn describe_link(links: [Link], index: Size, schema: Schema) -> Text {

@@ -1,7 +1,8 @@
 // These tests run the real main on a simulated machine.
 import tasks
 import server/scenarios {
-  CommandResult, check_all_or_nothing, check_concurrent, main_host, run_command, write_file,
+  CommandResult, check_all_or_nothing, check_concurrent, main_host, read_file_bytes, run_command,
+  write_file,
 }
 import ./model { Commit }
 import ./shop { delete, insert, line, order, update, user }
@@ -47,6 +48,25 @@ test "each mistake has its message and its exit code" with scenarios {
 
     write_file("db/replica", "something else entirely")
     expect run_command("read db") == failure(2, "the replica's file is damaged near byte 0")
+  })
+}
+
+test "a schema or a script that isn't UTF-8 is refused, unlike one that's missing" with scenarios {
+  with_replica(() => {
+    byte: [u8] = [0xe9]
+    write_file("bad", concat([shop.schema_json, byte]))
+    expect run_command("init other bad") == failure(1, "invalid schema: it isn't UTF-8 text")
+    expect run_command("status other") == failure(2, "there is no replica in that folder")
+
+    saved = read_file_bytes("db/replica")
+    write_file("bad", concat(["# caf", byte]))
+    expect run_command("apply db log --script bad") == failure(1, "the script isn't UTF-8 text")
+    expect run_command("apply db log --script missing")
+      == failure(2, "\"missing\": no such file or folder")
+    expect read_file_bytes("db/replica") == saved
+
+    expect run_command("init other db").exit_code == 2
+    expect run_command("apply db log --script db").exit_code == 2
   })
 }
 

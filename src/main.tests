@@ -163,6 +163,26 @@ test "a changed byte or a cut never costs the transactions before it" (position:
   })
 }
 
+test "whatever bytes a schema, a script or a log holds, it's used or refused with 1" (
+  position: u16,
+  inserted: List<u8>,
+) with scenarios {
+  (command, good) = each(
+    ("init other given", copy shop.schema_json),
+    ("apply db log --script given", copy "worker 1 takes 2  # slow".bytes),
+    ("apply db given", copy backlog),
+  )
+
+  index = Int(position) % (good.size + 1)
+  given = concat([good[..index], inserted, good[index..]])
+  with_replica(() => {
+    write_file("given", given)
+    result = run_command(command)
+    expect result.exit_code == if result.stderr.is_empty() { 0 } else { 1 }
+    if given.utf8() is none { expect result.exit_code == 1 }
+  })
+}
+
 test "a log that contradicts the replica changes nothing" with scenarios {
   with_replica(() => {
     expect run_command("apply db log --workers 3 --script kill").exit_code == 3

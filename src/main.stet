@@ -87,7 +87,9 @@ fn run(command: Command) -> u8 {
 }
 
 fn init(folder: Path, schema_path: Path) {
-  parsed = schema.parse(io.read_text(schema_path)) catch schema.InvalidSchema(invalid) {
+  text = io.read(schema_path).into_text()
+    else fail Refused { message: "invalid schema: it isn't UTF-8 text" }
+  parsed = schema.parse(text) catch schema.InvalidSchema(invalid) {
     fail Refused { message: "invalid schema: {invalid.reason}" }
   }
 
@@ -121,7 +123,8 @@ fn apply_log(folder: Path, log: Path, options: ApplyOptions) -> u8 {
 }
 
 fn read_script(path: Path) -> Script {
-  script.parse(io.read_text(path)) catch script.InvalidScript(invalid) {
+  text = io.read(path).into_text() else fail Refused { message: "the script isn't UTF-8 text" }
+  script.parse(text) catch script.InvalidScript(invalid) {
     fail Refused { message: "line {invalid.line_number} of the script: {invalid.reason}" }
   }
 }

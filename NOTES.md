@@ -1,25 +1,5 @@
 # Notes
 
-## Open questions about the spec
-- **How is a log known to come from this replica's source?** Here it's only by overlap. Another
-  source's log is applied if it starts just after the readers' position and fits, and is skipped
-  with exit code 0 if it ends before that. The alternative is a source's name in each log.
-- **Should a replica's constraints be checked whenever it's loaded?** Here only its checksums are.
-  So a file that's edited, with its checksums made anew, is believed.
-- **What does a log look like?** The spec doesn't say. Here it's a line of JSON for each
-  transaction, with its number in the source's commit order and whole rows before and after each
-  change. It has no checksum, so damage is noticed only if it leaves a line that can't be read or
-  that doesn't fit the data.
-- **What is a scripted worker?** Here the workers are interleaved in one process, on a clock of
-  ticks, and a script says how many ticks each takes. The same script always gives the same run.
-- **When are constraints checked?** Here it's at the end of each transaction, so that one
-  transaction can swap two unique values, or insert a child before its parent.
-- **Which chain is reported after a kill?** Here each run reports the chain, by ticks, of the
-  transactions that it applied itself. What an earlier run finished didn't slow this one.
-- **Which values can a row hold?** Here they're strings, 64-bit integers, booleans and null, and
-  are compared exactly. So a decimal has to be sent as a string, and two emails that differ only in
-  case are different unique values.
-
 ## Rules that must always hold
 1. Readers always see an exact prefix of the source's commit order: every transaction up to the
    last point with no gaps, and nothing of any later one.
@@ -38,6 +18,10 @@
    running, and never both.
 
 ## Other rules
+- Values are compared exactly. So a decimal has to be sent as a string, and two emails that differ
+  only in case are different unique values.
+- Constraints are checked at the end of each transaction, so one transaction can swap two unique
+  values, or insert a child before its parent.
 - A key has no nulls. A row with a null in a unique constraint or a reference holds no value there,
   and needs no parent. Deletes don't cascade, so a log has to list the children's too.
 - A line's changes are made in order, and it's refused if two changes to a row don't follow each
@@ -50,6 +34,11 @@
   get that far, and a mended log goes on from there.
 - A log is refused before it changes anything if it differs from the last transaction that readers
   see, or contradicts one that finished past a gap. Earlier ones are skipped by their number alone.
+- A log is known to be from this replica's source only by that overlap. Another source's log is
+  applied if it starts just after the readers' position and fits, and is skipped with exit code 0 if
+  it ends before that position.
+- A log has no checksum, so damage is noticed only if it leaves a line that can't be read or that
+  doesn't fit the data.
 - Readers move on a batch at a time. A real kill loses the batch that wasn't saved, which the next
   run does again. A scripted kill first saves all that has finished, even on the kill's own tick.
 - What `read` or `status` has shown survives a power cut, unless the disk failed to save it. Then
@@ -60,10 +49,15 @@
   change that's made in the instant of a save.
 - A run stays with the replica that it began on, even if its folder is moved or a link to it is
   changed. The folder may be reached through a link, but the file in it can't be changed through one.
+- The workers are interleaved in one process, on a clock of ticks, so the same script always gives
+  the same run.
 - The earliest transaction that's free to start goes to the idle worker with the lowest number.
   Those that end on the same tick finish in the source's order.
-- Of two chains that took equally long, the one that ended first is reported.
+- A run reports the chain, by ticks, of the transactions that it applied itself. Of two chains that
+  took equally long, it's the one that ended first.
 - A damaged replica is refused. But after a kill, damage to the last batch, or a cut anywhere in the
   journal, looks like a torn write. Readers go back to before it, with no warning, and the next run
   applies those batches again.
+- A load checks the file's checksums, and not its constraints. So a file that's edited, with its
+  checksums made anew, is believed.
 - The file is added to in place, so a backup has to be a copy, and not a hard link.

@@ -80,6 +80,8 @@ log that contradicts them is refused, and one that only fills the gap shows them
 
 ## Files
 
+Schemas, logs and scripts are text in UTF-8, and are refused if they aren't.
+
 A **schema** lists the tables, with their columns, key, unique constraints and references to a
 parent's key, as in [demo/schema.json](demo/schema.json).
 
@@ -144,7 +146,8 @@ These hold for any schema, log, script, window and number of workers, and with a
 
 - The bytes that are made for a snapshot store the schema's text, the position, the rows and what
   finished past a gap. A batch is written once, at the file's end, and then synced, and the file
-  then stores all that has finished. A run that prints its report has saved all that it reports.
+  then stores all that has finished. A run that prints its report has saved the replica that it
+  describes.
 - If a file holds those bytes and a load succeeds, it gives those four things back as they were
   saved (`load`, `loaded_is_saved`). That's also so if a kill has cut the next batch short.
 - Once a run has opened a replica, it writes only through the open folder, and never by its path.
@@ -164,7 +167,7 @@ These are only tested:
   test/backlog.py kills the built program in a backlog of 200,000 transactions.
 - That a run stops if something else has changed its file, and that a power cut takes back nothing
   that a reader has seen, and brings back nothing that a run has forgotten.
-- That a run saves after each batch, and is killed only when its script says so.
+- That a run saves after each batch, and goes no further than its script's kill.
 - That a good file loads, that a damaged one is refused, and that the tables and the last
   transaction that readers saw come back the same.
 - That a log which lines up with the replica isn't refused as a mismatch, and that one which

@@ -28,6 +28,7 @@ proof fn respected_by_tally(schema: Schema, rows: Rows, resource: Resource) {
   }
 
   if resource is :parent(parent) {
+    // The rows that count towards a parent's tally are exactly its children.
     prove every id, row in rows {
       (mentions(schema, id.table, row, resource) > 0) == refers_to(schema, id.table, row, parent)
     }

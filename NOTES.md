@@ -16,6 +16,10 @@
    power then fails.
 8. A killed run's report accounts for each transaction that it started, as applied or as still
    running, and never both.
+9. `check` truly foretells the readers' position, their row count and the exit code after an
+   unkilled `apply` of the same logs to the same replica.
+10. A sealed line with a damaged byte never takes effect.
+11. Rules 1 and 3 hold however the logs are split, ordered or repeated, and wherever a run is killed.
 
 ## Other rules
 - Values are compared exactly. So a decimal has to be sent as a string, and two emails that differ
@@ -28,17 +32,31 @@
   other. An update may change a row's key.
 - A parent's delete waits for its children to leave. Children of one parent don't wait for each
   other, or for an update of the parent's other columns.
-- A log may begin anywhere up to the first gap, and its numbers then go up by one. Blank lines are
-  ignored.
-- A log is applied up to its first bad line, wrong number or transaction that doesn't fit. Readers
-  get that far, and a mended log goes on from there.
-- A log is refused before it changes anything if it differs from the last transaction that readers
-  see, or contradicts one that finished past a gap. Earlier ones are skipped by their number alone.
+- A log's numbers go up by one, and blank lines are ignored. At least one log of a run has to begin
+  no later than the first gap, unless none holds a transaction.
+- A run goes up to the first number that no log holds, that two logs differ on, or whose transaction
+  doesn't fit. It passes over numbers that only the replica holds. Readers get that far, and a mended
+  log goes on from there.
+- Logs that differ on a number that's already applied end the run there too, so it applies nothing.
+  `skipped` counts only the numbers before the run's end.
+- A run is refused before it changes anything if a log differs from the last transaction that readers
+  see, or contradicts one that finished past a gap, even beyond where the run would have ended.
+  Earlier ones are skipped by their number alone.
+- A run of several logs reads them all to their ends or faults, unless it's killed, so its messages
+  don't depend on its options. They give each log's fault, the first number on which each differs
+  from a log that's given before it, all that's missing, and last any refusal, misfit or kill.
+- A run of one log gives one message. A refusal, a misfit or a kill comes before a fault in the log.
+- `check` prints its lines for a run that would be refused too, but not if the exit code is 2. It
+  can't foresee that the replica will be busy, or that it can't be written.
 - A log is known to be from this replica's source only by that overlap. Another source's log is
   applied if it starts just after the readers' position and fits, and is skipped with exit code 0 if
   it ends before that position.
-- A log has no checksum, so damage is noticed only if it leaves a line that can't be read or that
-  doesn't fit the data.
+- A plain line has no checksum, so damage is noticed only if it leaves a line that can't be read or
+  that doesn't fit the data.
+- A line whose seal is no longer eight lowercase hex digits and a space is refused as bad JSON, and
+  isn't called damaged.
+- `seal` takes any JSON, since it has no schema. It drops stray CRs from the end of a plain line. If
+  a seal already covers one, it ends that line with CRLF, so that the seal still matches.
 - Readers move on a batch at a time. A real kill loses the batch that wasn't saved, which the next
   run does again. A scripted kill first saves all that has finished, even on the kill's own tick.
 - What `read` or `status` has shown survives a power cut, unless the disk failed to save it. Then

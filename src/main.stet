@@ -10,7 +10,9 @@ import ./report
 import ./rows
 import ./schema
 import ./script { Script }
+import ./seals
 import ./store
+import ./transactions { InvalidLine }
 import ./workers { WorkerCount }
 
 // Keeps a replica of a database up to date from log files, on several workers at once.
@@ -20,6 +22,7 @@ type Command =
   | status(folder: cli.File)  // show what readers see, and any gaps
   | read(folder: cli.File, table: Text?)  // print the snapshot at the last point with no gaps
   | rewind(folder: cli.File)  // forget what finished past a gap, if it came from a bad log
+  | seal(log: cli.File)  // print a log with a checksum on each line
 
 data ApplyOptions {
   workers: WorkerCount = 4,  // how many transactions can run at once
@@ -81,6 +84,7 @@ fn run(command: Command) -> u8 {
     :status(folder) => io.write_stdout(report.status(store.load(folder.path()).replica))
     :read(folder, table) => print_snapshot(store.load(folder.path()), table)
     :rewind(folder) => rewind(folder.path())
+    :seal(log) => print_sealed(log.path())
   }
 
   0
@@ -161,4 +165,14 @@ fn print_snapshot(contents: store.Contents, only_table: Text?) {
       add(rows.to_json(table, snapshot.value_at(position)) + "\n")
     }
   })
+}
+
+fn print_sealed(log: Path) {
+  var line_number = 0
+  io.with_stdout(add => io.reader(log).each_line(line => {
+    line_number += 1
+    if not line.trim().is_empty() { add(seals.seal(line)) }
+  })) catch InvalidLine(invalid) {
+    fail Refused { message: report.bad_line(line_number, invalid.reason) }
+  }
 }

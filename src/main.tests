@@ -564,3 +564,33 @@ test "two runs at once act as if one ran after the other" with scenarios {
     )
   )
 }
+
+// The demo's first three transactions, with the seals that gzip's CRC-32 gives them.
+fn first_three_sealed() -> List<Text> {
+  plain = backlog.utf8_lossy()
+  List.filled_by(3, index => ["a15c04f4 ", "2bdd3e8b ", "0f9ed4a9 "][index] + plain.lines()[index])
+}
+
+test "seal prints each line that isn't blank, sealed and ended by LF" with scenarios {
+  with_replica(() => {
+    sealed = first_three_sealed()
+    write_file("mixed", "{sealed[0]}\n{sealed[1][9..]}\r\n\n{sealed[2][9..]}")
+    expect run_command("seal mixed") == CommandResult { stdout: sealed.join("\n") + "\n" }
+    expect run_command("seal missing") == failure(2, "\"missing\": no such file or folder")
+  })
+}
+
+test "seal stops at a line that's damaged or isn't JSON" with scenarios {
+  with_replica(() => {
+    sealed = first_three_sealed()
+    (bad, reason) = each(
+      (sealed[1].replace("Bo", "Jo"), "it's damaged"),
+      (copy sealed[1][9..30], "it isn't JSON"),
+    )
+
+    write_file("bad", "{sealed[0]}\n \n{bad}\n{sealed[2]}\n")
+    result = run_command("seal bad")
+    expect result.exit_code == 1 and result.stdout == sealed[0] + "\n"
+    expect result.stderr.starts_with("catchup: line 3 of the log: {reason}")
+  })
+}

@@ -35,10 +35,12 @@ pub fn stop(cause: Stop, schema: Schema) -> Text {
     :killed(tick, _) => "killed at tick {tick}, as the script says"
     :rejected(rejection) =>
       "transaction {rejection.seq} can't be applied: {rejection.misfit.describe(schema)}"
-    :bad_line(line_number, reason) => "line {line_number} of the log: {reason}"
+    :bad_line(line_number, reason) => bad_line(line_number, reason)
     :mismatch(found) => mismatch(found)
   }
 }
+
+pub fn bad_line(number: Int, reason: Str) -> Text { "line {number} of the log: {reason}" }
 
 pub fn event(happened: Event) -> Text {
   match happened {

@@ -5,6 +5,7 @@ import ./engine { Engine, Rejection, Window, idle_engine_has_caught_up }
 import ./intake { Mismatch }
 import ./schema { Schema }
 import ./script { Script }
+import ./seals
 import ./store { Contents, keeps_sound }
 import ./timelines
 import ./transactions { Seq }
@@ -219,7 +220,9 @@ spec fn Feed.has_reason_to_end(self) -> Bool {
   io.Reader.read_line returned none or (@stop is not none and has_met_bad_line())
 }
 
-spec fn has_met_bad_line() -> Bool { transactions.parse failed _ or Engine.admit failed _ }
+spec fn has_met_bad_line() -> Bool {
+  seals.unseal failed _ or transactions.parse failed _ or Engine.admit failed _
+}
 
 // Gives the engine all that it wants, and returns how many of those it had applied already.
 fn Feed.feed(edit self, edit engine: Engine) -> Int {
@@ -264,7 +267,7 @@ fn Feed.next(edit self, schema: Schema) -> transactions.Transaction? {
     line = try @reader.read_line()
     @line_number += 1
     if line.trim().is_empty() { continue }
-    return transactions.parse(schema, line) catch invalid {
+    return transactions.parse(schema, seals.unseal(line)) catch invalid {
       @stop = :bad_line(@line_number, invalid.reason)
       return none
     }

@@ -594,3 +594,19 @@ test "seal stops at a line that's damaged or isn't JSON" with scenarios {
     expect result.stderr.starts_with("catchup: line 3 of the log: {reason}")
   })
 }
+
+test "a log may mix sealed and plain lines, and a damaged one is bad even if it's been applied"
+    with scenarios {
+  with_replica(() => {
+    sealed = first_three_sealed()
+    write_file("mixed", "{sealed[0]}\r\n{sealed[1][9..]}\n")
+    expect run_command("apply db mixed").exit_code == 0
+
+    whole = sealed.join("\n")
+    expect_refusal(whole.replace("lee", "lea"), "line 3 of the log: it's damaged", 2)
+    expect_refusal(whole.replace("Bo", "Jo"), "line 2 of the log: it's damaged", 2)
+    expect_refusal(whole.replace("a15c", "a15d"), "line 1 of the log: it's damaged", 2)
+    write_file("whole", whole)
+    expect run_command("apply db whole").stdout.contains("readers see 3 transactions")
+  })
+}

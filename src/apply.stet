@@ -3,9 +3,8 @@ import io
 import ./chains { Link }
 import ./engine { Engine, Rejection, Window, idle_engine_has_caught_up }
 import ./intake { Mismatch }
-import ./schema { Schema }
+import ./logs { Log, Summary }
 import ./script { Script }
-import ./seals
 import ./store { Contents, keeps_sound }
 import ./timelines
 import ./transactions { Seq }
@@ -18,11 +17,7 @@ pub data Settings { workers: WorkerCount, window: Window, batch: BatchSize, scri
 pub type Event = started(Job) | finished(Job, position: Int)
 
 // Why a run didn't get to the end of its log.
-pub type Stop =
-  | killed(tick: Int, running: List<Seq>)
-  | rejected(Rejection)
-  | bad_line(line_number: Int, reason: Text)
-  | mismatch(Mismatch)
+pub type Stop = killed(tick: Int, running: List<Seq>) | rejected(Rejection) | fault(Summary)
 
 // `work` is the ticks of all finished jobs together, and `ticks` is the time until the last one
 // ended, or until the kill.
@@ -101,7 +96,7 @@ pub fn apply(folder: Path, log_path: Path, settings: Settings, notify: fn(Event)
   }
 
   // A run that reports no stop has read its whole log, and any run saves all that it reports.
-  claim if succeeds and result.stop is none { io.Reader.read_line returned none }
+  claim if succeeds and result.stop is none { Log.next returned none }
   claim if succeeds {
     (last store.Writer.close(_, closed) returned _ and identical(closed, result.contents))
       or (last store.Writer.save(_, saved) returned _ and identical(saved, result.contents))
@@ -113,7 +108,7 @@ pub fn apply(folder: Path, log_path: Path, settings: Settings, notify: fn(Event)
   claim before store.Writer.close(_, saved) { keeps_sound(saved) }
   claim before store.Writer.replace(_, saved) { keeps_sound(saved) }
 
-  var log = Feed { reader: io.reader(log_path) }
+  var feed = Feed { log: Log.open(log_path) }
   var (writer, contents) = store.open(folder)
   var engine = Engine(contents, Workers(settings.workers, settings.script), settings.window)
   var totals = Totals {}
@@ -122,9 +117,9 @@ pub fn apply(folder: Path, log_path: Path, settings: Settings, notify: fn(Event)
     invariant writer.recorded().advances_to(engine.timeline())
     invariant began_with_opened(engine)
     invariant totals.applied == engine.finished_count()
-    invariant if log.has_ended { log.has_reason_to_end() }
+    invariant if feed.log.has_ended { Log.next returned none }
 
-    totals.skipped += log.feed(edit engine)
+    totals.skipped += feed.feed(edit engine)
     start_all(edit engine, notify)
     end = engine.workers.next_end() else break
     if settings.script.kill_at is some(tick) and tick < end {
@@ -147,7 +142,12 @@ pub fn apply(folder: Path, log_path: Path, settings: Settings, notify: fn(Event)
   }
 
   proof idle_engine_has_caught_up(engine)
-  stop = if engine.rejection is some(rejection) { some(Stop.rejected(rejection)) } else { log.stop }
+  stop = if engine.rejection is some(rejection) {
+    some(Stop.rejected(rejection))
+  } else {
+    feed.stop()
+  }
+
   var outcome = Outcome(engine, totals, stop)
 
   // What finished past a misfit may be from the same bad log, so filling the gap mustn't show it.
@@ -164,8 +164,7 @@ pub fn apply(folder: Path, log_path: Path, settings: Settings, notify: fn(Event)
 
 // Whether the log has been read as far as the window goes, and all has started that can.
 spec fn may_move_clock(engine: Engine) -> Bool {
-  engine.is_fully_busy()
-    and (not engine.wants_more() or io.Reader.read_line returned none or has_met_bad_line())
+  engine.is_fully_busy() and (not engine.wants_more() or Log.next returned none)
 }
 
 spec fn began_with_opened(engine: Engine) -> Bool {
@@ -207,69 +206,26 @@ fn Totals.add(edit self, job: Job) {
   @ticks = job.end
 }
 
-// A log file, which is read up to its end or its first bad line.
-unique type Feed {
-  reader: io.Reader,
-  line_number: Int = 0,
-  has_ended: Bool = false,
-  stop: Stop? = none,
-}
-  claim if @stop is some(stop) { stop is :bad_line(_, _) | :mismatch(_) }
+unique type Feed { log: Log }
 
-spec fn Feed.has_reason_to_end(self) -> Bool {
-  io.Reader.read_line returned none or (@stop is not none and has_met_bad_line())
-}
-
-spec fn has_met_bad_line() -> Bool {
-  seals.unseal failed _ or transactions.parse failed _ or Engine.admit failed _
-}
+fn Feed.stop(self) -> Stop? { @log.summary.fault.map(_ => Stop.fault(@log.summary)) }
 
 // Gives the engine all that it wants, and returns how many of those it had applied already.
 fn Feed.feed(edit self, edit engine: Engine) -> Int {
-  claim if succeeds { @has_ended or not engine.wants_more() }
-  claim if old @has_ended {
-    @stop == old @stop
-  } else if succeeds and @has_ended {
-    @has_reason_to_end()
-  }
+  claim if succeeds { Log.next returned none or not engine.wants_more() }
 
-  // The engine is given every transaction that's parsed, and nothing else.
-  claim after transactions.parse returned _ { Engine.admit called }
-  claim before transactions.parse { transactions.parse.calls.size == Engine.admit.calls.size }
+  // The engine is given every transaction that's read, and nothing else.
+  claim after Log.next returned some(_) { Engine.admit called }
+  claim before Log.next { Log.next.calls.size == Engine.admit.calls.size }
   claim before Engine.admit(_, admitted) {
-    last transactions.parse returned parsed and identical(parsed, admitted)
+    last Log.next returned some(found) and identical(found, admitted)
   }
 
   var skipped = 0
-  while not @has_ended and engine.wants_more() {
-    transaction = @next(engine.contents.schema) else {
-      @has_ended = true
-      break
-    }
-
-    is_new = engine.admit(transaction) catch mismatch {
-      if mismatch is not :out_of_order(_, _) { fail mismatch }
-      @stop = :mismatch(mismatch)
-      @has_ended = true
-      break
-    }
-
-    if not is_new { skipped += 1 }
+  while engine.wants_more() {
+    transaction = @log.next(engine.contents.schema) else break
+    if not engine.admit(transaction) { skipped += 1 }
   }
 
   skipped
-}
-
-fn Feed.next(edit self, schema: Schema) -> transactions.Transaction? {
-  claim if succeeds and result is none { @has_reason_to_end() }
-
-  loop {
-    line = try @reader.read_line()
-    @line_number += 1
-    if line.trim().is_empty() { continue }
-    return transactions.parse(schema, seals.unseal(line)) catch invalid {
-      @stop = :bad_line(@line_number, invalid.reason)
-      return none
-    }
-  }
 }

@@ -5,6 +5,7 @@ import random
 import system { FakeDisk }
 import ./rows
 import ./shop
+import ./schema
 
 with Fs, Disk, FileInfo, FileControl = FakeDisk.new()
 
@@ -145,9 +146,10 @@ fn Model.run(edit self, edit rng: random.Rng) {
       expect @position == last_good and rejection.seq == last_good + 1
       @ahead.clear()
     }
-    some(:bad_line(number, reason)) => {
-      expect @position == last_good and log.key_at(number - 1) == last_good + 1
-      expect reason.ends_with("don't follow each other")
+    some(:fault(summary)) => {
+      expect @position == last_good and log.key_at(summary.line_number - 1) == last_good + 1
+      expect summary.fault is some(:bad_line(reason))
+        and reason.ends_with("don't follow each other")
     }
     some(stop) => expect stop is :killed(_, _)
   }

@@ -2,6 +2,7 @@
 import ./apply { Event, Outcome, Stop, Totals }
 import ./chains { Link }
 import ./intake { Mismatch }
+import ./logs
 import ./replica { Replica }
 import ./schema { Schema }
 import ./store
@@ -35,8 +36,14 @@ pub fn stop(cause: Stop, schema: Schema) -> Text {
     :killed(tick, _) => "killed at tick {tick}, as the script says"
     :rejected(rejection) =>
       "transaction {rejection.seq} can't be applied: {rejection.misfit.describe(schema)}"
-    :bad_line(line_number, reason) => bad_line(line_number, reason)
-    :mismatch(found) => mismatch(found)
+    :fault(log) => fault(log) else panic("a run stops at a fault only if there is one")
+  }
+}
+
+fn fault(log: logs.Summary) -> Text? {
+  match try log.fault {
+    :bad_line(reason) => bad_line(log.line_number, reason)
+    :wrong_number(seq) => mismatch(:out_of_order(seq, log.last))
   }
 }
 

@@ -1,0 +1,95 @@
+// Reads one log a line at a time, up to its end or its first fault.
+import io
+import ./schema { Schema }
+import ./seals
+import ./transactions { Seq, Transaction }
+
+pub type Fault = bad_line(reason: Text) | wrong_number(Seq)
+
+// What counts of a log, as far as it has been read. `first` and `last` are 0 if nothing does.
+pub data Summary {
+  name: Text,
+  first: Int = 0,
+  last: Int = 0,
+  is_sealed: Bool = true,
+  line_number: Int = 0,  // of the last line that was read, which is where any fault is
+  fault: Fault? = none,
+}
+
+pub unique type Log {
+  reader: io.Reader,
+  pub readonly summary: Summary,
+  pub readonly has_ended: Bool = false,
+}
+  claim @summary.last >= 0 and if @summary.fault is not none { @has_ended }
+
+pub fn Log.open(path: Path) -> Log {
+  claim if succeeds { result.summary.last == 0 and not result.has_ended }
+
+  Log { reader: io.reader(path), summary: Summary { name: path.display() } }
+}
+
+pub fn Log.next(edit self, schema: Schema) -> Transaction? {
+  // All that's parsed is a line of the log whose seal, if it has one, matches.
+  claim before seals.unseal(given) {
+    last io.Reader.read_line returned some(line) and line == given
+  }
+
+  claim before transactions.parse(_, given) { last seals.unseal returned text and text == given }
+
+  // What's parsed is returned, if its number is the next.
+  claim transactions.parse.calls.size <= 1
+  claim if succeeds and result is some(found) {
+    (last transactions.parse returned parsed and identical(parsed, found))
+      and (old @summary.last == 0 or found.seq == old @summary.last + 1)
+      and @summary.last == found.seq
+      and not @has_ended
+  } else {
+    @summary.last == old @summary.last
+  }
+
+  // A log ends only with its file or at a real fault, and nothing after that counts.
+  claim if succeeds { (result is none) == @has_ended }
+  claim if old @has_ended {
+    @has_ended and @summary == old @summary
+  } else if @has_ended {
+    match @summary.fault {
+      none => io.Reader.read_line returned none
+      some(:bad_line(_)) => seals.unseal failed _ or transactions.parse failed _
+      some(:wrong_number(seq)) => @summary.last > 0
+        and seq != @summary.last + 1
+        and (last transactions.parse returned parsed and parsed.seq == seq)
+    }
+  }
+
+  if @has_ended { return none }
+  line = @next_line() else return @end(none)
+  transaction = transactions.parse(schema, seals.unseal(line)) catch invalid {
+    return @end(:bad_line(invalid.reason))
+  }
+
+  if @summary.last == 0 {
+    @summary.first = transaction.seq
+  } else if transaction.seq - 1 != @summary.last {
+    return @end(:wrong_number(transaction.seq))
+  }
+
+  @summary.last = transaction.seq
+  if not seals.has_seal(line) { @summary.is_sealed = false }
+  transaction
+}
+
+// Returns the next line that isn't blank.
+fn Log.next_line(edit self) -> List<u8>? {
+  loop {
+    line = try @reader.read_line()
+    @summary.line_number += 1
+    if not line.trim().is_empty() { return line }
+  }
+}
+
+fn Log.end(edit self, take fault: Fault?) -> Transaction? {
+  @has_ended = true
+  @summary.fault = fault
+  none
+}

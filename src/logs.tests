@@ -1,0 +1,46 @@
+import system { FakeDisk }
+import ./shop { insert, line, shop, user }
+
+with Fs, Disk, FileInfo, FileControl = FakeDisk.new()
+
+fn sealed(text: Str) -> Text { seals.seal(text.trim()).utf8_lossy() }
+
+// Returns the numbers of a log's transactions, and its summary once they've been read.
+fn read_all(contents: [u8]) -> (List<Int>, Summary) {
+  io.save("log", contents, durable: false)
+  var log = Log.open("log"), numbers = List<Int>()
+  while log.next(shop()) is some(transaction) { numbers.push(transaction.seq) }
+  expect log.next(shop()) is none
+  (numbers, log.summary)
+}
+
+test "a log may begin anywhere, and is sealed if all of its lines are" {
+  expect read_all("\n \r\n") == ([], Summary { name: "log", line_number: 2 })
+
+  is_sealed = each(false, true)
+  first = if is_sealed { sealed(line(7, [])) } else { line(7, []) }
+  expect read_all(first + "\n" + sealed(line(8, [])))
+    == ([7, 8], Summary { name: "log", first: 7, last: 8, is_sealed, line_number: 3 })
+}
+
+test "a log may not skip or repeat a transaction, and nothing counts from there on" {
+  wrong = each(2, 3, 5)
+  fault = Fault.wrong_number(wrong)
+  expect read_all(sealed(line(3, [])) + line(wrong, []) + line(4, []))
+    == ([3], Summary { name: "log", first: 3, last: 3, line_number: 2, fault })
+}
+
+test "whichever byte of a sealed line is damaged, the log ends before it" {
+  before = sealed(line(1, []))
+  middle = sealed(line(2, [insert(user(1, "a"))]))
+  var contents = concat([before, middle, sealed(line(3, []))])
+  at = before.size + each(0..middle.size)
+  good = contents[at]
+  for byte in List.filled_by(8, bit => good ^ u8(1 << bit)) + copy "\n\r \"\{0".bytes {
+    contents[at] = byte
+    (numbers, summary) = read_all(contents)
+    if byte != good {
+      expect numbers == [1] and summary.fault is some(:bad_line(_))
+    }
+  }
+}

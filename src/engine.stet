@@ -241,6 +241,14 @@ pub fn Engine.admit(edit self, take transaction: Transaction) -> Bool {
   true
 }
 
+// Whether a transaction with this number could contradict what an earlier run finished.
+pub fn Engine.could_contradict(self, seq: Seq) -> Bool { seq <= @intake.last_inherited }
+
+// Fails as `admit` would if the transaction contradicts the replica, but doesn't take it.
+pub fn Engine.compare(self, transaction: Transaction) {
+  _ = @intake.compare(@contents.schema, @contents.replica, transaction)
+}
+
 // Gives a transaction to a worker, if one is idle and one is free to start.
 pub fn Engine.start_next(edit self) -> Job? {
   claim before Workers.assign(_, seq, _) {

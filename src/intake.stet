@@ -92,11 +92,11 @@ pub fn Intake.accept(
     }
   }
 
-  // No transaction is passed over, unless readers already see it.
+  // No transaction is passed over, unless it has finished.
   claim if succeeds {
-    @last_read == transaction.seq
-      and transaction.seq
-        <= (if old @last_read == 0 { replica.position } else { old @last_read }) + 1
+    @last_read == transaction.seq and every seq: Seq {
+      if old @last_read < seq < transaction.seq { replica.has_finished(seq) }
+    }
   }
 
   claim if succeeds { @last_read > old @last_read } else { @last_read == old @last_read }
@@ -104,10 +104,32 @@ pub fn Intake.accept(
   seq = transaction.seq
   if @last_read == 0 {
     if seq - 1 > replica.position { fail Mismatch.starts_late(seq, replica.position + 1) }
-  } else if seq - 1 != @last_read {
+  } else if seq <= @last_read or not has_all_between(replica, @last_read, seq) {
     fail Mismatch.out_of_order(seq, @last_read)
   }
 
+  touched = @compare(schema, replica, transaction)
+  @last_read = seq
+  touched
+}
+
+fn has_all_between(replica: Replica, after: Seq, before: Seq) -> Bool {
+  for seq in max(after, replica.position) + 1..before {
+    if not replica.ahead.has(seq) { return false }
+  }
+
+  true
+}
+
+// Fails if the transaction contradicts the replica. Returns its footprint if it has yet to be
+// applied.
+pub fn Intake.compare(
+  self,
+  schema: Schema,
+  replica: Replica,
+  transaction: Transaction,
+) -> Footprint? {
+  seq = transaction.seq
   if seq == replica.position and replica.latest != transaction {
     fail Mismatch.differs_from_seen(seq)
   }
@@ -116,10 +138,8 @@ pub fn Intake.accept(
     fail Mismatch.differs_from_ahead(seq)
   }
 
-  var touched: Footprint? = none
-  if not replica.has_finished(seq) { touched = @check_gap(seq, footprint(schema, transaction)) }
-  @last_read = seq
-  touched
+  if replica.has_finished(seq) { return none }
+  @check_gap(seq, footprint(schema, transaction))
 }
 
 // What finished past a gap didn't depend on the gap, as the earlier run's log had it. If this log

@@ -27,9 +27,11 @@ test "a log may begin anywhere up to the first gap" {
   expect left_of(source()[3..]) fails Mismatch.starts_late(4, 3)
 }
 
-test "a log may not skip or repeat a transaction" {
+test "what has finished may be passed over, but nothing else, and nothing may be repeated" {
   log = source()
-  expect left_of([log[0], log[2]]) fails Mismatch.out_of_order(3, 1)
+  expect left_of([log[0], log[2], log[4]]) == [3, 5]
+  expect left_of([log[0], log[3]]) fails Mismatch.out_of_order(4, 1)
+  expect left_of([log[2], transaction(6, [])]) fails Mismatch.out_of_order(6, 3)
   expect left_of([log[2], log[2]]) fails Mismatch.out_of_order(3, 3)
 }
 

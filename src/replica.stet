@@ -5,6 +5,7 @@
 import ./integrity { is_sound }
 import ./rows { Row, RowId }
 import ./schema { Schema }
+import ./spans { Span }
 import ./timelines { Timeline }
 import ./transactions { Seq, Transaction }
 
@@ -83,6 +84,26 @@ pub fn Replica.has_finished(self, seq: Seq) -> Bool { seq <= @position or @ahead
 
 // Returns the highest number of a finished transaction, or 0 if there's none.
 pub fn Replica.highest_finished(self) -> Int { @ahead.keys().max() else @position }
+
+// Returns the numbers between these two that haven't finished.
+pub fn Replica.gaps_between(self, after: Int, before: Int) -> List<Span> {
+  claim every seq: Seq {
+    (any span in result { span.first <= seq <= span.last })
+      == (after < seq < before and not @has_finished(seq))
+  }
+
+  var gaps = List<Span>(), previous = max(after, @position)
+  if previous >= before - 1 { return gaps }
+
+  finished = @ahead.keys().filter(seq => previous < seq < before).sorted()
+  for seq in finished {
+    if seq - 1 > previous { gaps.push(Span { first: previous + 1, last: seq - 1 }) }
+    previous = seq
+  }
+
+  if before - 1 > previous { gaps.push(Span { first: previous + 1, last: before - 1 }) }
+  gaps
+}
 
 pub fn Replica.finish(edit self, take transaction: Transaction) {
   require not @has_finished(transaction.seq)

@@ -5,6 +5,7 @@ import ./intake { Mismatch }
 import ./logs
 import ./replica { Replica }
 import ./schema { Schema }
+import ./spans
 import ./store
 
 // How many transactions are shown at each end of a chain that's too long to read.
@@ -64,7 +65,7 @@ pub fn outcome(run: Outcome, workers: Int, is_whole_chain: Bool) -> Text {
 
   // The chain leaves out what was still running, so it can't say what limited a killed run.
   if run.stop is some(:killed(_, running)) {
-    return text + "still running at the kill: {describe_spans(spans(running))}\n"
+    return text + "still running at the kill: {spans.describe(spans.of(running))}\n"
   }
 
   last = run.chain.last() else return text
@@ -117,33 +118,7 @@ pub fn status(replica: Replica) -> Text {
   text.add(" and {replica.rows.size.with_noun("row", "rows")}\n")
   if replica.ahead.is_empty() { return text }
 
-  finished = spans(replica.ahead.map((seq, _) => Int(seq)).sorted())
-  var gaps = List<Span>(), previous = replica.position
-  for span in finished {
-    gaps.push(Span { first: previous + 1, last: span.first - 1 })
-    previous = span.last
-  }
-
-  text + "gaps: {describe_spans(gaps)}\nfinished past a gap: {describe_spans(finished)}\n"
-}
-
-data Span { first: Int, last: Int }
-
-fn spans(ascending: [Int]) -> List<Span> {
-  var found = List<Span>()
-  for number in ascending {
-    if edit found.last() is some(span) and span.last == number - 1 {
-      span.last = number
-    } else {
-      found.push(Span { first: number, last: number })
-    }
-  }
-
-  found
-}
-
-fn describe_spans(all: [Span]) -> Text {
-  all
-    .map(span => if span.first == span.last { "{span.first}" } else { "{span.first}-{span.last}" })
-    .join(", ")
+  gaps = spans.describe(replica.gaps_between(replica.position, replica.highest_finished()))
+  finished = spans.describe(spans.of(replica.ahead.map((seq, _) => Int(seq)).sorted()))
+  text + "gaps: {gaps}\nfinished past a gap: {finished}\n"
 }

@@ -1,9 +1,10 @@
-// One run of `apply`: reads a log as the engine needs it, and saves transactions as they finish.
-import io
+// One run of `apply`: reads its logs as the engine needs them, and saves transactions as they
+// finish.
 import ./chains { Link }
+import ./delivery { Delivery, Findings }
 import ./engine { Engine, Rejection, Window, idle_engine_has_caught_up }
 import ./intake { Mismatch }
-import ./logs { Log, Summary }
+import ./feeding { Contradiction, feed }
 import ./script { Script }
 import ./store { Contents, keeps_sound }
 import ./timelines
@@ -16,8 +17,10 @@ pub data Settings { workers: WorkerCount, window: Window, batch: BatchSize, scri
 
 pub type Event = started(Job) | finished(Job, position: Int)
 
-// Why a run didn't get to the end of its log.
-pub type Stop = killed(tick: Int, running: List<Seq>) | rejected(Rejection) | fault(Summary)
+// Why a run didn't apply all that its logs offered.
+pub type Stop = killed(tick: Int, running: List<Seq>) | rejected(Rejection)
+
+pub data RefusedRun { contradiction: Contradiction, findings: Findings }
 
 // `work` is the ticks of all finished jobs together, and `ticks` is the time until the last one
 // ended, or until the kill.
@@ -34,21 +37,28 @@ pub data Outcome {
   chain: List<Link>,
   totals: Totals,
   stop: Stop?,
+  findings: Findings,
   engine: ProofOnly<Engine>,  // as it was when the work ended, before anything was forgotten
 }
 
-fn Outcome.new(take engine: Engine, totals: Totals, take stop: Stop?) -> Outcome {
+fn Outcome.new(
+  take engine: Engine,
+  totals: Totals,
+  take stop: Stop?,
+  delivery: Delivery,
+) -> Outcome {
   Outcome {
     engine: proof_only(engine),
     chain: engine.longest_chain(),
     contents: engine.into_contents(),
     totals,
     stop,
+    findings: delivery.findings(),
   }
 }
 
-// A log that contradicts the replica fails with a Mismatch before any of it is applied.
-pub fn apply(folder: Path, log_path: Path, settings: Settings, notify: fn(Event)) -> Outcome {
+// If a log contradicts the replica, it fails with a RefusedRun before anything is applied.
+pub fn apply(folder: Path, log_paths: [Path], settings: Settings, notify: fn(Event)) -> Outcome {
   claim before Engine.new(_, given, window) {
     given.count == settings.workers and window == settings.window
   }
@@ -95,8 +105,12 @@ pub fn apply(folder: Path, log_path: Path, settings: Settings, notify: fn(Event)
     }
   }
 
-  // A run that reports no stop has read its whole log, and any run saves all that it reports.
-  claim if succeeds and result.stop is none { Log.next returned none }
+  // If no number is missing or in dispute, a run that reports no stop has read all of its logs.
+  claim if succeeds and result.stop is none and not result.findings.is_broken() {
+    Delivery.next returned none
+  }
+
+  // Any run saves all that it reports.
   claim if succeeds {
     (last store.Writer.close(_, closed) returned _ and identical(closed, result.contents))
       or (last store.Writer.save(_, saved) returned _ and identical(saved, result.contents))
@@ -108,7 +122,7 @@ pub fn apply(folder: Path, log_path: Path, settings: Settings, notify: fn(Event)
   claim before store.Writer.close(_, saved) { keeps_sound(saved) }
   claim before store.Writer.replace(_, saved) { keeps_sound(saved) }
 
-  var feed = Feed { log: Log.open(log_path) }
+  var delivery = Delivery.open(log_paths)
   var (writer, contents) = store.open(folder)
   var engine = Engine(contents, Workers(settings.workers, settings.script), settings.window)
   var totals = Totals {}
@@ -117,15 +131,18 @@ pub fn apply(folder: Path, log_path: Path, settings: Settings, notify: fn(Event)
     invariant writer.recorded().advances_to(engine.timeline())
     invariant began_with_opened(engine)
     invariant totals.applied == engine.finished_count()
-    invariant if feed.log.has_ended { Log.next returned none }
 
-    totals.skipped += feed.feed(edit engine)
+    totals.skipped += (feed(edit delivery, edit engine) catch Contradiction(contradiction) {
+      look_for_problems(edit delivery, engine.contents)
+      fail RefusedRun { contradiction, findings: delivery.findings() }
+    })
+
     start_all(edit engine, notify)
     end = engine.workers.next_end() else break
     if settings.script.kill_at is some(tick) and tick < end {
       writer.save(engine.contents)
       running = engine.still_running()
-      return Outcome(engine, Totals { ..totals, ticks: tick }, :killed(tick, running))
+      return Outcome(engine, Totals { ..totals, ticks: tick }, :killed(tick, running), delivery)
     }
 
     while engine.workers.next_end() == end {
@@ -142,13 +159,9 @@ pub fn apply(folder: Path, log_path: Path, settings: Settings, notify: fn(Event)
   }
 
   proof idle_engine_has_caught_up(engine)
-  stop = if engine.rejection is some(rejection) {
-    some(Stop.rejected(rejection))
-  } else {
-    feed.stop()
-  }
-
-  var outcome = Outcome(engine, totals, stop)
+  look_for_problems(edit delivery, engine.contents)
+  stop = engine.rejection.map(rejection => Stop.rejected(rejection))
+  var outcome = Outcome(engine, totals, stop, delivery)
 
   // What finished past a misfit may be from the same bad log, so filling the gap mustn't show it.
   if outcome.stop is some(:rejected(_)) and not outcome.contents.replica.ahead.is_empty() {
@@ -162,9 +175,16 @@ pub fn apply(folder: Path, log_path: Path, settings: Settings, notify: fn(Event)
   outcome
 }
 
-// Whether the log has been read as far as the window goes, and all has started that can.
+// Several logs are read to their ends, so that the problems that a run reports don't depend on how
+// far its window reached. One log's run reports only what ended it.
+fn look_for_problems(edit delivery: Delivery, contents: Contents) {
+  if delivery.log_count() > 1 { delivery.read_rest(contents) }
+}
+
+// Whether the logs have been read as far as the window goes, and all has started that can.
 spec fn may_move_clock(engine: Engine) -> Bool {
-  engine.is_fully_busy() and (not engine.wants_more() or Log.next returned none)
+  engine.is_fully_busy()
+    and (not engine.wants_more() or Delivery.next returned none or Delivery.is_broken returned true)
 }
 
 spec fn began_with_opened(engine: Engine) -> Bool {
@@ -204,28 +224,4 @@ fn Totals.add(edit self, job: Job) {
   @applied += 1
   @work += job.ticks()
   @ticks = job.end
-}
-
-unique type Feed { log: Log }
-
-fn Feed.stop(self) -> Stop? { @log.summary.fault.map(_ => Stop.fault(@log.summary)) }
-
-// Gives the engine all that it wants, and returns how many of those it had applied already.
-fn Feed.feed(edit self, edit engine: Engine) -> Int {
-  claim if succeeds { Log.next returned none or not engine.wants_more() }
-
-  // The engine is given every transaction that's read, and nothing else.
-  claim after Log.next returned some(_) { Engine.admit called }
-  claim before Log.next { Log.next.calls.size == Engine.admit.calls.size }
-  claim before Engine.admit(_, admitted) {
-    last Log.next returned some(found) and identical(found, admitted)
-  }
-
-  var skipped = 0
-  while engine.wants_more() {
-    transaction = @log.next(engine.contents.schema) else break
-    if not engine.admit(transaction) { skipped += 1 }
-  }
-
-  skipped
 }

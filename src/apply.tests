@@ -1,6 +1,7 @@
 // Runs that are each given another log, on a table that's its own parent twice over, and whose key
 // and constraints have several columns. The model here shares no code with the engine or its specs.
 import file_details
+import io
 import random
 import system { FakeDisk }
 import ./rows
@@ -127,10 +128,10 @@ fn Model.run(edit self, edit rng: random.Rng) {
   }
 
   var finished = List<Int>()
-  outcome = apply("db", "log", settings, event => {
+  outcome = apply("db", ["log"], settings, event => {
     if event is :finished(job, _) { finished.push(job.seq) }
-  }) catch Mismatch(mismatch) {
-    expect mismatch is :conflicts_with_ahead(_, ahead) and @ahead.has(ahead)
+  }) catch RefusedRun(refused) {
+    expect refused.contradiction.mismatch is :conflicts_with_ahead(_, ahead) and @ahead.has(ahead)
     @expect_saved()
     var (writer, contents) = store.open("db")
     contents.replica.rewind()
@@ -140,13 +141,14 @@ fn Model.run(edit self, edit rng: random.Rng) {
   }
 
   for seq in finished { @finish(seq, log[seq]) }
+  summary = outcome.findings.logs[0]
   match outcome.stop {
-    none => expect @position == last_good and not log.has(last_good + 1)
+    none if summary.fault is none => expect @position == last_good and not log.has(last_good + 1)
     some(:rejected(rejection)) => {
       expect @position == last_good and rejection.seq == last_good + 1
       @ahead.clear()
     }
-    some(:fault(summary)) => {
+    none => {
       expect @position == last_good and log.key_at(summary.line_number - 1) == last_good + 1
       expect summary.fault is some(:bad_line(reason))
         and reason.ends_with("don't follow each other")
@@ -169,11 +171,16 @@ test "readers move on a batch at a time" {
   store.create("db", schema.parse(parts_json))
   write_empty_log(7)
   var seen = List<Int>()
-  _ = apply("db", "log", Settings { workers: 1, window: 1, batch: 3, script: Script() }, event => {
-    if event is :finished(_, _) {
-      seen.push(store.load("db").replica.position catch _ { panic("the replica can be read") })
-    }
-  })
+  _ = apply(
+    "db",
+    ["log"],
+    Settings { workers: 1, window: 1, batch: 3, script: Script() },
+    event => {
+      if event is :finished(_, _) {
+        seen.push(store.load("db").replica.position catch _ { panic("the replica can be read") })
+      }
+    },
+  )
 
   expect seen == [0, 0, 3, 3, 3, 6, 6] and store.load("db").replica.position == 7
 }
@@ -188,7 +195,7 @@ fn write_empty_log(length: Int) {
 fn create_at(folder: Path, position: Int) {
   store.create(folder, shop.shop())
   write_empty_log(position)
-  _ = apply(folder, "log", one_at_a_time, _ => {})
+  _ = apply(folder, ["log"], one_at_a_time, _ => {})
 }
 
 fn rename(from: Path, to: Path) {
@@ -199,7 +206,7 @@ test "a run whose folder is moved doesn't overwrite the replica that takes its n
   create_at("db", 0)
   create_at("other", 20)
   write_empty_log(6)
-  _ = apply("db", "log", one_at_a_time, event => {
+  _ = apply("db", ["log"], one_at_a_time, event => {
     if event is :finished(_, 3) {
       rename("db", "moved")
       rename("other", "db")
@@ -218,7 +225,7 @@ fn Interrupted.run(self, meddle: fn() fails io.Error) -> Int {
   write_empty_log(6)
   kill = @kill_at.map(tick => "kill at {max(tick, @after)}") else ""
   settings = Settings { ..one_at_a_time, batch: @batch, script: script.parse(kill) }
-  outcome = apply("db", "log", settings, event => {
+  outcome = apply("db", ["log"], settings, event => {
     if event is :finished(job, _) and job.seq == @after {
       meddle() catch e { panic("{e}") }
     }

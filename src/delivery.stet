@@ -17,6 +17,8 @@ pub data Difference { seq: Seq, first_log: Size, log: Size }
 // What has been learned of the logs, as far as they have been read.
 pub data Findings { logs: List<Summary>, differences: List<Difference>, missing: List<Span> }
 
+pub spec fn Findings.is_broken(self) -> Bool { @differences.size + @missing.size > 0 }
+
 // `head` is the last transaction that was read from the log, until it's merged.
 unique type Source { log: Log, head: Transaction? = none, has_differed: Bool = false }
 
@@ -32,6 +34,8 @@ pub fn Delivery.open(paths: [Path]) -> Delivery {
   for path in paths { sources.push(Source { log: Log.open(path) }) }
   Delivery { sources }
 }
+
+pub fn Delivery.log_count(self) -> Size { @sources.size }
 
 pub fn Delivery.is_broken(self) -> Bool { not @differences.is_empty() or not @missing.is_empty() }
 

@@ -5,7 +5,6 @@ import system
 import ./apply { BatchSize }
 import ./engine { Window }
 import ./frames
-import ./intake { Mismatch }
 import ./report
 import ./rows
 import ./schema
@@ -18,11 +17,13 @@ import ./workers { WorkerCount }
 // Keeps a replica of a database up to date from log files, on several workers at once.
 type Command =
   | init(folder: cli.File, schema: cli.File)  // create an empty replica
-  | apply(folder: cli.File, log: cli.File, ApplyOptions)  // apply what's new in a log
+  | apply(folder: cli.File, logs: LogFiles, ApplyOptions)  // apply what's new in some logs
   | status(folder: cli.File)  // show what readers see, and any gaps
   | read(folder: cli.File, table: Text?)  // print the snapshot at the last point with no gaps
   | rewind(folder: cli.File)  // forget what finished past a gap, if it came from a bad log
   | seal(log: cli.File)  // print a log with a checksum on each line
+
+type LogFiles = List<cli.File> where it.size > 0
 
 data ApplyOptions {
   workers: WorkerCount = 4,  // how many transactions can run at once
@@ -63,7 +64,10 @@ fn main() -> u8 {
   run(command) catch failure {
     return match failure {
       Refused(refused) => report_error(refused_code, refused.message)
-      Mismatch(mismatch) => report_error(refused_code, report.mismatch(mismatch))
+      apply.RefusedRun(refused) => {
+        ending = report.contradiction(refused.contradiction, refused.findings)
+        report_problems(refused_code, report.problems(refused.findings, ending))
+      }
       store.Refusal(refusal) => report_error(trouble_code, report.store_refusal(refusal))
       frames.Damaged(damage) => {
         report_error(trouble_code, "the replica's file is damaged near byte {damage.offset}")
@@ -77,10 +81,16 @@ fn report_error(exit_code: u8, message: Str) -> u8 {
   io.report(exit_code, "catchup: {system.unquoted_line(message)}")
 }
 
+// Returns 0 if there are none.
+fn report_problems(exit_code: u8, messages: [Text]) -> u8 {
+  for message in messages { _ = report_error(exit_code, message) }
+  if messages.is_empty() { 0 } else { exit_code }
+}
+
 fn run(command: Command) -> u8 {
   match command {
     :init(folder, schema_file) => init(folder.path(), schema_file.path())
-    :apply(folder, log, options) => return apply_log(folder.path(), log.path(), options)
+    :apply(folder, logs, options) => return apply_logs(folder.path(), paths_of(logs), options)
     :status(folder) => io.write_stdout(report.status(store.load(folder.path()).replica))
     :read(folder, table) => print_snapshot(store.load(folder.path()), table)
     :rewind(folder) => rewind(folder.path())
@@ -89,6 +99,8 @@ fn run(command: Command) -> u8 {
 
   0
 }
+
+fn paths_of(logs: [cli.File]) -> List<Path> { logs.map(log => log.path()) }
 
 fn init(folder: Path, schema_path: Path) {
   text = io.read(schema_path).into_text()
@@ -100,7 +112,7 @@ fn init(folder: Path, schema_path: Path) {
   store.create(folder, parsed)
 }
 
-fn apply_log(folder: Path, log: Path, options: ApplyOptions) -> u8 {
+fn apply_logs(folder: Path, logs: [Path], options: ApplyOptions) -> u8 {
   claim before apply.apply(_, _, given, _) {
     given.workers == options.workers
       and given.window == options.window
@@ -114,15 +126,15 @@ fn apply_log(folder: Path, log: Path, options: ApplyOptions) -> u8 {
     script: if options.script is some(file) { read_script(file.path()) } else { Script() },
   }
 
-  outcome = apply.apply(folder, log, settings, event => {
+  outcome = apply.apply(folder, logs, settings, event => {
     if options.trace { Console.print(report.event(event)) }
   })
 
   io.write_stdout(report.outcome(outcome, options.workers, options.whole_chain))
-  stop = outcome.stop else return 0
-  report_error(
-    if stop is :killed(_, _) { killed_code } else { refused_code },
-    report.stop(stop, outcome.contents.schema),
+  ending = outcome.stop.map(stop => report.stop(stop, outcome.contents.schema))
+  report_problems(
+    if outcome.stop is some(:killed(_, _)) { killed_code } else { refused_code },
+    report.problems(outcome.findings, ending),
   )
 }
 

@@ -610,3 +610,127 @@ test "a log may mix sealed and plain lines, and a damaged one is bad even if it'
     expect run_command("apply db whole").stdout.contains("readers see 3 transactions")
   })
 }
+
+// The demo's transactions from `first` to `last`, as plain lines.
+fn part(first: Int, last: Int) -> Text {
+  backlog.utf8_lossy().lines()[first - 1..last].join("\n") + "\n"
+}
+
+fn sealed_log(plain: Str) -> Text {
+  plain.lines().map(text => seals.seal(text).utf8_lossy()).join("")
+}
+
+// The third line of mon.log is damaged, and dusk.jsonl has another transaction 6.
+fn write_week() {
+  write_file("mon.log", sealed_log(part(1, 4)).replace("lee@", "lea@"))
+  write_file("tue.jsonl", part(3, 5))
+  write_file("wed.log", sealed_log(part(5, 6).replace(":", ": ")).replace("\n", "\r\n"))
+  write_file("thu.log", sealed_log(part(7, 8)))
+  write_file("empty.jsonl", "")
+  write_file("dusk.jsonl", part(6, 6).replace("desk", "dusk"))
+  write_file("eight.jsonl", part(8, 8))
+  write_file("slow.script", "transaction 6 takes 10\ntransaction 8 takes 10\nkill at 5\n")
+}
+
+test "a delivery is applied as one log, past a fault and up to what's missing or differs"
+    with scenarios {
+  with_replica(() => {
+    write_week()
+    first = run_command("apply db thu.log mon.log tue.jsonl empty.jsonl")
+    expect first.exit_code == 1
+      and first.stderr.lines() == [
+        "catchup: mon.log: line 3 of the log: it's damaged, since its seal doesn't match",
+        "catchup: missing from the logs and the replica: 6",
+      ]
+    expect first.stdout.lines() == [
+      "applied 5 transactions on 4 workers: 5 ticks of work in 3 ticks",
+      "readers see 5 transactions and 4 rows",
+      "longest dependency chain: 3 transactions, 3 ticks",
+      "  1 took 1 tick",
+      "  3 took 1 tick, after 1 because of row users id=1",
+      `  5 took 1 tick, after 3 because of unique value users email="ann@example.org"`,
+      "that chain alone limited the run's speed",
+    ]
+
+    killed = run_command("apply db thu.log wed.log tue.jsonl --script slow.script")
+    expect killed.exit_code == 3
+      and killed.stderr == "catchup: killed at tick 5, as the script says\n"
+    expect killed.stdout.lines() == [
+      "applied 1 transaction on 4 workers: 1 tick of work in 5 ticks",
+      "skipped 3 transactions already applied",
+      "readers see 5 transactions and 4 rows",
+      "gaps: 6",
+      "finished past a gap: 7",
+      "longest dependency chain: 1 transaction, 1 tick",
+      "  7 took 1 tick",
+      "still running at the kill: 6, 8",
+    ]
+
+    disputed = run_command("apply db wed.log dusk.jsonl")
+    expect disputed.exit_code == 1
+    expect disputed.stderr == "catchup: wed.log and dusk.jsonl differ on transaction 6\n"
+    expect disputed.stdout.lines() == [
+      "applied 0 transactions on 4 workers: 0 ticks of work in 0 ticks",
+      "skipped 1 transaction already applied",
+      "readers see 5 transactions and 4 rows",
+      "gaps: 6",
+      "finished past a gap: 7",
+    ]
+
+    expect run_command("apply db eight.jsonl wed.log wed.log") == CommandResult {
+      stdout: """
+        applied 2 transactions on 4 workers: 3 ticks of work in 2 ticks
+        skipped 1 transaction already applied
+        readers see 8 transactions and 4 rows
+        longest dependency chain: 1 transaction, 2 ticks
+          8 took 2 ticks
+        that chain alone limited the run's speed
+
+        """,
+    }
+  })
+}
+
+test "a fault that other logs make up for still gives exit code 1" with scenarios {
+  with_replica(() => {
+    write_file("skips", part(1, 2) + part(4, 8))
+    result = run_command("apply db skips log")
+    expect result.exit_code == 1 and result.stdout.contains("readers see 8 transactions")
+    expect result.stderr == "catchup: skips: the log goes from transaction 2 to 4\n"
+  })
+}
+
+test "one log that contradicts the replica or can't be opened refuses them all" with scenarios {
+  with_replica(() => {
+    expect run_command("apply db log --workers 3 --script kill").exit_code == 3
+    status = run_command("status db")
+    write_file("three", part(3, 3))
+
+    // 5 is missing, so a run would end before 6. And the log with 2 also differs from another.
+    (others, bad, exit_code, message) = each(
+      ("three", part(6, 6).replace("desk", "dusk"), 1, "bad: transaction 6 in the log isn't"),
+      ("log", line(2, []), 1, "bad: transaction 2 in the log isn't"),
+      ("log", line(3, [insert(order(10, none))]), 1, "bad: transaction 3 in the log conflicts"),
+      ("log missing", part(3, 3), 2, `"missing": no such file`),
+      ("log db", part(3, 3), 2, `"db": `),
+    )
+
+    write_file("bad", bad)
+    result = run_command("apply db {others} bad --window 1 --batch 1 --trace")
+    expect result.exit_code == exit_code and result.stderr.contains("catchup: {message}")
+    expect result.stdout.is_empty() and run_command("status db") == status
+  })
+}
+
+test "logs that all begin past the first gap are refused, even if they differ" with scenarios {
+  with_replica(() => {
+    write_week()
+    write_file("desk", part(6, 6))
+    result = run_command("apply db thu.log empty.jsonl desk {each("desk", "dusk.jsonl")}")
+    expect result.exit_code == 1 and result.stdout.is_empty()
+    expect result.stderr.ends_with(
+      "desk: the log starts at transaction 6, but the replica needs 1 next\n"
+    )
+    expect run_command("apply db").exit_code == 2
+  })
+}

@@ -1,6 +1,8 @@
 // The words that the command prints for people.
 import ./apply { Event, Outcome, Stop, Totals }
 import ./chains { Link }
+import ./delivery { Findings }
+import ./feeding { Contradiction }
 import ./intake { Mismatch }
 import ./logs
 import ./replica { Replica }
@@ -20,7 +22,7 @@ pub table store_refusal(refusal: store.Refusal) -> Str {
   :changed        => "something else changed the replica's file, so this run has left it alone"
 }
 
-pub fn mismatch(found: Mismatch) -> Text {
+fn mismatch(found: Mismatch) -> Text {
   match found {
     :starts_late(first, needed) =>
       "the log starts at transaction {first}, but the replica needs {needed} next"
@@ -37,8 +39,38 @@ pub fn stop(cause: Stop, schema: Schema) -> Text {
     :killed(tick, _) => "killed at tick {tick}, as the script says"
     :rejected(rejection) =>
       "transaction {rejection.seq} can't be applied: {rejection.misfit.describe(schema)}"
-    :fault(log) => fault(log) else panic("a run stops at a fault only if there is one")
   }
+}
+
+pub fn contradiction(found: Contradiction, findings: Findings) -> Text {
+  about_log(findings, found.log, mismatch(found.mismatch))
+}
+
+// Returns a message for each problem. `ending` is that of a refusal, a misfit or a kill, and is all
+// that's said if there's only one log.
+pub fn problems(findings: Findings, ending: Text?) -> List<Text> {
+  if findings.logs.size == 1 and ending is some(message) { return [message] }
+
+  var messages = List<Text>()
+  for index, log in findings.logs {
+    if fault(log) is some(message) { messages.push(about_log(findings, index, message)) }
+  }
+
+  for difference in findings.differences {
+    names = "{findings.logs[difference.first_log].name} and {findings.logs[difference.log].name}"
+    messages.push("{names} differ on transaction {difference.seq}")
+  }
+
+  if not findings.missing.is_empty() {
+    messages.push("missing from the logs and the replica: {spans.describe(findings.missing)}")
+  }
+
+  if ending is some(message) { messages.push(message) }
+  messages
+}
+
+fn about_log(findings: Findings, log: Size, message: Str) -> Text {
+  if findings.logs.size == 1 { message } else { "{findings.logs[log].name}: {message}" }
 }
 
 fn fault(log: logs.Summary) -> Text? {

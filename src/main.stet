@@ -4,6 +4,7 @@ import io
 import system
 import ./apply { BatchSize }
 import ./engine { Window }
+import ./forecast
 import ./frames
 import ./report
 import ./rows
@@ -18,6 +19,7 @@ import ./workers { WorkerCount }
 type Command =
   | init(folder: cli.File, schema: cli.File)  // create an empty replica
   | apply(folder: cli.File, logs: LogFiles, ApplyOptions)  // apply what's new in some logs
+  | check(folder: cli.File, logs: LogFiles)  // show what apply would come to, and change nothing
   | status(folder: cli.File)  // show what readers see, and any gaps
   | read(folder: cli.File, table: Text?)  // print the snapshot at the last point with no gaps
   | rewind(folder: cli.File)  // forget what finished past a gap, if it came from a bad log
@@ -91,6 +93,7 @@ fn run(command: Command) -> u8 {
   match command {
     :init(folder, schema_file) => init(folder.path(), schema_file.path())
     :apply(folder, logs, options) => return apply_logs(folder.path(), paths_of(logs), options)
+    :check(folder, logs) => return check_logs(folder.path(), paths_of(logs))
     :status(folder) => io.write_stdout(report.status(store.load(folder.path()).replica))
     :read(folder, table) => print_snapshot(store.load(folder.path()), table)
     :rewind(folder) => rewind(folder.path())
@@ -136,6 +139,14 @@ fn apply_logs(folder: Path, logs: [Path], options: ApplyOptions) -> u8 {
     if outcome.stop is some(:killed(_, _)) { killed_code } else { refused_code },
     report.problems(outcome.findings, ending),
   )
+}
+
+fn check_logs(folder: Path, logs: [Path]) -> u8 {
+  foreseen = forecast.check(folder, logs)
+  io.write_stdout(report.forecast(foreseen))
+  ending = foreseen.contradiction.map(found => report.contradiction(found, foreseen.findings))
+    else foreseen.rejection.map(found => report.stop(:rejected(found), foreseen.contents.schema))
+  report_problems(refused_code, report.problems(foreseen.findings, ending))
 }
 
 fn read_script(path: Path) -> Script {

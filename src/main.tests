@@ -734,3 +734,87 @@ test "logs that all begin past the first gap are refused, even if they differ" w
     expect run_command("apply db").exit_code == 2
   })
 }
+
+// Expects `check` to print these lines and change nothing, and `apply` then to bear it out.
+fn expect_forecast(logs: Str, exit_code: Int, lines: [Str]) {
+  saved = read_file_bytes("db/replica")
+  checked = run_command("check db {logs}")
+  expect checked.exit_code == exit_code and checked.stdout == lines.join("\n") + "\n"
+  expect read_file_bytes("db/replica") == saved
+  expect_foretold(checked, run_command("apply db {logs}"))
+}
+
+fn expect_foretold(checked: CommandResult, applied: CommandResult) {
+  expect applied.exit_code == checked.exit_code and applied.stderr == checked.stderr
+  seen = run_command("status db").stdout
+  expect checked.stdout.ends_with(seen.lines()[0].replace("see", "would see") + "\n")
+}
+
+test "check says what counts of each log, what's missing and what readers would see"
+    with scenarios {
+  with_replica(() => {
+    write_week()
+    expect_forecast("thu.log mon.log tue.jsonl empty.jsonl", 1, [
+      "thu.log: 7-8, sealed",
+      "mon.log: 1-2, sealed, then a fault at line 3",
+      "tue.jsonl: 3-5, not sealed",
+      "empty.jsonl: none",
+      "missing: 6",
+      "readers would see 5 transactions and 4 rows",
+    ])
+
+    expect run_command("apply db thu.log wed.log tue.jsonl --script slow.script").exit_code == 3
+    expect_forecast("eight.jsonl wed.log", 0, [
+      "eight.jsonl: 8, not sealed",
+      "wed.log: 5-6, sealed",
+      "readers would see 8 transactions and 4 rows",
+    ])
+  })
+}
+
+test "check reads every log to its end, even if the run would be refused or meet a misfit"
+    with scenarios {
+  with_replica(() => {
+    write_week()
+    write_file("junk", "\noops")
+    write_file("bad", bad_backlog() + "oops")
+    expect_forecast("./thu.log", 1, [
+      "./thu.log: 7-8, sealed",
+      "missing: 1-6",
+      "readers would see 0 transactions and 0 rows",
+    ])
+
+    bad = "bad: 1-8, not sealed, then a fault at line 9"
+    four = "readers would see 4 transactions and 3 rows"
+    expect_forecast("bad", 1, [bad, four])
+    expect_forecast("junk bad", 1, ["junk: none, then a fault at line 2", bad, four])
+
+    write_file("other", line(4, []))
+    expect_forecast("other thu.log", 1, [
+      "other: 4, not sealed",
+      "thu.log: 7-8, sealed",
+      "missing: 5-6",
+      four,
+    ])
+
+    expect run_command("check db log missing") == failure(2, "\"missing\": no such file or folder")
+    expect run_command("check none log") == failure(2, "there is no replica in that folder")
+  })
+}
+
+test "check can run during an apply, and foresees its end from any point" with scenarios {
+  with_replica(() => {
+    commits = write_history(7, 12)
+    write_file("early", model.log_of(commits[..7]))
+    write_file("late", model.log_of(commits[5..]))
+    foreseen = run_command("check db late early")
+    expect foreseen.exit_code == 0 and foreseen.stdout.contains("would see 12 transactions")
+    _ = simulate(only: [], () => tasks.map_index(3, index => {
+      if index == 0 {
+        expect run_command("apply db late early --script uneven --batch 2").exit_code == 0
+      } else {
+        for _ in 0..3 { expect run_command("check db late early") == foreseen }
+      }
+    }))
+  })
+}

@@ -3,11 +3,12 @@ import ./apply { Event, Outcome, Stop, Totals }
 import ./chains { Link }
 import ./delivery { Findings }
 import ./feeding { Contradiction }
+import ./forecast { Forecast }
 import ./intake { Mismatch }
 import ./logs
 import ./replica { Replica }
 import ./schema { Schema }
-import ./spans
+import ./spans { Span }
 import ./store
 
 // How many transactions are shown at each end of a chain that's too long to read.
@@ -145,9 +146,26 @@ fn describe_link(links: [Link], index: Size, schema: Schema) -> Text {
 fn transactions(count: Int) -> Text { count.with_noun("transaction", "transactions") }
 fn ticks(count: Int) -> Text { count.with_noun("tick", "ticks") }
 
+pub fn forecast(foreseen: Forecast) -> Text {
+  var text = foreseen.findings.logs.map(log => describe_log(log) + "\n").join("")
+  missing = foreseen.findings.missing
+  if not missing.is_empty() { text.add("missing: {spans.describe(missing)}\n") }
+  text + "readers would see {snapshot_size(foreseen.contents.replica)}\n"
+}
+
+fn describe_log(log: logs.Summary) -> Text {
+  range = spans.describe([Span { first: log.first, last: log.last }])
+  seals = if log.is_sealed { "sealed" } else { "not sealed" }
+  text = if log.last == 0 { "{log.name}: none" } else { "{log.name}: {range}, {seals}" }
+  if log.fault is none { text } else { text + ", then a fault at line {log.line_number}" }
+}
+
+fn snapshot_size(replica: Replica) -> Text {
+  "{transactions(replica.position)} and {replica.rows.size.with_noun("row", "rows")}"
+}
+
 pub fn status(replica: Replica) -> Text {
-  var text = "readers see {transactions(replica.position)}"
-  text.add(" and {replica.rows.size.with_noun("row", "rows")}\n")
+  text = "readers see {snapshot_size(replica)}\n"
   if replica.ahead.is_empty() { return text }
 
   gaps = spans.describe(replica.gaps_between(replica.position, replica.highest_finished()))

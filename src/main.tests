@@ -1,9 +1,11 @@
 // These tests run the real main on a simulated machine.
+import random
 import tasks
 import server/scenarios {
   CommandResult, check_all_or_nothing, check_concurrent, main_host, read_file_bytes, run_command,
   write_file,
 }
+import ./courier
 import ./model { Commit }
 import ./shop { delete, insert, line, order, update, user }
 
@@ -816,5 +818,97 @@ test "check can run during an apply, and foresees its end from any point" with s
         for _ in 0..3 { expect run_command("check db late early") == foreseen }
       }
     }))
+  })
+}
+
+// What follows `start` on the line that begins with it.
+fn rest_of_line(printed: CommandResult, start: Str) -> Text? {
+  printed.stdout.lines().filter_map(text => text.strip_prefix(start)).first()
+}
+
+test "whatever the logs hold and wherever runs are killed, check and apply agree with a model" (
+  seed: u32,
+) with scenarios {
+  with_replica(() => {
+    commits = model.history(seed, 14, ends_badly: true)
+    var rng = random.new(seed), held = Map<Int, Bool>()
+    for _ in 0..6 {
+      start = courier.position_of(held)
+      pieces =
+        List.filled_by(rng.between(1, 4), _ => courier.random_piece(edit rng, commits, start))
+      for index, piece in pieces { write_file("log{index}", piece.text) }
+      logs = List.filled_by(pieces.size, index => "log{index}").join(" ")
+      expected = courier.ending(pieces, held, misfit: 15)
+
+      checked = run_command("check db {logs}")
+      expect checked.exit_code == expected.exit_code
+      expect (rest_of_line(checked, "missing: ").map(text => numbers_in(text)) else [])
+        == expected.missing
+
+      write_file("kill", "worker 1 takes 9 1\nkill at {[3, 10, 9999][rng.below(3)]}")
+      options = "--workers {rng.between(1, 4)} --window {rng.between(1, 9)} --script kill --trace"
+      applied = run_command("apply db {logs} {options}")
+      expect applied.stdout.is_empty() == expected.is_refused
+      expect (rest_of_line(applied, "skipped ")?.cut(' ').0.to_int() else 0) == expected.skipped
+      for seq in finished_in(applied) {
+        expect not held.has(seq)
+        held[seq] = pieces.filter_map(piece => piece.counted.get(seq))[0]
+      }
+
+      position = expect_prefix(run_command("read db"), commits)
+      expect position == courier.position_of(held) and position <= expected.position
+      if applied.exit_code != 3 {
+        expect position == expected.position
+        expect_foretold(checked, applied)
+      }
+    }
+  })
+}
+
+// Cuts a history into three logs that overlap, and returns their names in some order.
+fn write_pieces(edit rng: random.Rng, commits: [Commit]) -> Text {
+  cuts = [0, rng.below(commits.size), rng.below(commits.size), commits.size].sorted()
+  for index in 0..3 {
+    plain = model.log_of(commits[max(cuts[index] - rng.below(3), 0)..cuts[index + 1]])
+    write_file("log{index}", if index == 1 { sealed_log(plain) } else { plain })
+  }
+
+  var names: List<Text> = ["log0", "log1", "log2", "log{rng.below(3)}"]
+  rng.shuffle(edit names)
+  names.join(" ")
+}
+
+test "however a log is split, ordered or repeated, its run is the same" (
+  seed: u32,
+  runs: [KilledRun; 2],
+) with scenarios {
+  with_replica(() => {
+    commits = write_history(seed, 12)
+    var rng = random.new(seed)
+    expect run_command("init twin schema").exit_code == 0
+    for index, run in runs {
+      write_file("kill", "worker 1 takes 9 1\nkill at {run.tick + 999 * index}")
+      options = "--workers {run.workers} --window {run.window} --script kill --trace"
+      expect run_command("apply db {write_pieces(edit rng, commits)} {options}")
+        == run_command("apply twin log {options}")
+    }
+  })
+}
+
+test "whatever fails in a run of several logs, the next applies just the rest" with scenarios {
+  with_replica(() => {
+    commits = write_history(7, 9)
+    var rng = random.new(7)
+    logs = write_pieces(edit rng, commits)
+    traced = simulate(() => run_command("apply db {logs} --script uneven --batch 1 --trace"))
+    first_missing = missing_up_to(9).first() else 10
+    expect expect_prefix(run_command("read db"), commits) == first_missing - 1
+
+    // A power cut may since have taken back a batch whose sync failed, which no trace has shown.
+    missing = missing_up_to(9)
+    expect finished_in(traced).all(seq => not missing.has(seq))
+    last_run = run_command("apply db {write_pieces(edit rng, commits)} --workers 2 --trace")
+    expect last_run.exit_code == 0 and finished_in(last_run) == missing
+    expect expect_prefix(run_command("read db"), commits) == 9
   })
 }

@@ -45,6 +45,8 @@
 - A run of several logs reads them all to their ends or faults, unless it's killed, so its messages
   don't depend on its options. They give each log's fault, the first number on which each differs
   from a log that's given before it, all that's missing, and last any refusal, misfit or kill.
+- A run opens all of its logs at once, and needs a line from each before it starts. So each pipe needs
+  its own writer. A pipe that's given twice is read once.
 - A run of one log gives one message. A refusal, a misfit or a kill comes before a fault in the log.
 - `check` prints its lines for a run that would be refused too, but not if the exit code is 2. It
   can't foresee that the replica will be busy, or that it can't be written.

@@ -1,5 +1,6 @@
 // Merges the logs of a delivery into one sequence, and notes where that breaks: at a number that's
 // missing, or on which two logs differ. It holds at most one transaction of each log.
+import io
 import ./logs { Log, Summary }
 import ./schema { Schema }
 import ./spans { Span }
@@ -19,8 +20,14 @@ pub data Findings { logs: List<Summary>, differences: List<Difference>, missing:
 
 pub spec fn Findings.is_broken(self) -> Bool { @differences.size + @missing.size > 0 }
 
-// `head` is the last transaction that was read from the log, until it's merged.
-unique type Source { log: Log, head: Transaction? = none, has_differed: Bool = false }
+unique type Source {
+  log: Log,
+  repeats: Size?,             // the earlier log that's read in its place
+  head: Transaction? = none,  // the last transaction that was read, until it's merged
+  has_differed: Bool = false,
+}
+
+fn Source.is_done(self) -> Bool { @log.has_ended or @repeats is not none }
 
 pub unique type Delivery {
   sources: List<Source>,
@@ -31,8 +38,23 @@ pub unique type Delivery {
 
 pub fn Delivery.open(paths: [Path]) -> Delivery {
   var sources = List<Source>()
-  for path in paths { sources.push(Source { log: Log.open(path) }) }
+  for index, path in paths {
+    log = Log.open(path)
+
+    // Two readers of one pipe would each get some of its bytes, and might splice its lines.
+    repeats = if log.is_pipe() { find_same_file(paths[..index], path) } else { none }
+    sources.push(Source { log, repeats })
+  }
+
   Delivery { sources }
+}
+
+fn find_same_file(paths: [Path], path: Path) -> Size? {
+  for index, other in paths {
+    if io.is_same_file(other, path) { return index }
+  }
+
+  none
 }
 
 pub fn Delivery.log_count(self) -> Size { @sources.size }
@@ -65,7 +87,7 @@ fn read_heads(edit sources: [Source], schema: Schema) -> Size? {
   var lowest: Size? = none, lowest_seq = 0
   for index in 0..sources.size {
     edit source = sources[index]
-    if source.log.has_ended { continue }
+    if source.is_done() { continue }
     if source.head is none { source.head = source.log.next(schema) else continue }
     if lowest is none or source.log.summary.last < lowest_seq {
       lowest = index
@@ -82,9 +104,10 @@ pub fn Delivery.read_rest(edit self, contents: Contents) {
 }
 
 pub fn Delivery.findings(self) -> Findings {
-  Findings {
-    logs: @sources.map(source => source.log.summary),
-    differences: @differences,
-    missing: @missing,
-  }
+  summaries = @sources.map(source => {
+    original = source.repeats else return source.log.summary
+    Summary { ..@sources[original].log.summary, name: source.log.summary.name }
+  })
+
+  Findings { logs: summaries, differences: @differences, missing: @missing }
 }

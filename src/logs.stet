@@ -29,6 +29,8 @@ pub fn Log.open(path: Path) -> Log {
   Log { reader: io.reader(path), summary: Summary { name: path.display() } }
 }
 
+pub fn Log.is_pipe(self) -> Bool { @reader.size() is none }
+
 pub fn Log.next(edit self, schema: Schema) -> Transaction? {
   // All that's parsed is a line of the log whose seal, if it has one, matches.
   claim before seals.unseal(given) {

@@ -76,5 +76,17 @@ def apply_while_a_pipe_is_open():
     assert process.returncode == 0
 
 
+def give_one_pipe_twice():
+    run("init", "twice", SCHEMA, check=True)
+    log = b"".join(plain(seq) + b"\n" for seq in range(1, STEP + 1))
+    checked = run("check", "twice", "/dev/stdin", "/dev/fd/0", input=log, check=True)
+    assert checked.stdout.decode().splitlines() == [
+        f"/dev/stdin: 1-{STEP}, not sealed",
+        f"/dev/fd/0: 1-{STEP}, not sealed",
+        f"readers would see {STEP:,} transactions and {STEP:,} rows",
+    ]
+
+
 check_and_apply_in_reverse()
 apply_while_a_pipe_is_open()
+give_one_pipe_twice()

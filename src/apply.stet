@@ -3,8 +3,7 @@
 import ./chains { Link }
 import ./delivery { Delivery, Findings }
 import ./engine { Engine, Rejection, Window, idle_engine_has_caught_up }
-import ./intake { Mismatch }
-import ./feeding { Contradiction, feed }
+import ./feeding { Contradiction, are_in_step, feed, has_no_more }
 import ./script { Script }
 import ./store { Contents, keeps_sound }
 import ./timelines
@@ -17,7 +16,8 @@ pub data Settings { workers: WorkerCount, window: Window, batch: BatchSize, scri
 
 pub type Event = started(Job) | finished(Job, position: Int)
 
-// Why a run didn't apply all that its logs offered.
+// Why a run ended early. A missing number, a difference or a log's fault is in its findings
+// instead.
 pub type Stop = killed(tick: Int, running: List<Seq>) | rejected(Rejection)
 
 pub data RefusedRun { contradiction: Contradiction, findings: Findings }
@@ -105,9 +105,18 @@ pub fn apply(folder: Path, log_paths: [Path], settings: Settings, notify: fn(Eve
     }
   }
 
-  // If no number is missing or in dispute, a run that reports no stop has read all of its logs.
+  // Unless a number is missing or in dispute, a run that reports no stop has read all of its logs,
+  // and readers see all that counts of each, whatever faults the others have.
   claim if succeeds and result.stop is none and not result.findings.is_broken() {
     Delivery.next returned none
+      and every log in result.findings.logs { log.last <= result.contents.replica.position }
+  }
+
+  // Nothing starts at or after a number on which two logs differ.
+  claim if succeeds {
+    every difference in result.findings.differences {
+      every seq, _ in result.engine.started { seq < difference.seq }
+    }
   }
 
   // Any run saves all that it reports.
@@ -131,6 +140,7 @@ pub fn apply(folder: Path, log_paths: [Path], settings: Settings, notify: fn(Eve
     invariant writer.recorded().advances_to(engine.timeline())
     invariant began_with_opened(engine)
     invariant totals.applied == engine.finished_count()
+    invariant are_in_step(delivery, engine)
 
     totals.skipped += (feed(edit delivery, edit engine) catch Contradiction(contradiction) {
       look_for_problems(edit delivery, engine.contents)
@@ -150,6 +160,7 @@ pub fn apply(folder: Path, log_paths: [Path], settings: Settings, notify: fn(Eve
       invariant writer.recorded().advances_to(engine.timeline())
       invariant began_with_opened(engine)
       invariant totals.applied == engine.finished_count()
+      invariant are_in_step(delivery, engine)
 
       job = finish_next(edit engine, edit writer)
       totals.add(job)
@@ -183,18 +194,18 @@ fn look_for_problems(edit delivery: Delivery, contents: Contents) {
 
 // Whether the logs have been read as far as the window goes, and all has started that can.
 spec fn may_move_clock(engine: Engine) -> Bool {
-  engine.is_fully_busy()
-    and (not engine.wants_more() or Delivery.next returned none or Delivery.is_broken returned true)
+  engine.is_fully_busy() and (not engine.wants_more() or has_no_more())
 }
 
 spec fn began_with_opened(engine: Engine) -> Bool {
   any store.open returned opened { opened.1.is_sound() == engine.began_sound() }
 }
 
-fn start_all(edit engine: Engine, notify: fn(Event)) {
+pub fn start_all(edit engine: Engine, notify: fn(Event)) {
   claim engine.is_fully_busy() and engine.began_sound() == (old engine).began_sound()
   claim identical(engine.contents, old engine.contents)
   claim engine.finished_count() == (old engine).finished_count()
+  claim engine.last_read() == (old engine).last_read()
   claim if engine.wants_more() { (old engine).wants_more() }
 
   while engine.start_next() is some(job) { notify(:started(job)) }
@@ -208,6 +219,7 @@ fn finish_next(edit engine: Engine, edit writer: store.Writer) -> Job {
   claim engine.began_sound() == (old engine).began_sound()
   claim if engine.began_sound() { engine.contents.is_sound() }
   claim engine.finished_count() == (old engine).finished_count() + 1
+  claim engine.last_read() == (old engine).last_read()
 
   writer.record(engine.next_to_finish())
   job = engine.finish_next()

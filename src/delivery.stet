@@ -35,10 +35,30 @@ pub unique type Delivery {
   pub readonly differences: List<Difference> = [],  // the first of each log
   pub readonly missing: List<Span> = [],
 }
+  claim @last >= 0 and every source in @sources { source.is_merged_up_to(@last) }
+  claim every source in @sources {
+    if source.has_differed { not @differences.is_empty() }
+  }
+
+// Whether what has been read of this log is merged up to `last`, and the rest is its head.
+spec fn Source.is_merged_up_to(self, last: Int) -> Bool {
+  read = @log.summary.last
+  if @head is some(head) { return head.seq == read and read > last and not @is_done() }
+  if @is_done() { read <= last } else { read == last }
+}
+
+// Whether every log has been read to its end or its fault, and all that counts has been merged.
+pub spec fn Delivery.is_exhausted(self) -> Bool {
+  every source in @sources { source.is_done() and source.log.summary.last <= @last }
+}
 
 pub fn Delivery.open(paths: [Path]) -> Delivery {
+  claim if succeeds { result.last == 0 and not result.is_broken() }
+
   var sources = List<Source>()
   for index, path in paths {
+    invariant every source in sources { source.is_merged_up_to(0) and not source.has_differed }
+
     log = Log.open(path)
 
     // Two readers of one pipe would each get some of its bytes, and might splice its lines.
@@ -63,7 +83,53 @@ pub fn Delivery.is_broken(self) -> Bool { not @differences.is_empty() or not @mi
 
 // Returns what the logs hold for the lowest number that's left.
 pub fn Delivery.next(edit self, contents: Contents) -> Entry? {
-  first_log = try read_heads(edit @sources, contents.schema)
+  claim if succeeds and result is some(entry) {
+    @has_merged(entry, old self, contents)
+  } else {
+    @last == old @last and @differences == old @differences and @missing == old @missing
+  }
+
+  claim if succeeds and result is none { @is_exhausted() }
+  claim if (old self).is_exhausted() { @is_exhausted() and @last == old @last }
+
+  first_log = try read_heads(edit @sources, contents.schema, proof_only(@last))
+  @merge(first_log, contents)
+}
+
+// Whether the entry is for a higher number than before, and all that's wrong up to it is noted.
+spec fn Delivery.has_merged(self, entry: Entry, earlier: Delivery, contents: Contents) -> Bool {
+  @last == entry.first.transaction.seq
+    and @last > earlier.last
+    and (if not entry.rivals.is_empty() or earlier.is_broken() { @is_broken() })
+    and (every difference in @differences {
+      earlier.differences.has(difference)
+        or (difference.seq == @last and not entry.rivals.is_empty())
+    })
+    and (if earlier.missing.is_empty() {
+      @missing.is_empty() == every seq: Seq {
+        if earlier.last < seq < @last { contents.replica.has_finished(seq) }
+      }
+    })
+}
+
+// Takes every head that has the same number as this log's.
+fn Delivery.merge(edit self, first_log: Size, contents: Contents) -> Entry {
+  proved require is_lowest(@sources, first_log)
+
+  claim @has_merged(result, old self, contents)
+  claim identical((old @sources)[first_log].head, some(result.first.transaction))
+
+  // Each head is kept for later, or is the same as the first, or is a rival.
+  claim @sources.size == (old @sources).size and every log, source in old @sources {
+    if source.head is some(head) {
+      if head.seq == @last {
+        head == result.first.transaction or result.rivals.has(Version { log, transaction: head })
+      } else {
+        identical(@sources[log].head, source.head)
+      }
+    }
+  }
+
   transaction = @sources[first_log].head.take() else panic("that log has a head")
   seq = transaction.seq
   var rivals = List<Version>()
@@ -82,10 +148,41 @@ pub fn Delivery.next(edit self, contents: Contents) -> Entry? {
   Entry { first: Version { log: first_log, transaction }, rivals }
 }
 
+// Whether each log that has more has a head, and this is the first with the lowest number.
+spec fn is_lowest(sources: [Source], lowest: Size?) -> Bool {
+  first = lowest else return every source in sources { source.is_done() }
+  first < sources.size and sources[first].head is not none and every index, source in sources {
+    seq = sources[first].log.summary.last
+    source.is_done()
+      or (source.head is not none and source.log.summary.last >= seq + Int(index < first))
+  }
+}
+
 // Gives a head to each log that has more, and returns the first whose head has the lowest number.
-fn read_heads(edit sources: [Source], schema: Schema) -> Size? {
+fn read_heads(edit sources: [Source], schema: Schema, last: ProofOnly<Int>) -> Size? {
+  proved require last >= 0 and every source in sources { source.is_merged_up_to(last) }
+
+  claim every index, source in sources {
+    source.is_merged_up_to(last) and source.has_differed == (old sources)[index].has_differed
+  }
+
+  claim if succeeds { is_lowest(sources, result) }
+  claim every index, source in old sources {
+    if source.is_done() or source.head is not none { identical(sources[index], source) }
+  }
+
+  // A new head is a transaction that was just read.
+  claim every index, source in sources {
+    if (old sources)[index].head is none and source.head is some(head) {
+      any Log.next returned some(found) { identical(found, head) }
+    }
+  }
+
   var lowest: Size? = none, lowest_seq = 0
   for index in 0..sources.size {
+    invariant is_lowest(sources[..index], lowest)
+    invariant if lowest is some(first) { lowest_seq == sources[first].log.summary.last }
+
     edit source = sources[index]
     if source.is_done() { continue }
     if source.head is none { source.head = source.log.next(schema) else continue }
@@ -100,10 +197,31 @@ fn read_heads(edit sources: [Source], schema: Schema) -> Size? {
 
 // Reads every log to its end or its fault, just to learn what it holds.
 pub fn Delivery.read_rest(edit self, contents: Contents) {
-  while @next(contents) is not none {}
+  claim if succeeds { @is_exhausted() }
+  claim @has_moved_on_from(old self)
+  claim if (old self).is_exhausted() { @last == old @last }
+
+  while @next(contents) is not none {
+    invariant @has_moved_on_from(old self)
+    invariant if (old self).is_exhausted() { @is_exhausted() and @last == old @last }
+  }
+}
+
+// Whether this is still broken if it was earlier, and any new difference is at a later number.
+pub spec fn Delivery.has_moved_on_from(self, earlier: Delivery) -> Bool {
+  @last >= earlier.last
+    and (if earlier.is_broken() { @is_broken() })
+    and every difference in @differences {
+      earlier.differences.has(difference) or difference.seq > earlier.last
+    }
 }
 
 pub fn Delivery.findings(self) -> Findings {
+  claim result.differences == @differences and result.missing == @missing
+  claim if @is_exhausted() {
+    every log in result.logs { log.last <= @last }
+  }
+
   summaries = @sources.map(source => {
     original = source.repeats else return source.log.summary
     Summary { ..@sources[original].log.summary, name: source.log.summary.name }

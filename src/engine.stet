@@ -140,7 +140,9 @@ pub type Engine {
       and @workers.count == old @workers.count
   }
 
-  claim every method except [admit] { identical(@admitted, old @admitted) }
+  claim every method except [admit] {
+    identical(@admitted, old @admitted) and @last_read() == (old self).last_read()
+  }
   claim every method except [start_next] { identical(@started, old @started) }
   claim every method except [finish_next] { @finished_count() == (old self).finished_count() }
 
@@ -152,6 +154,8 @@ spec fn Engine.source(self) -> Timeline {
 pub spec fn Engine.timeline(self) -> Timeline { @contents.replica.timeline() }
 
 pub spec fn Engine.began_sound(self) -> Bool { is_sound(@contents.schema, @inherited) }
+
+pub spec fn Engine.last_read(self) -> Int { @intake.last_read }
 
 // How many transactions this run has finished.
 pub spec fn Engine.finished_count(self) -> Int { @started.size() - @running.size }
@@ -192,6 +196,7 @@ pub fn Engine.new(take contents: Contents, take workers: Workers, window: Window
   proved require workers.jobs().is_empty()
 
   claim identical(result.contents, contents) and result.admitted.is_empty()
+  claim result.last_read() == 0
   claim identical(result.inherited, contents.replica.timeline())
   claim identical(result.workers, workers) and result.window == window
 
@@ -225,6 +230,13 @@ pub fn Engine.admit(edit self, take transaction: Transaction) -> Bool {
       not (old @admitted).has(seq) and identical(@admitted.get(seq), some(transaction))
     } else {
       identical(@admitted.get(seq), (old @admitted).get(seq))
+    }
+  }
+
+  // No transaction is passed over, unless it has finished.
+  claim if succeeds {
+    @last_read() == transaction.seq and every seq: Seq {
+      if (old self).last_read() < seq < transaction.seq { @has_finished(seq) }
     }
   }
 
@@ -384,6 +396,7 @@ pub proof fn idle_engine_has_caught_up(engine: Engine) {
   require engine.is_fully_busy() and engine.workers.jobs().is_empty()
 
   claim engine.has_caught_up() and (engine.wants_more() or engine.rejection is not none)
+  claim if engine.rejection is none { engine.contents.replica.position >= engine.last_read() }
 
   prove every seq, _ in engine.running { engine.workers.jobs().count_of(engine.started[seq]) == 1 }
 

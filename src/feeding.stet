@@ -1,15 +1,38 @@
 // Gives a delivery's transactions to the engine, up to where the delivery breaks.
-import ./delivery { Delivery, Entry, Findings, Version }
+import ./delivery { Delivery, Entry, Version }
 import ./engine { Engine }
 import ./intake { Mismatch }
 
 // This log doesn't line up with the replica, so the whole run is refused.
 pub data Contradiction { log: Size, mismatch: Mismatch }
 
+// Whether the engine has had all that was merged, unless the delivery has broken, and nothing from
+// a number on which logs differ.
+pub spec fn are_in_step(delivery: Delivery, engine: Engine) -> Bool {
+  engine.last_read() <= delivery.last
+    and (delivery.is_broken() or engine.last_read() == delivery.last)
+    and every difference in delivery.differences { engine.last_read() < difference.seq }
+}
+
 // Gives the engine all that it wants, and returns how many of those it had applied already.
 pub fn feed(edit delivery: Delivery, edit engine: Engine) -> Int {
+  proved require are_in_step(delivery, engine)
+
+  claim if succeeds { are_in_step(delivery, engine) }
+  claim if succeeds and engine.wants_more() {
+    has_no_more()
+      and (delivery.is_broken() or (Delivery.next returned none and delivery.is_exhausted()))
+  }
+
+  // The engine is given nothing but what the logs hold.
+  claim before Engine.admit(_, admitted) {
+    last Delivery.next returned some(entry) and identical(entry.first.transaction, admitted)
+  }
+
   var skipped = 0
   while not delivery.is_broken() and engine.wants_more() {
+    invariant are_in_step(delivery, engine)
+
     is_first = delivery.last == 0
     entry = delivery.next(engine.contents) else break
 
@@ -28,11 +51,20 @@ pub fn feed(edit delivery: Delivery, edit engine: Engine) -> Int {
   skipped
 }
 
+// Whether the delivery was found to have ended or broken.
+pub spec fn has_no_more() -> Bool {
+  Delivery.next returned none or Delivery.is_broken returned true
+}
+
 // Nothing past a break is applied, but a log that contradicts the replica there can't be trusted
 // before it either.
 fn compare_rest(edit delivery: Delivery, engine: Engine, take at_break: Entry) {
+  claim delivery.has_moved_on_from(old delivery)
+
   var entry = at_break
   while engine.could_contradict(entry.first.transaction.seq) {
+    invariant delivery.has_moved_on_from(old delivery)
+
     compare(engine, entry.first)
     for rival in entry.rivals { compare(engine, rival) }
     entry = delivery.next(engine.contents) else return

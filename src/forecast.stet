@@ -1,8 +1,9 @@
 // What `apply` would come to. It runs the same feed and the same engine, and saves nothing.
 import io
+import ./apply { start_all }
 import ./delivery { Delivery, Findings }
-import ./engine { Engine, Rejection }
-import ./feeding { Contradiction, feed }
+import ./engine { Engine, Rejection, idle_engine_has_caught_up }
+import ./feeding { Contradiction, are_in_step, feed }
 import ./script { Script }
 import ./store { Contents }
 import ./workers { Workers }
@@ -33,10 +34,23 @@ pub fn check(folder: Path, log_paths: [Path]) -> Forecast {
 }
 
 fn catch_up(edit delivery: Delivery, edit engine: Engine) {
+  proved require are_in_step(delivery, engine)
+
+  // It ends where `apply` does: at a real misfit, at a break, or with all that the logs hold.
+  claim if succeeds {
+    engine.has_caught_up()
+      and are_in_step(delivery, engine)
+      and (engine.rejection is not none or delivery.is_broken() or delivery.is_exhausted())
+  }
+
   loop {
+    invariant are_in_step(delivery, engine)
+
     _ = feed(edit delivery, edit engine)
-    while engine.start_next() is not none {}
-    if engine.workers.next_end() is none { return }
+    start_all(edit engine, _ => {})
+    if engine.workers.next_end() is none { break }
     _ = engine.finish_next()
   }
+
+  proof idle_engine_has_caught_up(engine)
 }

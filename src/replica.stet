@@ -88,15 +88,22 @@ pub fn Replica.highest_finished(self) -> Int { @ahead.keys().max() else @positio
 // Returns the numbers between these two that haven't finished.
 pub fn Replica.gaps_between(self, after: Int, before: Int) -> List<Span> {
   claim every seq: Seq {
-    (any span in result { span.first <= seq <= span.last })
-      == (after < seq < before and not @has_finished(seq))
+    spans.cover(result, seq) == (after < seq < before and not @has_finished(seq))
   }
+
+  claim every span in result { 1 <= span.first <= span.last }
 
   var gaps = List<Span>(), previous = max(after, @position)
   if previous >= before - 1 { return gaps }
 
   finished = @ahead.keys().filter(seq => previous < seq < before).sorted()
-  for seq in finished {
+  for index, seq in finished {
+    invariant previous == (finished[..index].last() else max(after, @position))
+    invariant every span in gaps { 1 <= span.first <= span.last }
+    invariant every other: Seq {
+      spans.cover(gaps, other) == (after < other <= previous and not @has_finished(other))
+    }
+
     if seq - 1 > previous { gaps.push(Span { first: previous + 1, last: seq - 1 }) }
     previous = seq
   }

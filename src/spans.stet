@@ -1,6 +1,10 @@
 // Runs of consecutive transaction numbers, such as a replica's gaps.
 pub data Span { first: Int, last: Int }
 
+pub spec fn cover(all: [Span], number: Int) -> Bool {
+  any span in all { span.first <= number <= span.last }
+}
+
 pub fn of(ascending: [Int]) -> List<Span> {
   var found = List<Span>()
   for number in ascending {

@@ -42,12 +42,14 @@
 - A run is refused before it changes anything if a log differs from the last transaction that readers
   see, or contradicts one that finished past a gap, even beyond where the run would have ended.
   Earlier ones are skipped by their number alone.
-- A run of several logs reads them all to their ends or faults, unless it's killed, so its messages
-  don't depend on its options. They give each log's fault, the first number on which each differs
-  from a log that's given before it, all that's missing, and last any refusal, misfit or kill.
+- Unless it's killed, a run of several logs reads them all to their ends or faults before its last
+  save, so its messages don't depend on its options. They give each log's fault, the first number on
+  which each differs from the first log to hold it, all that's missing, and last any refusal, misfit
+  or kill.
 - A run opens all of its logs at once, and needs a line from each before it starts. So each pipe needs
   its own writer. A pipe that's given twice is read once.
-- A run of one log gives one message. A refusal, a misfit or a kill comes before a fault in the log.
+- A run of one log gives one message. A refusal, a misfit or a kill is given instead of a fault in
+  the log.
 - `check` prints its lines for a run that would be refused too, but not if the exit code is 2. It
   can't foresee that the replica will be busy, or that it can't be written.
 - A log is known to be from this replica's source only by that overlap. Another source's log is

@@ -46,12 +46,14 @@ it doesn't say what limited its speed, and lists what was still running instead.
 | Command | What it does |
 |-|-|
 | `init FOLDER SCHEMA` | Creates an empty replica. |
-| `apply FOLDER LOG` | Applies what's new in a log. After a kill, run it again. |
+| `apply FOLDER LOG...` | Applies what's new in the logs, which may be in any order. After a kill, run it again. |
+| `check FOLDER LOG...` | Says what each log holds, and what `apply` would come to. It changes nothing. |
+| `seal LOG` | Prints the log with a checksum on each line. It needs no replica. |
 | `status FOLDER` | Shows how far readers see, and any gaps. |
 | `read FOLDER [TABLE]` | Prints the readers' position, and then the rows there in the order of their keys. |
 | `rewind FOLDER` | Forgets what finished past a gap. It changes nothing that readers see. [After a bad log](#after-a-bad-log) says when it's needed. |
 
-`status` and `read` can run during an `apply`, which has these options:
+`check`, `status` and `read` can run during an `apply`, which has these options:
 
 | Option | Default | Meaning |
 |-|-|-|
@@ -65,6 +67,48 @@ it doesn't say what limited its speed, and lists what was still running instead.
 The exit code is 0 for success, 1 if a log, a schema, a script or a table's name is refused, 2 for a
 wrong command line or trouble with a file or the replica, and 3 for a scripted kill.
 
+## A delivery of several logs
+
+Logs may overlap, and may be pipes. Each counts up to its own first fault, which is a bad line or a
+wrong number. The run is that of one log that holds each of their transactions once, in order.
+
+```console
+$ tmp/main check tmp/db thu.log mon.log tue.jsonl empty.jsonl
+thu.log: 7-8, sealed
+mon.log: 1-2, sealed, then a fault at line 3
+tue.jsonl: 3-5, not sealed
+empty.jsonl: none
+missing: 6
+readers would see 5 transactions and 4 rows
+catchup: mon.log: line 3 of the log: it's damaged, since its seal doesn't match
+catchup: missing from the logs and the replica: 6
+```
+
+The range is what counts of a log, and it's `sealed` if all of those lines are. The last line, the
+messages and the exit code are those that `apply` would come to. Each of these gives exit code 1:
+
+| Problem | What the run does |
+|-|-|
+| A log has a fault. | It goes on where other logs hold what follows. |
+| A number is in no log or the replica, and a log holds a higher one. | It ends before that number. |
+| Two logs hold different transactions for a number. Seals and spacing don't matter. | It ends before that number. |
+| A log contradicts the replica, or all begin past the first gap. | It's refused before anything changes. |
+
+A log that can't be opened also refuses the whole run, with exit code 2.
+
+## Seals
+
+A sealed line is eight lowercase hex digits, a space, and the transaction's JSON. The digits are
+gzip's CRC-32 of all bytes after the space, without the line's LF or CRLF. A log may mix sealed and
+plain lines. A seal that doesn't match makes a bad line, even among those already applied.
+
+Run `seal backlog.jsonl > backlog.log` at the source, before the log is carried, and look at its exit
+code: it stops with 1 at a line that's damaged or isn't JSON.
+
+**A seal can't show that whole lines are gone from a log's end.** What's left is a good, shorter log,
+so compare the range that `check` prints with what the source sent. Nor does a seal guard against
+someone who changes a line and seals it anew.
+
 ## After a bad log
 
 If a transaction can't be applied, readers get everything before it. Before the run says so, it
@@ -72,11 +116,12 @@ forgets all that has finished past a gap, whichever run finished it, since that 
 The report then has a line such as `forgot 2 transactions that finished past a gap`. Its first line
 and its chain still describe all the work that the run did.
 
-No other ending forgets anything: not a kill, a bad line, a wrong number, or a log that's refused
-before it changes anything. So a run that's killed, or whose disk fails, before it reports a misfit
-still keeps what it saved. That's when `rewind` is still needed: if `status` shows transactions past
-a gap, and they came from a log that you don't trust, run it before you apply another. Otherwise a
-log that contradicts them is refused, and one that only fills the gap shows them to readers.
+No other ending forgets anything: not a kill, a log's fault, a missing number, logs that differ, or a
+run that's refused before it changes anything. So a run that's killed, or whose disk fails, before it
+reports a misfit still keeps what it saved. That's when `rewind` is still needed: if `status` shows
+transactions past a gap, and they came from a log that you don't trust, run it before you apply
+another. Otherwise a log that contradicts them is refused, and one that only fills the gap shows them
+to readers.
 
 ## Files
 
@@ -98,9 +143,9 @@ kill at 100             # stop at this tick, with whatever gaps there are
 ```
 
 The **replica** is one checksummed file: a snapshot, and then a journal of what has finished since.
-Each command loads it into memory. `apply` reads the log a window at a time, but remembers what each
-transaction touched, to find the chain. A log of a million transactions (140 MB, leaving half a
-million rows) took about 4 seconds and 410 MB.
+Each command loads it into memory. `apply` and `check` read the logs a window at a time, but remember
+what each transaction touched. A log of a million transactions (140 MB, leaving half a million rows)
+took about 6 seconds and 410 MB. Sealed and cut into 500 logs, it took 7 seconds and 460 MB.
 
 ## What's proved, and what's tested
 
@@ -110,7 +155,7 @@ it.
 
 ### Proved of a run
 
-These hold for any schema, log, script, window and number of workers, and with any gaps left over.
+These hold for any schema, logs, script, window and number of workers, and with any gaps left over.
 
 - **A line** (`fold`). Its one write for each row fits the same rows as its changes do in order, and
   leaves the same. Once its JSON is read, it's refused only if a change is malformed, or if no row
@@ -125,8 +170,7 @@ These hold for any schema, log, script, window and number of workers, and with a
 - **Rule 2** (`Engine`). A transaction starts only when every earlier one has finished or is
   independent of it. A gap isn't filled with something that a finished transaction depends on.
 - **Rule 4** (`apply`). The clock doesn't move while a worker is idle and a transaction in the
-  window could start, unless that comes after a fault in the log. A run that reports no fault or
-  kill has read to its log's end, and readers see every transaction that it parsed.
+  window could start, unless that comes after a number that's missing or on which logs differ.
 - **Rule 5** (`Engine.longest_chain`). The chain has only transactions that this run finished, each
   with the ticks of its own job. Each depends on the one before, for the reason given, and no chain
   of the run's transactions took longer.
@@ -141,6 +185,23 @@ These hold for any schema, log, script, window and number of workers, and with a
 - **Rule 8** (`apply`). After a scripted kill, the transactions that are listed as running are just
   those that the run started and didn't finish, and the rest of those that it started are counted as
   applied. Its time is the tick that the script gives for the kill.
+
+### Proved of seals and deliveries
+
+- **Rule 10** (`unseal`, `damage_breaks_seal`, `Log.next`). A line with a seal is parsed only if the
+  seal matches, and no seal matches once one byte of its line has changed. Damage that leaves no
+  seal at all, or that adds or removes a line's ending, is only tested.
+- **One log** (`Log.next`). Its numbers go up by one. It ends only with its file, at a line that
+  can't be unsealed or parsed, or at a wrong number, and nothing after that counts.
+- **Rule 11** (`Delivery`, `feed`, `apply`). The engine is given only transactions that were read
+  from the logs, in rising order, and passes over no number that hasn't finished. So rules 1 and 3
+  hold of several logs as of one. Every log's version of a number is compared first, and nothing
+  starts at or after a number on which they differ. If a run ends with no kill, misfit, difference
+  or missing number, readers see all that counts of every log, whatever faults the others have.
+- **Part of rule 9** (`check`, `catch_up`). `check` writes to no file. Unless the logs are refused,
+  its run ends as an unkilled `apply` does: just before a transaction that really doesn't fit, at a
+  difference or a missing number, or with all that the logs hold. That the two then print the same
+  position, row count, messages and exit code is only tested.
 
 ### Proved of the file
 
@@ -172,19 +233,25 @@ These are only tested:
   transaction that readers saw come back the same.
 - That a log which lines up with the replica isn't refused as a mismatch, and that one which
   contradicts it is refused before it changes anything.
+- That every problem gets its message and exit code, that `missing:` is complete, that `skipped` is
+  right, and that what `seal` prints reads back.
 - Reading schemas, scripts and a log's JSON, how many ticks a script gives a job, which worker gets
   it, and all that's printed, including the rows of `read` and the chain's report.
 
 Two serial models, which share no code with the proofs, also check whole runs across restarts. One
-follows every step of generated histories. The other gives each run a different log, with faults.
+follows every step of generated histories. The other gives each run a different log, with faults. A
+third model checks `check` and `apply` on drawn deliveries, with damage, differences and kills.
+test/delivery.py sends a large delivery through pipes, and compares its seals with zlib's.
 
 ## The code
 
-A transaction goes through the modules in src/ in this order: `transactions` parses it, `intake`
-lines it up with what has been applied, `footprints` works out what it touches, `scheduler` lets it
-start, `constraints` checks it and `workers` times it. Then `replica` holds it back from readers
-until there's no gap before it, `chains` notes what it followed, and `store` saves it. `engine`
-joins the parts in memory, and `apply` joins those to the files.
+A transaction goes through the modules in src/ in this order: `logs` reads its line, `seals` checks
+that, `transactions` parses it, `delivery` merges it with the other logs, and `feeding` gives it to
+the engine. There `intake` lines it up with what has been applied, `footprints` works out what it
+touches, `scheduler` lets it start, `constraints` checks it and `workers` times it. Then `replica`
+holds it back from readers until there's no gap before it, `chains` notes what it followed, and
+`store` saves it. `engine` joins the parts in memory, and `apply` joins those to the files.
+`forecast` does the same for `check`, without saving.
 
 `store` writes `records` into checksummed `frames`. Three modules are only for proofs: `timelines`
 replays a replica in the source's order, `tallies` counts its rows' unique values and children, and

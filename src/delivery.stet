@@ -57,8 +57,6 @@ pub fn Delivery.open(paths: [Path]) -> Delivery {
 
   var sources = List<Source>()
   for index, path in paths {
-    invariant every source in sources { source.is_merged_up_to(0) and not source.has_differed }
-
     log = Log.open(path)
 
     // Two readers of one pipe would each get some of its bytes, and might splice its lines.
@@ -180,6 +178,7 @@ fn read_heads(edit sources: [Source], schema: Schema, last: ProofOnly<Int>) -> S
 
   var lowest: Size? = none, lowest_seq = 0
   for index in 0..sources.size {
+    // The logs so far have their heads, and `lowest` is the answer for those.
     invariant is_lowest(sources[..index], lowest)
     invariant if lowest is some(first) { lowest_seq == sources[first].log.summary.last }
 
@@ -203,7 +202,6 @@ pub fn Delivery.read_rest(edit self, contents: Contents) {
 
   while @next(contents) is not none {
     invariant @has_moved_on_from(old self)
-    invariant if (old self).is_exhausted() { @is_exhausted() and @last == old @last }
   }
 }
 

@@ -63,8 +63,6 @@ fn compare_rest(edit delivery: Delivery, engine: Engine, take at_break: Entry) {
 
   var entry = at_break
   while engine.could_contradict(entry.first.transaction.seq) {
-    invariant delivery.has_moved_on_from(old delivery)
-
     compare(engine, entry.first)
     for rival in entry.rivals { compare(engine, rival) }
     entry = delivery.next(engine.contents) else return

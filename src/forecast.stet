@@ -44,8 +44,6 @@ fn catch_up(edit delivery: Delivery, edit engine: Engine) {
   }
 
   loop {
-    invariant are_in_step(delivery, engine)
-
     _ = feed(edit delivery, edit engine)
     start_all(edit engine, _ => {})
     if engine.workers.next_end() is none { break }

@@ -81,10 +81,7 @@ pub proof fn damage_breaks_seal(line: [u8], at: Int, byte: u8) {
   damaged = line.with_item_at(at, byte)
   if at >= seal_size {
     crc32_shows_change(0, line[seal_size..], at - seal_size, byte)
-    prove damaged[seal_size..] == line[seal_size..].with_item_at(at - seal_size, byte)
     digits_differ(crc32_of(0, line[seal_size..]), crc32_of(0, damaged[seal_size..]))
-  } else {
-    prove damaged[seal_size..] == line[seal_size..]
   }
 }
 

@@ -145,7 +145,7 @@ kill at 100             # stop at this tick, with whatever gaps there are
 The **replica** is one checksummed file: a snapshot, and then a journal of what has finished since.
 Each command loads it into memory. `apply` and `check` read the logs a window at a time, but remember
 what each transaction touched. A log of a million transactions (140 MB, leaving half a million rows)
-took about 6 seconds and 410 MB. Sealed and cut into 500 logs, it took 7 seconds and 460 MB.
+took about 4 seconds and 410 MB. Sealed and cut into 500 logs, it took 5 seconds and 460 MB.
 
 ## What's proved, and what's tested
 

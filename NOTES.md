@@ -1,5 +1,12 @@
 # Notes
 
+## Open question
+- What should `--until N` do if a killed run has finished N+1 past a gap? Filling the gaps up to N
+  would show readers N+1 too, by rule 1, and that can't be undone. They could stop at N only if N+1
+  were forgotten, and the ticket says that nothing is. So a run that would get to N is refused before
+  anything changes, whatever its script, with exit code 1 and a message that says to `rewind` first.
+  One that would end before N, at a missing number, a difference or a misfit, goes ahead.
+
 ## Rules that must always hold
 1. Readers always see an exact prefix of the source's commit order: every transaction up to the
    last point with no gaps, and nothing of any later one.
@@ -17,9 +24,12 @@
 8. A killed run's report accounts for each transaction that it started, as applied or as still
    running, and never both.
 9. `check` truly foretells the readers' position, their row count and the exit code after an
-   unkilled `apply` of the same logs to the same replica.
+   unkilled `apply` of the same logs to the same replica, with the same `--until`.
 10. A sealed line with a damaged byte never takes effect.
 11. Rules 1 and 3 hold however the logs are split, ordered or repeated, and wherever a run is killed.
+12. When `apply --until N` exits with 0, readers see the source's rows as they were after
+    transaction N.
+13. A run with `--until N` never starts a transaction after N.
 
 ## Other rules
 - Values are compared exactly. So a decimal has to be sent as a string, and two emails that differ
@@ -50,6 +60,15 @@
   its own writer. A pipe that's given twice is read once.
 - A run of one log gives one message. A refusal, a misfit or a kill is given instead of a fault in
   the log.
+- With `--until N`, a fault is after N only if its log has reached N or begins after it. So a log
+  that jumps from below N to above it has a fault. So does one whose first line is damaged or isn't
+  JSON with a number, since nothing shows where it begins.
+- No log is read past N, so a run doesn't wait for the rest of a pipe, and its writer may find it
+  closed. Nor is anything after N compared with the replica.
+- A misfit up to N forgets all that finished past a gap, even after N, as rule 7 says.
+- N has to fit in a signed 64-bit integer, like a transaction's number.
+- `check` prints its `missing:` line even if there's one log, whose one message is about another
+  problem.
 - `check` prints its lines for a run that would be refused too, but not if the exit code is 2. It
   can't foresee that the replica will be busy, or that it can't be written.
 - A log is known to be from this replica's source only by that overlap. Another source's log is

@@ -1,8 +1,8 @@
-// Reads one log a line at a time, up to its end or its first fault.
+// Reads one log a line at a time, up to its end, its first fault or the transaction `until`.
 import io
 import ./schema { Schema }
 import ./seals
-import ./transactions { Seq, Transaction }
+import ./transactions { Seq, Transaction, is_past }
 
 pub type Fault = bad_line(reason: Text) | wrong_number(Seq)
 
@@ -18,15 +18,16 @@ pub data Summary {
 
 pub unique type Log {
   reader: io.Reader,
+  pub readonly until: Seq?,
   pub readonly summary: Summary,
   pub readonly has_ended: Bool = false,
 }
   claim @summary.last >= 0 and if @summary.fault is not none { @has_ended }
 
-pub fn Log.open(path: Path) -> Log {
+pub fn Log.open(path: Path, until: Seq? = none) -> Log {
   claim if succeeds { result.summary.last == 0 and not result.has_ended }
 
-  Log { reader: io.reader(path), summary: Summary { name: path.display() } }
+  Log { reader: io.reader(path), until, summary: Summary { name: path.display() } }
 }
 
 pub fn Log.is_pipe(self) -> Bool { @reader.size() is none }
@@ -65,11 +66,18 @@ pub fn Log.next(edit self, schema: Schema) -> Transaction? {
   }
 
   if @has_ended { return none }
+  if @until == @summary.last { return @end(none) }
   line = @next_line() else return @end(none)
-  transaction = transactions.parse(schema, seals.unseal(line)) catch invalid {
+  text = seals.unseal(line) catch invalid { return @end(:bad_line(invalid.reason)) }
+  transaction = transactions.parse(schema, text) catch invalid {
+    if transactions.number_of(text) is some(seq) and @would_begin_too_late(seq) {
+      return @end(none)
+    }
+
     return @end(:bad_line(invalid.reason))
   }
 
+  if @would_begin_too_late(transaction.seq) { return @end(none) }
   if @summary.last == 0 {
     @summary.first = transaction.seq
   } else if transaction.seq - 1 != @summary.last {
@@ -80,6 +88,9 @@ pub fn Log.next(edit self, schema: Schema) -> Transaction? {
   if not seals.has_seal(line) { @summary.is_sealed = false }
   transaction
 }
+
+// A log that begins past `until` counts as empty.
+fn Log.would_begin_too_late(self, seq: Seq) -> Bool { @summary.last == 0 and is_past(seq, @until) }
 
 // Returns the next line that isn't blank.
 fn Log.next_line(edit self) -> List<u8>? {

@@ -6,9 +6,9 @@ with Fs, Disk, FileInfo, FileControl = FakeDisk.new()
 fn sealed(text: Str) -> Text { seals.seal(text.trim()).utf8_lossy() }
 
 // Returns the numbers of a log's transactions, and its summary once they've been read.
-fn read_all(contents: [u8]) -> (List<Int>, Summary) {
+fn read_all(contents: [u8], until: Seq? = none) -> (List<Int>, Summary) {
   io.save("log", contents, durable: false)
-  var log = Log.open("log"), numbers = List<Int>()
+  var log = Log.open("log", until), numbers = List<Int>()
   while log.next(shop()) is some(transaction) { numbers.push(transaction.seq) }
   expect log.next(shop()) is none
   (numbers, log.summary)
@@ -43,4 +43,28 @@ test "whichever byte of a sealed line is damaged, the log ends before it" {
       expect numbers == [1] and summary.fault is some(:bad_line(_))
     }
   }
+}
+
+test "a log ends with the transaction to stop at, whatever follows it" {
+  rest = each("", line(5, []), line(4, []), line(9, []), "oops")
+  expect read_all(sealed(line(3, [])) + sealed(line(4, [])) + rest, until: 4)
+    == ([3, 4], Summary { name: "log", first: 3, last: 4, line_number: 2 })
+}
+
+test "a log that begins past the stop is empty, even if its first transaction is malformed" {
+  first = line(5, [each(insert(user(1, "a")), `{"table":"cats"}`, "7")])
+  expect read_all(each(first.bytes, sealed(first).bytes) + line(4, []), until: 4)
+    == ([], Summary { name: "log", line_number: 1 })
+}
+
+test "a fault counts unless it's known to be past the stop" {
+  expect read_all(line(3, []) + line(5, []), until: 4).1.fault == :wrong_number(5)
+
+  contents = each(
+    sealed(line(4, [])).replace(":4", ":5"),
+    line(5, []).replace("}", ""),
+    line(4, ["7"]),
+    line(3, []) + line(5, ["7"]),
+  )
+  expect read_all(contents, until: 4).1.fault is some(:bad_line(_))
 }

@@ -6,6 +6,9 @@ import ./schema { Schema, Table }
 // A transaction's place in the source's commit order.
 pub type Seq = Int where it >= 1
 
+// Whether the number is past the transaction at which a run is to stop, if there is one.
+pub fn is_past(number: Int, until: Seq?) -> Bool { until is some(last) and number > last }
+
 // The net effect of a transaction on one row. A row that doesn't exist is none.
 pub data Write { before: Row?, after: Row? }
 
@@ -16,6 +19,14 @@ pub data InvalidLine { reason: Text }
 data Line is Json { seq: Seq, changes: List<Change> }
 data Change { table: Text, before: Image?, after: Image? }
 type Image = Map<Text, Value?>
+
+data Numbered is Json { seq: Seq }
+
+// Returns a line's number, whatever else is wrong with its transaction.
+pub fn number_of(text: [u8]) -> Seq? {
+  line = json.decode<Numbered>(text) catch _ { return none }
+  line.seq
+}
 
 pub fn parse(schema: Schema, text: [u8]) -> Transaction {
   claim if succeeds {

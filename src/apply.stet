@@ -50,10 +50,10 @@ fn Outcome.new(
   Outcome {
     engine: proof_only(engine),
     chain: engine.longest_chain(),
+    findings: delivery.findings(engine.contents.replica),
     contents: engine.into_contents(),
     totals,
     stop,
-    findings: delivery.findings(),
   }
 }
 
@@ -144,7 +144,7 @@ pub fn apply(folder: Path, log_paths: [Path], settings: Settings, notify: fn(Eve
 
     totals.skipped += (feed(edit delivery, edit engine) catch Contradiction(contradiction) {
       look_for_problems(edit delivery, engine.contents)
-      fail RefusedRun { contradiction, findings: delivery.findings() }
+      fail RefusedRun { contradiction, findings: delivery.findings(engine.contents.replica) }
     })
 
     start_all(edit engine, notify)

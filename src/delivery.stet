@@ -2,6 +2,7 @@
 // missing, or on which two logs differ. It holds at most one transaction of each log.
 import io
 import ./logs { Log, Summary }
+import ./replica { Replica }
 import ./schema { Schema }
 import ./spans { Span }
 import ./store { Contents }
@@ -31,7 +32,8 @@ fn Source.is_done(self) -> Bool { @log.has_ended or @repeats is not none }
 
 pub unique type Delivery {
   sources: List<Source>,
-  pub readonly last: Int = 0,                       // the highest number that has been merged
+  pub readonly until: Seq?,  // the last number that counts, if one was chosen
+  pub readonly last: Int = 0,  // the highest number that has been merged
   pub readonly differences: List<Difference> = [],  // the first of each log
   pub readonly missing: List<Span> = [],
 }
@@ -52,19 +54,19 @@ pub spec fn Delivery.is_exhausted(self) -> Bool {
   every source in @sources { source.is_done() and source.log.summary.last <= @last }
 }
 
-pub fn Delivery.open(paths: [Path]) -> Delivery {
+pub fn Delivery.open(paths: [Path], until: Seq? = none) -> Delivery {
   claim if succeeds { result.last == 0 and not result.is_broken() }
 
   var sources = List<Source>()
   for index, path in paths {
-    log = Log.open(path)
+    log = Log.open(path, until)
 
     // Two readers of one pipe would each get some of its bytes, and might splice its lines.
     repeats = if log.is_pipe() { find_same_file(paths[..index], path) } else { none }
     sources.push(Source { log, repeats })
   }
 
-  Delivery { sources }
+  Delivery { sources, until }
 }
 
 fn find_same_file(paths: [Path], path: Path) -> Size? {
@@ -141,7 +143,7 @@ fn Delivery.merge(edit self, first_log: Size, contents: Contents) -> Entry {
     source.has_differed = true
   }
 
-  @missing.append(contents.replica.gaps_between(@last, seq))
+  @missing.append(contents.replica.gaps(@last, seq - 1))
   @last = seq
   Entry { first: Version { log: first_log, transaction }, rivals }
 }
@@ -214,8 +216,9 @@ pub spec fn Delivery.has_moved_on_from(self, earlier: Delivery) -> Bool {
     }
 }
 
-pub fn Delivery.findings(self) -> Findings {
-  claim result.differences == @differences and result.missing == @missing
+pub fn Delivery.findings(self, replica: Replica) -> Findings {
+  claim result.differences == @differences
+  claim result.missing == @missing + @missing_at_end(replica)
   claim if @is_exhausted() {
     every log in result.logs { log.last <= @last }
   }
@@ -225,5 +228,15 @@ pub fn Delivery.findings(self) -> Findings {
     Summary { ..@sources[original].log.summary, name: source.log.summary.name }
   })
 
-  Findings { logs: summaries, differences: @differences, missing: @missing }
+  Findings {
+    logs: summaries,
+    differences: @differences,
+    missing: @missing + @missing_at_end(replica),
+  }
+}
+
+// Returns the numbers up to `until` that come after all of the logs, once those have ended.
+fn Delivery.missing_at_end(self, replica: Replica) -> List<Span> {
+  until = @until else return []
+  if @sources.all(source => source.is_done()) { replica.gaps(@last, until) } else { [] }
 }

@@ -1,6 +1,5 @@
 import io
 import system { FakeDisk }
-import ./replica { Replica }
 import ./shop { insert, line, shop, transaction, update, user }
 import ./seals
 
@@ -10,7 +9,7 @@ fn empties(numbers: [Int]) -> Text { numbers.map(seq => line(seq, [])).join("") 
 
 // Merges these logs, for a replica that holds the `finished` numbers. Returns each number that
 // comes out, and what was found.
-fn merge(texts: [Text], finished: [Int] = []) -> (List<Int>, Findings) {
+fn merge(texts: [Text], finished: [Int] = [], until: Seq? = none) -> (List<Int>, Findings) {
   var paths = List<Path>(), contents = Contents { schema: shop(), replica: Replica() }
   for seq in finished { contents.replica.finish(transaction(seq, [])) }
   for index, text in texts {
@@ -18,9 +17,9 @@ fn merge(texts: [Text], finished: [Int] = []) -> (List<Int>, Findings) {
     io.save(paths[index], text)
   }
 
-  var delivery = Delivery.open(paths), numbers = List<Int>()
+  var delivery = Delivery.open(paths, until), numbers = List<Int>()
   while delivery.next(contents) is some(entry) { numbers.push(entry.first.transaction.seq) }
-  (numbers, delivery.findings())
+  (numbers, delivery.findings(contents.replica))
 }
 
 test "each number comes once and in order, however the logs overlap or are ordered" {
@@ -55,4 +54,18 @@ test "logs are compared by their transactions, and each one's first difference i
   (_, found) = merge([empties([1, 2, 3]), line(2, both) + line(3, both), line(3, both)])
   expect found.differences
     == [Difference { seq: 2, first_log: 0, log: 1 }, Difference { seq: 3, first_log: 0, log: 2 }]
+}
+
+test "nothing past the stop is merged, missing or in dispute" {
+  texts = [empties([1, 2, 3]), empties([2]) + line(3, [insert(user(1, "a"))]), empties([9])]
+  (numbers, found) = merge(texts, until: 2)
+  expect numbers == [1, 2] and found.missing.is_empty() and found.differences.is_empty()
+}
+
+test "a number up to the stop is missing even if no log holds a higher one" {
+  texts = [empties([1]), empties([3]), empties([9])]
+  expect spans.describe(merge(texts, [5, 8], until: 7).1.missing) == "2, 4, 6-7"
+  expect merge([empties([1])], [2, 3], until: 3).1.missing.is_empty()
+  expect merge([empties([])], until: Int.max_value()).1.missing
+    == [Span { first: 1, last: Int.max_value() }]
 }

@@ -26,7 +26,7 @@ pub fn check(folder: Path, log_paths: [Path]) -> Forecast {
   catch_up(edit delivery, edit engine) catch Contradiction(found) { contradiction = found }
   delivery.read_rest(engine.contents)
   Forecast {
-    findings: delivery.findings(),
+    findings: delivery.findings(engine.contents.replica),
     contradiction,
     rejection: engine.rejection,
     contents: engine.into_contents(),

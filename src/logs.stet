@@ -24,7 +24,7 @@ pub unique type Log {
 }
   claim @summary.last >= 0 and if @summary.fault is not none { @has_ended }
 
-pub fn Log.open(path: Path, until: Seq? = none) -> Log {
+pub fn Log.open(path: Path, until: Seq?) -> Log {
   claim if succeeds { result.summary.last == 0 and not result.has_ended }
 
   Log { reader: io.reader(path), until, summary: Summary { name: path.display() } }

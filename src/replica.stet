@@ -85,18 +85,18 @@ pub fn Replica.has_finished(self, seq: Seq) -> Bool { seq <= @position or @ahead
 // Returns the highest number of a finished transaction, or 0 if there's none.
 pub fn Replica.highest_finished(self) -> Int { @ahead.keys().max() else @position }
 
-// Returns the numbers between these two that haven't finished.
-pub fn Replica.gaps_between(self, after: Int, before: Int) -> List<Span> {
+// Returns the numbers that haven't finished, from just past `after` up to and including `last`.
+pub fn Replica.gaps(self, after: Int, last: Int) -> List<Span> {
   claim every seq: Seq {
-    spans.cover(result, seq) == (after < seq < before and not @has_finished(seq))
+    spans.cover(result, seq) == (after < seq <= last and not @has_finished(seq))
   }
 
   claim every span in result { 1 <= span.first <= span.last }
 
   var gaps = List<Span>(), previous = max(after, @position)
-  if previous >= before - 1 { return gaps }
+  if previous >= last { return gaps }
 
-  finished = @ahead.keys().filter(seq => previous < seq < before).sorted()
+  finished = @ahead.keys().filter(seq => previous < seq <= last).sorted()
   for index, seq in finished {
     invariant previous == (finished[..index].last() else max(after, @position))
     invariant every span in gaps { 1 <= span.first <= span.last }
@@ -108,7 +108,7 @@ pub fn Replica.gaps_between(self, after: Int, before: Int) -> List<Span> {
     previous = seq
   }
 
-  if before - 1 > previous { gaps.push(Span { first: previous + 1, last: before - 1 }) }
+  if last > previous { gaps.push(Span { first: previous + 1, last }) }
   gaps
 }
 

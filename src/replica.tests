@@ -33,8 +33,8 @@ test "workers see the last write to a row, in whatever order the writes were loa
 test "the gaps between two numbers leave out what has finished, however far apart they are" {
   var replica = Replica()
   for seq in [9, 1, 2, 6, 5] { replica.finish(transaction(seq, [])) }
-  expect spans.describe(replica.gaps_between(0, 9)) == "3-4, 7-8"
-  expect spans.describe(replica.gaps_between(3, 8)) == "4, 7"
-  expect replica.gaps_between(0, 3).is_empty() and replica.gaps_between(4, 7).is_empty()
-  expect replica.gaps_between(8, Int.max_value()) == [Span { first: 10, last: Int.max_value() - 1 }]
+  expect spans.describe(replica.gaps(0, each(8, 9))) == "3-4, 7-8"
+  expect spans.describe(replica.gaps(3, 7)) == "4, 7"
+  expect replica.gaps(0, 2).is_empty() and replica.gaps(4, 6).is_empty()
+  expect replica.gaps(8, Int.max_value()) == [Span { first: 10, last: Int.max_value() }]
 }

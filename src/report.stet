@@ -168,7 +168,7 @@ pub fn status(replica: Replica) -> Text {
   text = "readers see {snapshot_size(replica)}\n"
   if replica.ahead.is_empty() { return text }
 
-  gaps = spans.describe(replica.gaps_between(replica.position, replica.highest_finished()))
+  gaps = spans.describe(replica.gaps(replica.position, replica.highest_finished()))
   finished = spans.describe(spans.of(replica.ahead.map((seq, _) => Int(seq)).sorted()))
   text + "gaps: {gaps}\nfinished past a gap: {finished}\n"
 }

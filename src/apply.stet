@@ -3,7 +3,7 @@
 import ./chains { Link }
 import ./delivery { Delivery, Findings }
 import ./engine { Engine, Rejection, Window, idle_engine_has_caught_up }
-import ./feeding { Contradiction, are_in_step, feed, has_no_more }
+import ./feeding { Refusal, are_in_step, feed, has_no_more }
 import ./script { Script }
 import ./store { Contents, keeps_sound }
 import ./timelines
@@ -12,7 +12,13 @@ import ./workers { Job, WorkerCount, Workers }
 
 pub type BatchSize = Int where it >= 1, "must be at least 1"
 
-pub data Settings { workers: WorkerCount, window: Window, batch: BatchSize, script: Script }
+pub data Settings {
+  workers: WorkerCount,
+  window: Window,
+  batch: BatchSize,
+  script: Script,
+  until: Seq? = none,
+}
 
 pub type Event = started(Job) | finished(Job, position: Int)
 
@@ -20,7 +26,7 @@ pub type Event = started(Job) | finished(Job, position: Int)
 // instead.
 pub type Stop = killed(tick: Int, running: List<Seq>) | rejected(Rejection)
 
-pub data RefusedRun { contradiction: Contradiction, findings: Findings }
+pub data RefusedRun { refusal: Refusal, findings: Findings }
 
 // `work` is the ticks of all finished jobs together, and `ticks` is the time until the last one
 // ended, or until the kill.
@@ -57,7 +63,8 @@ fn Outcome.new(
   }
 }
 
-// If a log contradicts the replica, it fails with a RefusedRun before anything is applied.
+// If a log contradicts the replica, or readers can't stop at `until`, it fails with a RefusedRun
+// before anything is applied.
 pub fn apply(folder: Path, log_paths: [Path], settings: Settings, notify: fn(Event)) -> Outcome {
   claim before Engine.new(_, given, window) {
     given.count == settings.workers and window == settings.window
@@ -131,7 +138,7 @@ pub fn apply(folder: Path, log_paths: [Path], settings: Settings, notify: fn(Eve
   claim before store.Writer.close(_, saved) { keeps_sound(saved) }
   claim before store.Writer.replace(_, saved) { keeps_sound(saved) }
 
-  var delivery = Delivery.open(log_paths)
+  var delivery = Delivery.open(log_paths, settings.until)
   var (writer, contents) = store.open(folder)
   var engine = Engine(contents, Workers(settings.workers, settings.script), settings.window)
   var totals = Totals {}
@@ -142,9 +149,9 @@ pub fn apply(folder: Path, log_paths: [Path], settings: Settings, notify: fn(Eve
     invariant totals.applied == engine.finished_count()
     invariant are_in_step(delivery, engine)
 
-    totals.skipped += (feed(edit delivery, edit engine) catch Contradiction(contradiction) {
+    totals.skipped += (feed(edit delivery, edit engine) catch Refusal(refusal) {
       look_for_problems(edit delivery, engine.contents)
-      fail RefusedRun { contradiction, findings: delivery.findings(engine.contents.replica) }
+      fail RefusedRun { refusal, findings: delivery.findings(engine.contents.replica) }
     })
 
     start_all(edit engine, notify)

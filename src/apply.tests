@@ -131,7 +131,8 @@ fn Model.run(edit self, edit rng: random.Rng) {
   outcome = apply("db", ["log"], settings, event => {
     if event is :finished(job, _) { finished.push(job.seq) }
   }) catch RefusedRun(refused) {
-    expect refused.contradiction.mismatch is :conflicts_with_ahead(_, ahead) and @ahead.has(ahead)
+    expect refused.refusal is :contradiction(_, :conflicts_with_ahead(_, ahead))
+      and @ahead.has(ahead)
     @expect_saved()
     var (writer, contents) = store.open("db")
     contents.replica.rewind()

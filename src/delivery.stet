@@ -54,7 +54,7 @@ pub spec fn Delivery.is_exhausted(self) -> Bool {
   every source in @sources { source.is_done() and source.log.summary.last <= @last }
 }
 
-pub fn Delivery.open(paths: [Path], until: Seq? = none) -> Delivery {
+pub fn Delivery.open(paths: [Path], until: Seq?) -> Delivery {
   claim if succeeds { result.last == 0 and not result.is_broken() }
 
   var sources = List<Source>()

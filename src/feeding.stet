@@ -2,9 +2,10 @@
 import ./delivery { Delivery, Entry, Version }
 import ./engine { Engine }
 import ./intake { Mismatch }
+import ./transactions { Seq }
 
-// This log doesn't line up with the replica, so the whole run is refused.
-pub data Contradiction { log: Size, mismatch: Mismatch }
+// Why a whole run is refused, before anything starts.
+pub type Refusal = contradiction(log: Size, Mismatch) | already_past(until: Seq, position: Int)
 
 // Whether the engine has had all that was merged, unless the delivery has broken, and nothing from
 // a number on which logs differ.
@@ -29,6 +30,7 @@ pub fn feed(edit delivery: Delivery, edit engine: Engine) -> Int {
     last Delivery.next returned some(entry) and identical(entry.first.transaction, admitted)
   }
 
+  is_first_feed = delivery.last == 0
   var skipped = 0
   while not delivery.is_broken() and engine.wants_more() {
     invariant are_in_step(delivery, engine)
@@ -44,11 +46,18 @@ pub fn feed(edit delivery: Delivery, edit engine: Engine) -> Int {
     }
 
     Version { log, transaction } = take entry.first
-    is_new = engine.admit(transaction) catch mismatch { fail Contradiction { log, mismatch } }
+    is_new = engine.admit(transaction) catch mismatch { fail Refusal.contradiction(log, mismatch) }
     if not is_new { skipped += 1 }
   }
 
+  if is_first_feed and delivery.until is some(until) { check_stop(engine, until) }
   skipped
+}
+
+// Fails if readers can't stop at `until`.
+fn check_stop(engine: Engine, until: Seq) {
+  replica = engine.contents.replica
+  if replica.position > until { fail Refusal.already_past(until, replica.position) }
 }
 
 // Whether the delivery was found to have ended or broken.
@@ -71,6 +80,6 @@ fn compare_rest(edit delivery: Delivery, engine: Engine, take at_break: Entry) {
 
 fn compare(engine: Engine, version: Version) {
   engine.compare(version.transaction) catch mismatch {
-    fail Contradiction { log: version.log, mismatch }
+    fail Refusal.contradiction(version.log, mismatch)
   }
 }

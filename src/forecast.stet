@@ -3,31 +3,32 @@ import io
 import ./apply { start_all }
 import ./delivery { Delivery, Findings }
 import ./engine { Engine, Rejection, idle_engine_has_caught_up }
-import ./feeding { Contradiction, are_in_step, feed }
+import ./feeding { Refusal, are_in_step, feed }
 import ./script { Script }
 import ./store { Contents }
+import ./transactions { Seq }
 import ./workers { Workers }
 
 pub data Forecast {
   contents: Contents,  // what readers would see, though not what would be past a gap
   findings: Findings,
-  contradiction: Contradiction?,
+  refusal: Refusal?,
   rejection: Rejection?,
 }
 
-pub fn check(folder: Path, log_paths: [Path]) -> Forecast {
+pub fn check(folder: Path, log_paths: [Path], until: Seq?) -> Forecast {
   claim never uses files except [files.read, io.sync]
 
-  var delivery = Delivery.open(log_paths)
+  var delivery = Delivery.open(log_paths, until)
 
   // Where an unkilled run ends doesn't depend on its workers or its window.
   var engine = Engine(store.load(folder), Workers(1, Script()), 1)
-  var contradiction: Contradiction? = none
-  catch_up(edit delivery, edit engine) catch Contradiction(found) { contradiction = found }
+  var refusal: Refusal? = none
+  catch_up(edit delivery, edit engine) catch Refusal(found) { refusal = found }
   delivery.read_rest(engine.contents)
   Forecast {
     findings: delivery.findings(engine.contents.replica),
-    contradiction,
+    refusal,
     rejection: engine.rejection,
     contents: engine.into_contents(),
   }

@@ -12,14 +12,15 @@ import ./schema
 import ./script { Script }
 import ./seals
 import ./store
-import ./transactions { InvalidLine }
+import ./transactions { InvalidLine, Seq }
 import ./workers { WorkerCount }
 
 // Keeps a replica of a database up to date from log files, on several workers at once.
 type Command =
-  | init(folder: cli.File, schema: cli.File)  // create an empty replica
+  | init(folder: cli.File, schema: cli.File)               // create an empty replica
   | apply(folder: cli.File, logs: LogFiles, ApplyOptions)  // apply what's new in some logs
-  | check(folder: cli.File, logs: LogFiles)  // show what apply would come to, and change nothing
+  // show what apply would come to, and change nothing
+  | check(folder: cli.File, logs: LogFiles, CheckOptions)
   | status(folder: cli.File)  // show what readers see, and any gaps
   | read(folder: cli.File, table: Text?)  // print the snapshot at the last point with no gaps
   | rewind(folder: cli.File)  // forget what finished past a gap, if it came from a bad log
@@ -34,10 +35,16 @@ data ApplyOptions {
   batch: BatchSize = 1000,   // how many transactions to save at a time
   trace: Bool,               // print when each transaction starts and finishes
   whole_chain: Bool,         // print the middle of a long dependency chain too
+  until: Seq?,               // bring readers to exactly this transaction
+}
+
+data CheckOptions {
+  until: Seq?,  // the transaction at which apply would stop
 }
 
 Command is cli.Cli
 ApplyOptions is cli.Cli
+CheckOptions is cli.Cli
 
 // The command was understood, but what it was given is wrong.
 data Refused { message: Text }
@@ -67,7 +74,7 @@ fn main() -> u8 {
     return match failure {
       Refused(refused) => report_error(refused_code, refused.message)
       apply.RefusedRun(refused) => {
-        ending = report.contradiction(refused.contradiction, refused.findings)
+        ending = report.refusal(refused.refusal, refused.findings)
         report_problems(refused_code, report.problems(refused.findings, ending))
       }
       store.Refusal(refusal) => report_error(trouble_code, report.store_refusal(refusal))
@@ -93,7 +100,7 @@ fn run(command: Command) -> u8 {
   match command {
     :init(folder, schema_file) => init(folder.path(), schema_file.path())
     :apply(folder, logs, options) => return apply_logs(folder.path(), paths_of(logs), options)
-    :check(folder, logs) => return check_logs(folder.path(), paths_of(logs))
+    :check(folder, logs, options) => return check_logs(folder.path(), paths_of(logs), options)
     :status(folder) => io.write_stdout(report.status(store.load(folder.path()).replica))
     :read(folder, table) => print_snapshot(store.load(folder.path()), table)
     :rewind(folder) => rewind(folder.path())
@@ -120,6 +127,7 @@ fn apply_logs(folder: Path, logs: [Path], options: ApplyOptions) -> u8 {
     given.workers == options.workers
       and given.window == options.window
       and given.batch == options.batch
+      and given.until == options.until
   }
 
   settings = apply.Settings {
@@ -127,6 +135,7 @@ fn apply_logs(folder: Path, logs: [Path], options: ApplyOptions) -> u8 {
     window: options.window,
     batch: options.batch,
     script: if options.script is some(file) { read_script(file.path()) } else { Script() },
+    until: options.until,
   }
 
   outcome = apply.apply(folder, logs, settings, event => {
@@ -141,10 +150,10 @@ fn apply_logs(folder: Path, logs: [Path], options: ApplyOptions) -> u8 {
   )
 }
 
-fn check_logs(folder: Path, logs: [Path]) -> u8 {
-  foreseen = forecast.check(folder, logs)
+fn check_logs(folder: Path, logs: [Path], options: CheckOptions) -> u8 {
+  foreseen = forecast.check(folder, logs, options.until)
   io.write_stdout(report.forecast(foreseen))
-  ending = foreseen.contradiction.map(found => report.contradiction(found, foreseen.findings))
+  ending = foreseen.refusal.map(found => report.refusal(found, foreseen.findings))
     else foreseen.rejection.map(found => report.stop(:rejected(found), foreseen.contents.schema))
   report_problems(refused_code, report.problems(foreseen.findings, ending))
 }

@@ -2,7 +2,7 @@
 import ./apply { Event, Outcome, Stop, Totals }
 import ./chains { Link }
 import ./delivery { Findings }
-import ./feeding { Contradiction }
+import ./feeding { Refusal }
 import ./forecast { Forecast }
 import ./intake { Mismatch }
 import ./logs
@@ -43,14 +43,17 @@ pub fn stop(cause: Stop, schema: Schema) -> Text {
   }
 }
 
-pub fn contradiction(found: Contradiction, findings: Findings) -> Text {
-  about_log(findings, found.log, mismatch(found.mismatch))
+pub fn refusal(cause: Refusal, findings: Findings) -> Text {
+  match cause {
+    :contradiction(log, found) => about_log(findings, log, mismatch(found))
+    :already_past(until, position) => "readers are already at transaction {position}, past {until}"
+  }
 }
 
-// Returns a message for each problem. `ending` is that of a refusal, a misfit or a kill, and is all
-// that's said if there's only one log.
+// Returns a message for each problem. `ending` is that of a refusal, a misfit or a kill. If there's
+// only one log, that's all that's said, or else its fault is.
 pub fn problems(findings: Findings, ending: Text?) -> List<Text> {
-  if findings.logs.size == 1 and ending is some(message) { return [message] }
+  if findings.logs is [only] and (ending else fault(only)) is some(message) { return [message] }
 
   var messages = List<Text>()
   for index, log in findings.logs {

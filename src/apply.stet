@@ -7,7 +7,7 @@ import ./feeding { Refusal, are_in_step, feed, has_no_more }
 import ./script { Script }
 import ./store { Contents, keeps_sound }
 import ./timelines
-import ./transactions { Seq }
+import ./transactions { Seq, is_past }
 import ./workers { Job, WorkerCount, Workers }
 
 pub type BatchSize = Int where it >= 1, "must be at least 1"
@@ -170,6 +170,10 @@ pub fn apply(folder: Path, log_paths: [Path], settings: Settings, notify: fn(Eve
       invariant are_in_step(delivery, engine)
 
       job = finish_next(edit engine, edit writer)
+      if is_past(engine.contents.replica.position, settings.until) {
+        panic("a run that would pass its stop is refused before it starts")
+      }
+
       totals.add(job)
       if writer.unsaved_count >= settings.batch { writer.save(engine.contents) }
       notify(:finished(job, engine.contents.replica.position))

@@ -261,6 +261,19 @@ pub fn Engine.compare(self, transaction: Transaction) {
   _ = @intake.compare(@contents.schema, @contents.replica, transaction)
 }
 
+// Returns how far readers would get with what has been admitted, if nothing has started yet. It
+// tries that on a copy of the whole replica.
+pub fn Engine.reach(self) -> Int {
+  var replica = copy @contents.replica, counts = copy @counts
+  while @waiting.get(replica.position + 1) is some(transaction) {
+    change = counts.check(@contents.schema, replica, transaction) catch _ { break }
+    counts.add(change)
+    replica.finish(transaction)
+  }
+
+  replica.position
+}
+
 // Gives a transaction to a worker, if one is idle and one is free to start.
 pub fn Engine.start_next(edit self) -> Job? {
   claim before Workers.assign(_, seq, _) {

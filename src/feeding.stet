@@ -5,7 +5,10 @@ import ./intake { Mismatch }
 import ./transactions { Seq }
 
 // Why a whole run is refused, before anything starts.
-pub type Refusal = contradiction(log: Size, Mismatch) | already_past(until: Seq, position: Int)
+pub type Refusal =
+  | contradiction(log: Size, Mismatch)
+  | already_past(until: Seq, position: Int)
+  | would_pass(until: Seq)
 
 // Whether the engine has had all that was merged, unless the delivery has broken, and nothing from
 // a number on which logs differ.
@@ -54,10 +57,14 @@ pub fn feed(edit delivery: Delivery, edit engine: Engine) -> Int {
   skipped
 }
 
-// Fails if readers can't stop at `until`.
+// Fails if readers can't stop at `until`. If the next transaction has finished past a gap, the
+// engine has by now been given all that it will get, and none of that has started.
 fn check_stop(engine: Engine, until: Seq) {
   replica = engine.contents.replica
   if replica.position > until { fail Refusal.already_past(until, replica.position) }
+  if until.checked_add(1) is some(next) and replica.ahead.has(next) and engine.reach() > until {
+    fail Refusal.would_pass(until)
+  }
 }
 
 // Whether the delivery was found to have ended or broken.

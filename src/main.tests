@@ -1038,3 +1038,45 @@ test "one log that ends before the stop has numbers missing, unless there's more
     expect_foretold(checked, applied)
   })
 }
+
+test "a run that would carry readers past the stop is refused, until a rewind" with scenarios {
+  with_replica(() => {
+    expect run_command("apply db log --workers 3 --script kill").exit_code == 3
+    expect missing_up_to(8) == [3, 5, 7, 8]
+    held = [run_command("status db"), run_command("read db")]
+    until = each(3, 5)
+    checked = run_command("check db log --until {until}")
+    applied = run_command("apply db log --until {until} --window 1 --batch 1 --trace")
+    reason = "since {until + 1} has finished past a gap. Run `catchup rewind` first"
+    expect applied == failure(1, "readers can't stop at transaction {until}, {reason}")
+    expect_foretold(checked, applied)
+    expect [run_command("status db"), run_command("read db")] == held
+
+    expect run_command("rewind db").exit_code == 0
+    expect run_command("apply db log --until {until}").exit_code == 0
+    expect missing_up_to(8) == numbers_in("{until + 1}-8")
+  })
+}
+
+test "what has finished past the stop refuses no other run, and only a misfit forgets it"
+    with scenarios {
+  with_replica(() => {
+    expect run_command("apply db log --workers 3 --script kill").exit_code == 3
+    write_file("three", part(3, 3))
+    write_file("bad", bad_backlog())
+    (arguments, message, left) = each(
+      ("log --until 2", "", "3, 5, 7-8"),
+      ("three --until 4", "", "5, 7-8"),
+      ("bad log --until 4", "", "5, 7-8"),
+      ("three --until 5", "missing from the logs and the replica: 5", "5, 7-8"),
+      ("bad log --until 5", "bad and log differ on transaction 5", "5, 7-8"),
+      ("bad --until 5", "transaction 5 can't be applied: the row users id=2 already exists", "5-8"),
+    )
+
+    checked = run_command("check db {arguments}")
+    applied = run_command("apply db {arguments}")
+    expect applied.stderr.trim_prefix("catchup: ").trim() == message
+    expect applied.exit_code == Int(message != "") and missing_up_to(8) == numbers_in(left)
+    expect_foretold(checked, applied)
+  })
+}

@@ -47,6 +47,7 @@ pub fn refusal(cause: Refusal, findings: Findings) -> Text {
   match cause {
     :contradiction(log, found) => about_log(findings, log, mismatch(found))
     :already_past(until, position) => "readers are already at transaction {position}, past {until}"
+    :would_pass(until) => "readers can't stop at transaction {until}, since {until + 1} has finished past a gap. Run `catchup rewind` first"
   }
 }
 

@@ -6,7 +6,8 @@ import ./model { Commit }
 import ./shop { delete, insert, user }
 
 // `counted` has each number that counts, and whether it's a variant of the source's transaction.
-pub data Piece { text: Text = "", counted: Map<Int, Bool> = Map(), has_fault: Bool = false }
+// `fault_at` is the number in whose place the first fault is.
+pub data Piece { text: Text = "", counted: Map<Int, Bool> = Map(), fault_at: Int? = none }
 
 pub fn random_piece(edit rng: random.Rng, commits: [Commit], position: Int) -> Piece {
   var piece = Piece {}
@@ -18,14 +19,21 @@ pub fn random_piece(edit rng: random.Rng, commits: [Commit], position: Int) -> P
     if rng.chance(0.04) {
       wrong_number = if seq > first { shop.line(seq + 1, []) } else { "oops" }
       piece.text.add([sealed.replace(":", ": "), wrong_number][rng.below(2)] + "\n")
-      piece.has_fault = true
+      piece.fault_at = piece.fault_at else seq
     }
 
     piece.text.add(if rng.chance(0.5) { sealed + "\r\n" } else { json + "\n" })
-    if not piece.has_fault { piece.counted[seq] = is_variant }
+    if piece.fault_at is none { piece.counted[seq] = is_variant }
   }
 
   piece
+}
+
+// The piece as though it ended with `until`. A fault in its first line could be anywhere, so stays.
+fn Piece.cut(take self, until: Int) -> Piece {
+  if not @counted.is_empty() and @fault_at is some(seq) and seq > until { @fault_at = none }
+  @counted.retain((seq, _) => seq <= until)
+  self
 }
 
 // Another transaction with the same effect, so that the rest of the history still follows it.
@@ -49,13 +57,16 @@ pub fn position_of(held: Map<Int, Bool>) -> Int {
 }
 
 // What an unkilled run comes to. `held` has what the replica holds, in the form of `counted`.
-pub fn ending(pieces: [Piece], held: Map<Int, Bool>, misfit: Int) -> Ending {
+pub fn ending(whole: [Piece], held: Map<Int, Bool>, misfit: Int, until: Int?) -> Ending {
+  last = until else Int.max_value()
+  pieces = whole.map(piece => piece.cut(last))
   start = position_of(held)
   numbers = pieces.flat_map(piece => piece.counted.keys())
-  all = List.filled_by(numbers.max() else 0, index => index + 1)
+  all = List.filled_by(until else numbers.max() else 0, index => index + 1)
   missing = all.filter(seq => not numbers.has(seq) and not held.has(seq))
+  refusal = Ending { position: start, exit_code: 1, skipped: 0, missing, is_refused: true }
   if (numbers.min() else 0) > start + 1 or pieces.any(piece => contradicts(piece, held)) {
-    return Ending { position: start, exit_code: 1, skipped: 0, missing, is_refused: true }
+    return refusal
   }
 
   broken = all.first_where(seq => {
@@ -69,7 +80,10 @@ pub fn ending(pieces: [Piece], held: Map<Int, Bool>, misfit: Int) -> Ending {
     position += 1
   }
 
-  has_problem = broken is not none or run.has(misfit) or pieces.any(piece => piece.has_fault)
+  if position > last { return refusal }
+
+  has_problem =
+    broken is not none or run.has(misfit) or pieces.any(piece => piece.fault_at is not none)
   skipped = run.count(seq => held.has(seq))
   Ending { position, exit_code: Int(has_problem), skipped, missing, is_refused: false }
 }

@@ -832,22 +832,30 @@ test "whatever the logs hold and wherever runs are killed, check and apply agree
   with_replica(() => {
     commits = model.history(seed, 14, ends_badly: true)
     var rng = random.new(seed), held = Map<Int, Bool>()
+    may_stop = each(false, true)
     for _ in 0..6 {
       start = courier.position_of(held)
       pieces =
         List.filled_by(rng.between(1, 4), _ => courier.random_piece(edit rng, commits, start))
       for index, piece in pieces { write_file("log{index}", piece.text) }
-      logs = List.filled_by(pieces.size, index => "log{index}").join(" ")
-      expected = courier.ending(pieces, held, misfit: 15)
+      var arguments = List.filled_by(pieces.size, index => "log{index}").join(" ")
+      until = if may_stop and rng.chance(0.7) {
+        some(max(start + rng.between(-1, 6), 1))
+      } else {
+        none
+      }
 
-      checked = run_command("check db {logs}")
+      if until is some(last) { arguments.add(" --until {last}") }
+      expected = courier.ending(pieces, held, misfit: 15, until: until)
+
+      checked = run_command("check db {arguments}")
       expect checked.exit_code == expected.exit_code
       expect (rest_of_line(checked, "missing: ").map(text => numbers_in(text)) else [])
         == expected.missing
 
       write_file("kill", "worker 1 takes 9 1\nkill at {[3, 10, 9999][rng.below(3)]}")
       options = "--workers {rng.between(1, 4)} --window {rng.between(1, 9)} --script kill --trace"
-      applied = run_command("apply db {logs} {options}")
+      applied = run_command("apply db {arguments} {options}")
       expect applied.stdout.is_empty() == expected.is_refused
       expect (rest_of_line(applied, "skipped ")?.cut(' ').0.to_int() else 0) == expected.skipped
       for seq in finished_in(applied) {
@@ -857,6 +865,11 @@ test "whatever the logs hold and wherever runs are killed, check and apply agree
 
       position = expect_prefix(run_command("read db"), commits)
       expect position == courier.position_of(held) and position <= expected.position
+      if until is some(last) {
+        expect started_in(applied).all(seq => seq <= last)
+        if applied.exit_code == 0 { expect position == last }
+      }
+
       if applied.exit_code != 3 {
         expect position == expected.position
         expect_foretold(checked, applied)
@@ -1078,5 +1091,39 @@ test "what has finished past the stop refuses no other run, and only a misfit fo
     expect applied.stderr.trim_prefix("catchup: ").trim() == message
     expect applied.exit_code == Int(message != "") and missing_up_to(8) == numbers_in(left)
     expect_foretold(checked, applied)
+  })
+}
+
+test "a run that stops at a transaction is that of a log that was cut there by hand" (
+  seed: u32,
+  until: Few,
+  runs: [KilledRun; 2],
+) with scenarios {
+  with_replica(() => {
+    commits = model.history(seed, 8, ends_badly: true)
+    write_file("cut", model.log_of(commits[..until]))
+    var rng = random.new(seed)
+    expect run_command("init twin schema").exit_code == 0
+    for index, run in runs {
+      write_file("kill", "worker 1 takes 9 1\nkill at {run.tick + 999 * index}")
+      options = "--workers {run.workers} --window {run.window} --script kill --trace"
+      expect run_command("apply db {write_pieces(edit rng, commits)} {options} --until {until}")
+        == run_command("apply twin cut {options}")
+    }
+  })
+}
+
+test "whatever fails, readers don't pass the stop, and the next run brings them to it"
+    with scenarios {
+  with_replica(() => {
+    commits = write_history(7, 9)
+    command = "apply db log --script uneven --batch 1 --until 5"
+    _ = simulate(() => run_command(command))
+    expect missing_up_to(9).last_items(4) == [6, 7, 8, 9]
+    expect run_command(command).exit_code == 0
+
+    main_host().power_loss()
+    main_host().start()
+    expect expect_prefix(run_command("read db"), commits) == 5
   })
 }

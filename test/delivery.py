@@ -87,6 +87,20 @@ def give_one_pipe_twice():
     ]
 
 
+def stop_while_a_pipe_is_open():
+    """A run that has got to its stop doesn't wait for more."""
+    run("init", "until", SCHEMA, check=True)
+    command = [PROGRAM, "apply", "--until", str(COUNT), "until", "/dev/stdin"]
+    with subprocess.Popen(command, stdin=subprocess.PIPE, stdout=subprocess.DEVNULL) as process:
+        process.stdin.write(b"".join(map(sealed, range(1, COUNT + 1))))
+        process.stdin.flush()
+        assert process.wait(timeout=60) == 0
+
+    status = run("status", "until", text=True).stdout
+    assert status == f"readers see {COUNT:,} transactions and {COUNT:,} rows\n"
+
+
 check_and_apply_in_reverse()
 apply_while_a_pipe_is_open()
 give_one_pipe_twice()
+stop_while_a_pipe_is_open()

@@ -126,6 +126,24 @@ pub fn apply(folder: Path, log_paths: [Path], settings: Settings, notify: fn(Eve
     }
   }
 
+  // Nothing after the chosen transaction starts, or is even given to the engine.
+  claim before Engine.admit(_, admitted) {
+    if settings.until is some(until) { admitted.seq <= until }
+  }
+
+  claim if succeeds and settings.until is some(until) {
+    every seq, _ in result.engine.started { seq <= until }
+  }
+
+  // A run with no problem to report leaves readers exactly there, and none saves them past it.
+  claim if succeeds and result.stop is none and not result.findings.is_broken() {
+    if settings.until is some(until) { result.contents.replica.position == until }
+  }
+
+  claim before store.Writer.save(_, saved) { stops_in_time(saved, settings) }
+  claim before store.Writer.close(_, saved) { stops_in_time(saved, settings) }
+  claim before store.Writer.replace(_, saved) { stops_in_time(saved, settings) }
+
   // Any run saves all that it reports.
   claim if succeeds {
     (last store.Writer.close(_, closed) returned _ and identical(closed, result.contents))
@@ -148,6 +166,7 @@ pub fn apply(folder: Path, log_paths: [Path], settings: Settings, notify: fn(Eve
     invariant began_with_opened(engine)
     invariant totals.applied == engine.finished_count()
     invariant are_in_step(delivery, engine)
+    invariant delivery.last == 0 or stops_in_time(engine.contents, settings)
 
     totals.skipped += (feed(edit delivery, edit engine) catch Refusal(refusal) {
       look_for_problems(edit delivery, engine.contents)
@@ -182,6 +201,13 @@ pub fn apply(folder: Path, log_paths: [Path], settings: Settings, notify: fn(Eve
 
   proof idle_engine_has_caught_up(engine)
   look_for_problems(edit delivery, engine.contents)
+  prove stops_in_time(engine.contents, settings) and delivery.until == settings.until
+  prove if engine.rejection is none and not delivery.is_broken() {
+    delivery.is_exhausted() and delivery.last <= engine.contents.replica.position
+  }
+
+  prove every difference in delivery.differences { engine.last_read() < difference.seq }
+  prove every seq, _ in engine.started { seq <= engine.last_read() }
   stop = engine.rejection.map(rejection => Stop.rejected(rejection))
   var outcome = Outcome(engine, totals, stop, delivery)
 
@@ -206,6 +232,10 @@ fn look_for_problems(edit delivery: Delivery, contents: Contents) {
 // Whether the logs have been read as far as the window goes, and all has started that can.
 spec fn may_move_clock(engine: Engine) -> Bool {
   engine.is_fully_busy() and (not engine.wants_more() or has_no_more())
+}
+
+spec fn stops_in_time(contents: Contents, settings: Settings) -> Bool {
+  if settings.until is some(until) { contents.replica.position <= until }
 }
 
 spec fn began_with_opened(engine: Engine) -> Bool {

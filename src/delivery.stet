@@ -6,7 +6,7 @@ import ./replica { Replica }
 import ./schema { Schema }
 import ./spans { Span }
 import ./store { Contents }
-import ./transactions { Seq, Transaction }
+import ./transactions { Seq, Transaction, is_past }
 
 // A log is known by its position among those that were given.
 pub data Version { log: Size, transaction: Transaction }
@@ -41,6 +41,7 @@ pub unique type Delivery {
   claim every source in @sources {
     if source.has_differed { not @differences.is_empty() }
   }
+  claim not is_past(@last, @until) and every source in @sources { source.log.until == @until }
 
 // Whether what has been read of this log is merged up to `last`, and the rest is its head.
 spec fn Source.is_merged_up_to(self, last: Int) -> Bool {
@@ -55,7 +56,9 @@ pub spec fn Delivery.is_exhausted(self) -> Bool {
 }
 
 pub fn Delivery.open(paths: [Path], until: Seq?) -> Delivery {
-  claim if succeeds { result.last == 0 and not result.is_broken() }
+  claim if succeeds {
+    result.last == 0 and not result.is_broken() and result.until == until
+  }
 
   var sources = List<Source>()
   for index, path in paths {
@@ -163,7 +166,9 @@ fn read_heads(edit sources: [Source], schema: Schema, last: ProofOnly<Int>) -> S
   proved require last >= 0 and every source in sources { source.is_merged_up_to(last) }
 
   claim every index, source in sources {
-    source.is_merged_up_to(last) and source.has_differed == (old sources)[index].has_differed
+    source.is_merged_up_to(last)
+      and source.has_differed == (old sources)[index].has_differed
+      and source.log.until == (old sources)[index].log.until
   }
 
   claim if succeeds { is_lowest(sources, result) }
@@ -223,6 +228,12 @@ pub fn Delivery.findings(self, replica: Replica) -> Findings {
     every log in result.logs { log.last <= @last }
   }
 
+  // If readers have all that the logs hold and are short of the stop, a number is missing.
+  claim if @until is some(until) and @is_exhausted() and @last <= replica.position < until {
+    result.is_broken()
+  }
+
+  prove if replica.position < Int.max_value() { not replica.has_finished(replica.position + 1) }
   summaries = @sources.map(source => {
     original = source.repeats else return source.log.summary
     Summary { ..@sources[original].log.summary, name: source.log.summary.name }
@@ -237,6 +248,13 @@ pub fn Delivery.findings(self, replica: Replica) -> Findings {
 
 // Returns the numbers up to `until` that come after all of the logs, once those have ended.
 fn Delivery.missing_at_end(self, replica: Replica) -> List<Span> {
+  claim if @until is none { result.is_empty() }
+  claim if @until is some(until) and @is_exhausted() {
+    result.is_empty() == every seq: Seq {
+      if @last < seq <= until { replica.has_finished(seq) }
+    }
+  }
+
   until = @until else return []
   if @sources.all(source => source.is_done()) { replica.gaps(@last, until) } else { [] }
 }

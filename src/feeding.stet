@@ -2,7 +2,7 @@
 import ./delivery { Delivery, Entry, Version }
 import ./engine { Engine }
 import ./intake { Mismatch }
-import ./transactions { Seq }
+import ./transactions { Seq, is_past }
 
 // Why a whole run is refused, before anything starts.
 pub type Refusal =
@@ -26,6 +26,10 @@ pub fn feed(edit delivery: Delivery, edit engine: Engine) -> Int {
   claim if succeeds and engine.wants_more() {
     has_no_more()
       and (delivery.is_broken() or (Delivery.next returned none and delivery.is_exhausted()))
+  }
+
+  claim if succeeds and old delivery.last == 0 {
+    not is_past(engine.contents.replica.position, delivery.until)
   }
 
   // The engine is given nothing but what the logs hold.
@@ -60,6 +64,12 @@ pub fn feed(edit delivery: Delivery, edit engine: Engine) -> Int {
 // Fails if readers can't stop at `until`. If the next transaction has finished past a gap, the
 // engine has by now been given all that it will get, and none of that has started.
 fn check_stop(engine: Engine, until: Seq) {
+  // It fails if readers are past it, and otherwise only if the next transaction has finished.
+  claim if engine.contents.replica.position > until { fails }
+  claim if fails and engine.contents.replica.position <= until {
+    any seq, _ in engine.contents.replica.ahead { seq == until + 1 }
+  }
+
   replica = engine.contents.replica
   if replica.position > until { fail Refusal.already_past(until, replica.position) }
   if until.checked_add(1) is some(next) and replica.ahead.has(next) and engine.reach() > until {

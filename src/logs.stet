@@ -23,9 +23,12 @@ pub unique type Log {
   pub readonly has_ended: Bool = false,
 }
   claim @summary.last >= 0 and if @summary.fault is not none { @has_ended }
+  claim not is_past(@summary.last, @until)
 
 pub fn Log.open(path: Path, until: Seq?) -> Log {
-  claim if succeeds { result.summary.last == 0 and not result.has_ended }
+  claim if succeeds {
+    result.summary.last == 0 and not result.has_ended and result.until == until
+  }
 
   Log { reader: io.reader(path), until, summary: Summary { name: path.display() } }
 }
@@ -51,18 +54,25 @@ pub fn Log.next(edit self, schema: Schema) -> Transaction? {
     @summary.last == old @summary.last
   }
 
-  // A log ends only with its file or at a real fault, and nothing after that counts.
+  // A log ends only with its file, at its stop or at a real fault, and nothing after that counts.
   claim if succeeds { (result is none) == @has_ended }
   claim if old @has_ended {
     @has_ended and @summary == old @summary
   } else if @has_ended {
     match @summary.fault {
       none => io.Reader.read_line returned none
+        or @until == @summary.last
+        or (@summary.last == 0 and @until is some(until) and has_read_past(until))
       some(:bad_line(_)) => seals.unseal failed _ or transactions.parse failed _
       some(:wrong_number(seq)) => @summary.last > 0
         and seq != @summary.last + 1
         and (last transactions.parse returned parsed and parsed.seq == seq)
     }
+  }
+
+  // Nothing after the stop is read, so nothing there is a fault.
+  claim if @until == old @summary.last {
+    io.Reader.read_line never called and @summary == old @summary
   }
 
   if @has_ended { return none }
@@ -87,6 +97,11 @@ pub fn Log.next(edit self, schema: Schema) -> Transaction? {
   @summary.last = transaction.seq
   if not seals.has_seal(line) { @summary.is_sealed = false }
   transaction
+}
+
+spec fn has_read_past(until: Seq) -> Bool {
+  (last transactions.parse returned parsed and parsed.seq > until)
+    or (last transactions.number_of returned some(seq) and seq > until)
 }
 
 // A log that begins past `until` counts as empty.

@@ -63,9 +63,11 @@ it doesn't say what limited its speed, and lists what was still running instead.
 | `--batch N` | 1000 | How many finished transactions are saved at a time. |
 | `--trace` | | Prints when each transaction starts and finishes. |
 | `--whole-chain` | | Prints all of a long chain, and not just ten links at each end. |
+| `--until N` | | [Brings readers to exactly transaction N](#stopping-at-a-chosen-transaction). `check` takes it too. |
 
-The exit code is 0 for success, 1 if a log, a schema, a script or a table's name is refused, 2 for a
-wrong command line or trouble with a file or the replica, and 3 for a scripted kill.
+The exit code is 0 for success, 1 if a log, a schema, a script or a table's name is refused or
+readers can't be brought to `--until`, 2 for a wrong command line or trouble with a file or the
+replica, and 3 for a scripted kill.
 
 ## A delivery of several logs
 
@@ -95,6 +97,28 @@ messages and the exit code are those that `apply` would come to. Each of these g
 | A log contradicts the replica, or all begin past the first gap. | It's refused before anything changes. |
 
 A log that can't be opened also refuses the whole run, with exit code 2.
+
+## Stopping at a chosen transaction
+
+With `--until N`, each log counts as though it ended with transaction N, and one that begins after N
+as though it were empty. Nothing after N starts, and no problem after it is reported. Exit code 0
+means that readers are at exactly N. It isn't remembered, so a later run goes on from there.
+
+```console
+$ tmp/main check tmp/db thu.log mon.log tue.jsonl --until 2
+thu.log: none
+mon.log: 1-2, sealed
+tue.jsonl: none
+readers would see 2 transactions and 2 rows
+```
+
+Problems up to N are answered as usual, and these also give exit code 1:
+
+| Problem | What the run does |
+|-|-|
+| A number up to N is in no log or the replica, even if no log holds a higher one. | It ends before that number. With one log, it says `missing` only if there's no other message. |
+| Readers are already past N. | It's refused before anything changes. |
+| A killed run has finished N+1 past a gap, so readers who got to N would see that too. | If it would get to N, it's refused before anything changes. Run `rewind`, and then apply logs that hold all from the readers' position to N. |
 
 ## Seals
 
@@ -170,7 +194,8 @@ These hold for any schema, logs, script, window and number of workers, and with 
 - **Rule 2** (`Engine`). A transaction starts only when every earlier one has finished or is
   independent of it. A gap isn't filled with something that a finished transaction depends on.
 - **Rule 4** (`apply`). The clock doesn't move while a worker is idle and a transaction in the
-  window could start, unless that comes after a number that's missing or on which logs differ.
+  window could start, unless that comes after `--until`, or after a number that's missing or on
+  which logs differ.
 - **Rule 5** (`Engine.longest_chain`). The chain has only transactions that this run finished, each
   with the ticks of its own job. Each depends on the one before, for the reason given, and no chain
   of the run's transactions took longer.
@@ -192,7 +217,8 @@ These hold for any schema, logs, script, window and number of workers, and with 
   seal matches, and no seal matches once one byte of its line has changed. Damage that leaves no
   seal at all, or that adds or removes a line's ending, is only tested.
 - **One log** (`Log.next`). Its numbers go up by one. It ends only with its file, at a line that
-  can't be unsealed or parsed, or at a wrong number, and nothing after that counts.
+  can't be unsealed or parsed, at a wrong number, with the transaction `--until` or at a first line
+  that's numbered past it. Nothing after that counts.
 - **Rule 11** (`Delivery`, `feed`, `apply`). The engine is given only transactions that were read
   from the logs, in rising order, and passes over no number that hasn't finished. So rules 1 and 3
   hold of several logs as of one. Every log's version of a number is compared first, and nothing
@@ -202,6 +228,17 @@ These hold for any schema, logs, script, window and number of workers, and with 
   its run ends as an unkilled `apply` does: just before a transaction that really doesn't fit, at a
   difference or a missing number, or with all that the logs hold. That the two then print the same
   position, row count, messages and exit code is only tested.
+
+### Proved of `--until N`
+
+- **Rule 13** (`apply`, `Log.next`). No transaction after N is given to the engine, or starts. Once a
+  log has given N, no more of its lines are read, and it has no fault.
+- **Rule 12** (`apply`). A run that ends with no kill, misfit, difference or missing number has
+  brought readers as far as N and saved that, and rule 1 says what they see there. That they haven't
+  passed N is checked each time that a transaction finishes, so no run saves a position past it.
+- **Refusals** (`check_stop`). A run is refused if readers are past N. Otherwise it's refused on
+  account of N only if N+1 has finished past a gap. That this refuses just the runs that would get to
+  N is only tested.
 
 ### Proved of the file
 
@@ -240,8 +277,8 @@ These are only tested:
 
 Two serial models, which share no code with the proofs, also check whole runs across restarts. One
 follows every step of generated histories. The other gives each run a different log, with faults. A
-third model checks `check` and `apply` on drawn deliveries, with damage, differences and kills.
-test/delivery.py sends a large delivery through pipes, and compares its seals with zlib's.
+third model checks `check` and `apply` on drawn deliveries, with damage, differences, kills and
+`--until`. test/delivery.py sends a large delivery through pipes, and compares its seals with zlib's.
 
 ## The code
 

@@ -173,17 +173,18 @@ took about 4 seconds and 410 MB. Sealed and cut into 500 logs, it took 5 seconds
 
 ## What's proved, and what's tested
 
-The numbers are those of the rules in [NOTES.md](NOTES.md). A *sound* replica is one whose readers'
-rows keep the schema's constraints, and in which each transaction past a gap fits the rows before
-it.
+The numbers are those of the rules in [NOTES.md](NOTES.md). A transaction *fits* if the rows that it
+changes are as it says they were, and it leaves no duplicate unique value and no child without its
+parent. One that doesn't is a *misfit*. A replica is *sound* if its readers see no such duplicate or
+child, and each transaction past a gap fits the rows before it.
 
 ### Proved of a run
 
 These hold for any schema, logs, script, window and number of workers, and with any gaps left over.
 
-- **A line** (`fold`). Its one write for each row fits the same rows as its changes do in order, and
-  leaves the same. Once its JSON is read, it's refused only if a change is malformed, or if no row
-  could go through its changes.
+- **A line** (`fold`). Applying a transaction is the same as making its changes one by one, in
+  order. Once its JSON is read, a line is bad only if a change is malformed, or if its changes to
+  one row contradict each other.
 - **Dependencies** (`depend_on`). Two transactions depend on each other if they write the same row,
   if both take or free the same unique value, or if one creates or deletes a parent that the other
   gives a child or takes one from. The engine sees a conflict in just those cases. If both fit some
@@ -194,17 +195,16 @@ These hold for any schema, logs, script, window and number of workers, and with 
 - **Rule 2** (`Engine`). A transaction starts only when every earlier one has finished or is
   independent of it. A gap isn't filled with something that a finished transaction depends on.
 - **Rule 4** (`apply`). The clock doesn't move while a worker is idle and a transaction in the
-  window could start, unless that comes after `--until`, or after a number that's missing or on
-  which logs differ.
+  window could start, unless that comes after `--until`, a misfit, a missing number or one on which
+  logs differ.
 - **Rule 5** (`Engine.longest_chain`). The chain has only transactions that this run finished, each
   with the ticks of its own job. Each depends on the one before, for the reason given, and no chain
   of the run's transactions took longer.
-- **Rule 6** (`Engine`, `Counts.check`). A worker sees the newest finished write to each row. A new
-  replica is sound. If the replica that `apply` or `rewind` loads is sound, so is each one that it
-  saves, and the engine's counts of unique values and children agree with the rows. A run that
-  reports that a transaction can't be applied has brought readers up to it, and it really doesn't
-  fit what they see.
-- **Rule 7** (`apply`). What such a run saves last has exactly the transactions before that one, and
+- **Rule 6** (`Engine`, `Counts.check`). A new replica is sound, and `apply` and `rewind` keep a
+  sound one so, whatever the logs hold. If a run on a sound replica reports a misfit, readers see
+  everything before that transaction, and it really doesn't fit what they see. The reason that the
+  message gives is only tested.
+- **Rule 7** (`apply`). A run that reports a misfit leaves exactly the transactions before it, and
   its count of those that it forgot is right. Any other run that prints its report saves all that
   has finished.
 - **Rule 8** (`apply`). After a scripted kill, the transactions that are listed as running are just
@@ -216,47 +216,53 @@ These hold for any schema, logs, script, window and number of workers, and with 
 - **Rule 10** (`unseal`, `damage_breaks_seal`, `Log.next`). A line with a seal is parsed only if the
   seal matches, and no seal matches once one byte of its line has changed. Damage that leaves no
   seal at all, or that adds or removes a line's ending, is only tested.
-- **One log** (`Log.next`). Its numbers go up by one. It ends only with its file, at a line that
-  can't be unsealed or parsed, at a wrong number, with the transaction `--until` or at a first line
-  that's numbered past it. Nothing after that counts.
+- **One log** (`Log.next`). The transactions that are read from it have numbers that go up by one.
+  Reading stops only at the file's end, a bad line, a wrong number, transaction N of `--until N`, or
+  a first line that's numbered past N. Nothing after that counts.
 - **Rule 11** (`Delivery`, `feed`, `apply`). The engine is given only transactions that were read
   from the logs, in rising order, and passes over no number that hasn't finished. So rules 1 and 3
-  hold of several logs as of one. Every log's version of a number is compared first, and nothing
-  starts at or after a number on which they differ. If a run ends with no kill, misfit, difference
-  or missing number, readers see all that counts of every log, whatever faults the others have.
+  hold of several logs as of one. All versions of a number that were read are compared first, and
+  nothing starts at or after a number on which they differ. If a run ends with no kill, misfit,
+  difference or missing number, readers get as far as the last transaction that was read from any
+  log, even if some logs have faults.
 - **Part of rule 9** (`check`, `catch_up`). `check` writes to no file. Unless the logs are refused,
-  its run ends as an unkilled `apply` does: just before a transaction that really doesn't fit, at a
-  difference or a missing number, or with all that the logs hold. That the two then print the same
-  position, row count, messages and exit code is only tested.
+  its run ends as an unkilled `apply` does: just before a real misfit, at a difference or a missing
+  number, or with all that was read. That it obeys `--until`, and prints the same position, row
+  count, messages and exit code as `apply`, is only tested.
 
-### Proved of `--until N`
+These speak of what was read. That every log on the command line is read, and that only blank lines
+are passed over, is only tested.
 
-- **Rule 13** (`apply`, `Log.next`). No transaction after N is given to the engine, or starts. Once a
-  log has given N, no more of its lines are read, and it has no fault.
-- **Rule 12** (`apply`). A run that ends with no kill, misfit, difference or missing number has
-  brought readers as far as N and saved that, and rule 1 says what they see there. That they haven't
-  passed N is checked each time that a transaction finishes, so no run saves a position past it.
+### Proved of `apply --until N`
+
+- **Rule 13** (`apply`, `Log.next`). No transaction after N starts. Once a log has given N, no more
+  of its lines are read, and it has no fault.
+- **Part of rule 12** (`apply`). A run that ends with no kill, misfit, difference or missing number
+  has brought readers as far as N, and saved that. That they haven't passed N is checked each time
+  that a transaction finishes: a run would panic before it saved a position past N.
 - **Refusals** (`check_stop`). A run is refused if readers are past N. Otherwise it's refused on
   account of N only if N+1 has finished past a gap. That this refuses just the runs that would get to
   N is only tested.
 
 ### Proved of the file
 
-- The bytes that are made for a snapshot store the schema's text, the position, the rows and what
-  finished past a gap. A batch is written once, at the file's end, and then synced, and the file
-  then stores all that has finished. A run that prints its report has saved the replica that it
-  describes.
+- A snapshot's bytes hold the schema's text, the readers' position, their rows and what finished
+  past a gap. A batch is written once, at the file's end, and then synced, and the bytes then hold
+  all that has finished. A run prints its report only after saving the replica that it describes.
 - If a file holds those bytes and a load succeeds, it gives those four things back as they were
   saved (`load`, `loaded_is_saved`). That's also so if a kill has cut the next batch short.
 - Once a run has opened a replica, it writes only through the open folder, and never by its path.
 
 ### Where the proofs stop
 
-They take each log at its word, even a bad one whose run was killed before it could be refused.
-They're about calls that return, so they don't rule out a panic or a run that never ends. They take
-Stet's JSON, byte format and file calls as given. Nothing checks the constraints again when a
-replica is loaded. That no transaction finishes twice is also checked at run time, each time that
-one does.
+They take each log at its word, even a bad one whose run was killed before it could be refused. So
+readers see the *source's* rows, as rules 1 and 12 say, only if all that this run and every earlier
+one applied was what the source sent. Exit code 0 doesn't show that.
+
+The proofs are about calls that return, so they don't rule out a panic or a run that never ends.
+They take Stet's JSON, byte format and file calls as given. Nothing checks the constraints again
+when a replica is loaded. That no transaction finishes twice is also checked at run time, each time
+that one does.
 
 These are only tested:
 
@@ -268,8 +274,8 @@ These are only tested:
 - That a run saves after each batch, and goes no further than its script's kill.
 - That a good file loads, that a damaged one is refused, and that the tables and the last
   transaction that readers saw come back the same.
-- That a log which lines up with the replica isn't refused as a mismatch, and that one which
-  contradicts it is refused before it changes anything.
+- That a log which lines up with the replica isn't refused, that one which contradicts it is, and
+  that such a refusal, or one for `--until`, comes before anything changes.
 - That every problem gets its message and exit code, that `missing:` is complete, that `skipped` is
   right, and that what `seal` prints reads back.
 - Reading schemas, scripts and a log's JSON, how many ticks a script gives a job, which worker gets

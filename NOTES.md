@@ -1,12 +1,5 @@
 # Notes
 
-## Open question
-- What should `--until N` do if a killed run has finished N+1 past a gap? Filling the gaps up to N
-  would show readers N+1 too, by rule 1, and that can't be undone. They could stop at N only if N+1
-  were forgotten, and the ticket says that nothing is. So a run that would get to N is refused before
-  anything changes, whatever its script, with exit code 1 and a message that says to `rewind` first.
-  One that would end before N, at a missing number, a difference or a misfit, goes ahead.
-
 ## Rules that must always hold
 1. Readers always see an exact prefix of the source's commit order: every transaction up to the
    last point with no gaps, and nothing of any later one.
@@ -30,6 +23,9 @@
 12. When `apply --until N` exits with 0, readers see the source's rows as they were after
     transaction N.
 13. A run with `--until N` never starts a transaction after N.
+14. A run that would carry readers past `--until N`, because N+1 has finished past a gap, is refused
+    before anything changes, whatever its script. One that would end before N, at a missing number,
+    a difference or a misfit, goes ahead.
 
 ## Other rules
 - Values are compared exactly. So a decimal has to be sent as a string, and two emails that differ

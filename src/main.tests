@@ -1127,3 +1127,97 @@ test "whatever fails, readers don't pass the stop, and the next run brings them 
     expect expect_prefix(run_command("read db"), commits) == 5
   })
 }
+
+fn tenant(number: Int) -> Text { "tenant_{number.zero_pad(2)}_events" }
+
+fn event(tenant_number: Int, id: Int, value: Str) -> shop.Image {
+  shop.Image { table: tenant(tenant_number), json: "\{\"id\":{id},\"v\":\"{value}\"}" }
+}
+
+fn hourly(hours: [Int]) -> Text { hours.map(hour => "logs/h{hour.zero_pad(2)}").join(" ") }
+
+// Writes a schema of 40 tables, and 21 logs of two transactions. The odd ones are sealed.
+fn write_tenants() {
+  fields = `"columns":["id","v"],"key":["id"],"unique":[["v"]]`
+  tables = List.filled_by(40, index => "\{\"name\":\"{tenant(index * 7 % 40)}\",{fields}}")
+  write_file("tenants.json", "\{\"tables\":[{tables.join(",")}]}")
+
+  var lines = List.filled_by(40, index => line(index + 1, [insert(event(index, 1, "a"))]))
+  lines.push(line(41, [update(event(7, 1, "a"), event(7, 1, "b"))]))
+  lines.push(line(42, [insert(event(7, 2, "a"))]))
+  for hour in 1..=21 {
+    plain = lines[2 * hour - 2..2 * hour].join("")
+    write_file(hourly([hour]), if hour % 2 == 1 { sealed_log(plain) } else { plain })
+  }
+
+  write_file("other.jsonl", lines[29] + line(31, [insert(event(30, 1, "z"))]))
+  write_file("part.jsonl", lines[10] + lines[11] + lines[12][..40])
+  write_file("stranger.jsonl", line(43, [insert(event(40, 1, "a"))]))
+}
+
+// What `check` prints of these hours' logs.
+fn hourly_ranges(hours: [Int]) -> List<Text> {
+  hours.map(hour => {
+    "{hourly([hour])}: {2 * hour - 1}-{2 * hour}, {["not sealed", "sealed"][hour % 2]}"
+  })
+}
+
+test "hourly logs in any order fill tables in any order" with scenarios {
+  with_replica(() => {
+    write_tenants()
+    expect run_command("init many tenants.json") == CommandResult {}
+    expect run_command("apply many logs/h01 logs") == failure(2, `"logs": it's a folder`)
+
+    hours = List.filled_by(21, index => (index + 1) * 8 % 21 + 1)
+    fewer = hours.filter(hour => hour is not 10 | 11 | 17)
+    short = run_command("check many {hourly(fewer)}")
+    expect short.exit_code == 1 and short.stderr.contains("missing")
+    expect short.stdout
+      == hourly_ranges(fewer).join("\n")
+        + "\nmissing: 19-22, 33-34\nreaders would see 18 transactions and 18 rows\n"
+
+    expect run_command("check many {hourly(hours)} other.jsonl") == CommandResult {
+      ..failure(1, "logs/h16 and other.jsonl differ on transaction 31"),
+      stdout: hourly_ranges(hours).join("\n")
+        + "\nother.jsonl: 30-31, not sealed\nreaders would see 30 transactions and 30 rows\n",
+    }
+
+    applied = run_command("apply many part.jsonl {hourly(hours)} --workers 40")
+    expect applied.exit_code == 1 and applied.stderr.starts_with("catchup: part.jsonl: line 3 ")
+    expect applied.stdout.lines() == [
+      "applied 42 transactions on 40 workers: 42 ticks of work in 3 ticks",
+      "readers see 42 transactions and 41 rows",
+      "longest dependency chain: 3 transactions, 3 ticks",
+      "  8 took 1 tick",
+      "  41 took 1 tick, after 8 because of row tenant_07_events id=1",
+      `  42 took 1 tick, after 41 because of unique value tenant_07_events v="a"`,
+      "that chain alone limited the run's speed",
+    ]
+
+    expect_success("read many tenant_07_events", [
+      `{"position":42}`,
+      `{"table":"tenant_07_events","row":{"id":1,"v":"b"}}`,
+      `{"table":"tenant_07_events","row":{"id":2,"v":"a"}}`,
+    ])
+
+    expect run_command("check many stranger.jsonl") == CommandResult {
+      ..failure(1, "line 1 of the log: there is no table named tenant_40_events"),
+      stdout: "stranger.jsonl: none, then a fault at line 1\n"
+        + "readers would see 42 transactions and 41 rows\n",
+    }
+  })
+}
+
+test "seal takes any JSON, and nothing after it" with scenarios {
+  with_replica(() => {
+    odd = [`{"a":1,"a":2.5e3}`, `[ 123456789012345678901234567890, "caf\u00e9", null ]`, `"é"`]
+    write_file("odd", odd.join("\n") + "\n\{\"a\":1} x\n" + part(1, 1))
+    expect run_command("seal odd") == CommandResult {
+      ..failure(
+        1,
+        "line 4 of the log: it isn't JSON: must be JSON, but has a syntax error at byte 8",
+      ),
+      stdout: "b2283cd1 {odd[0]}\n9b621639 {odd[1]}\n1233d6f4 {odd[2]}\n",
+    }
+  })
+}

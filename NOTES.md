@@ -26,6 +26,8 @@
 14. A run that would carry readers past `--until N`, because N+1 has finished past a gap, is refused
     before anything changes, whatever its script. One that would end before N, at a missing number,
     a difference or a misfit, goes ahead.
+15. No transaction is applied or sealed that's pieced together from two versions of a log, except by
+    a change that README.md says can't be noticed.
 
 ## Other rules
 - Values are compared exactly. So a decimal has to be sent as a string, and two emails that differ

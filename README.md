@@ -98,6 +98,29 @@ messages and the exit code are those that `apply` would come to. Each of these g
 
 A log that can't be opened also refuses the whole run, with exit code 2.
 
+## A log that changes
+
+`apply`, `check` and `seal` take from a log only what it held when they opened it. After each read,
+they compare its size and its time of modification with those that it had then. If either differs,
+even because it was only added to or touched, the log ends with a fault, as at a damaged line:
+
+```text
+catchup: tue: line 36 of the log: the log has changed since it was opened
+```
+
+The whole lines that were read before that count, and a part of a line never does. It's harmless to
+remove a log, to rename it, or to rename another over it.
+
+**These changes can't be noticed,** and may give a line that's made of two versions. If the log was
+sealed at the source, its seals still guard against that.
+
+- A write that leaves the size and the time as they were. That's so if the time is put back, as by
+  `touch -r` or by `cp -p` of a log with the same size and time. It can be so within a tick of the
+  disk's clock after the last write, which is two seconds on FAT, and for a write through `mmap`.
+- One that the system doesn't report in time, as when another machine writes to a network disk.
+- What's written before the log is opened, or by a single write that's under way by then.
+- Any change to what a pipe or a device gives, as with `<(cat tue)`.
+
 ## Stopping at a chosen transaction
 
 With `--until N`, each log counts as though it ended with transaction N, and one that begins after N
@@ -288,8 +311,8 @@ third model checks `check` and `apply` on drawn deliveries, with damage, differe
 
 ## The code
 
-A transaction goes through the modules in src/ in this order: `logs` reads its line, `seals` checks
-that, `transactions` parses it, `delivery` merges it with the other logs, and `feeding` gives it to
+A transaction goes through the modules in src/ in this order: `log_files` reads its line, `seals` checks
+that, `transactions` parses it, `logs` checks its number, `delivery` merges it with the other logs, and `feeding` gives it to
 the engine. There `intake` lines it up with what has been applied, `footprints` works out what it
 touches, `scheduler` lets it start, `constraints` checks it and `workers` times it. Then `replica`
 holds it back from readers until there's no gap before it, `chains` notes what it followed, and

@@ -1,8 +1,8 @@
 // Reads one log a line at a time, up to its end, its first fault or the transaction `until`.
-import io
+import ./log_files { LogFile }
 import ./schema { Schema }
 import ./seals
-import ./transactions { Seq, Transaction, is_past }
+import ./transactions { InvalidLine, Seq, Transaction, is_past }
 
 pub type Fault = bad_line(reason: Text) | wrong_number(Seq)
 
@@ -17,7 +17,7 @@ pub data Summary {
 }
 
 pub unique type Log {
-  reader: io.Reader,
+  file: LogFile,
   pub readonly until: Seq?,
   pub readonly summary: Summary,
   pub readonly has_ended: Bool = false,
@@ -30,16 +30,14 @@ pub fn Log.open(path: Path, until: Seq?) -> Log {
     result.summary.last == 0 and not result.has_ended and result.until == until
   }
 
-  Log { reader: io.reader(path), until, summary: Summary { name: path.display() } }
+  Log { file: LogFile.open(path), until, summary: Summary { name: path.display() } }
 }
 
-pub fn Log.is_pipe(self) -> Bool { @reader.size() is none }
+pub fn Log.is_pipe(self) -> Bool { @file.is_pipe() }
 
 pub fn Log.next(edit self, schema: Schema) -> Transaction? {
   // All that's parsed is a line of the log whose seal, if it has one, matches.
-  claim before seals.unseal(given) {
-    last io.Reader.read_line returned some(line) and line == given
-  }
+  claim before seals.unseal(given) { last LogFile.next_line returned some(line) and line == given }
 
   claim before transactions.parse(_, given) { last seals.unseal returned text and text == given }
 
@@ -60,10 +58,11 @@ pub fn Log.next(edit self, schema: Schema) -> Transaction? {
     @has_ended and @summary == old @summary
   } else if @has_ended {
     match @summary.fault {
-      none => io.Reader.read_line returned none
+      none => LogFile.next_line returned none
         or @until == @summary.last
         or (@summary.last == 0 and @until is some(until) and has_read_past(until))
-      some(:bad_line(_)) => seals.unseal failed _ or transactions.parse failed _
+      some(:bad_line(_)) =>
+        LogFile.next_line failed _ or seals.unseal failed _ or transactions.parse failed _
       some(:wrong_number(seq)) => @summary.last > 0
         and seq != @summary.last + 1
         and (last transactions.parse returned parsed and parsed.seq == seq)
@@ -72,12 +71,13 @@ pub fn Log.next(edit self, schema: Schema) -> Transaction? {
 
   // Nothing after the stop is read, so nothing there is a fault.
   claim if @until == old @summary.last {
-    io.Reader.read_line never called and @summary == old @summary
+    LogFile.next_line never called and @summary == old @summary
   }
 
   if @has_ended { return none }
   if @until == @summary.last { return @end(none) }
-  line = @next_line() else return @end(none)
+  line = (@file.next_line() catch InvalidLine(invalid) { return @end(:bad_line(invalid.reason)) })
+    else return @end(none)
   text = seals.unseal(line) catch invalid { return @end(:bad_line(invalid.reason)) }
   transaction = transactions.parse(schema, text) catch invalid {
     if transactions.number_of(text) is some(seq) and @would_begin_too_late(seq) {
@@ -95,6 +95,7 @@ pub fn Log.next(edit self, schema: Schema) -> Transaction? {
   }
 
   @summary.last = transaction.seq
+  @summary.line_number = @file.line_number
   if not seals.has_seal(line) { @summary.is_sealed = false }
   transaction
 }
@@ -107,17 +108,9 @@ spec fn has_read_past(until: Seq) -> Bool {
 // A log that begins past `until` counts as empty.
 fn Log.would_begin_too_late(self, seq: Seq) -> Bool { @summary.last == 0 and is_past(seq, @until) }
 
-// Returns the next line that isn't blank.
-fn Log.next_line(edit self) -> List<u8>? {
-  loop {
-    line = try @reader.read_line()
-    @summary.line_number += 1
-    if not line.trim().is_empty() { return line }
-  }
-}
-
 fn Log.end(edit self, take fault: Fault?) -> Transaction? {
   @has_ended = true
+  @summary.line_number = @file.line_number
   @summary.fault = fault
   none
 }

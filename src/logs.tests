@@ -1,3 +1,4 @@
+import io
 import system { FakeDisk }
 import ./shop { insert, line, shop, user }
 

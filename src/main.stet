@@ -6,6 +6,7 @@ import ./apply { BatchSize }
 import ./engine { Window }
 import ./forecast
 import ./frames
+import ./log_files { LogFile }
 import ./report
 import ./rows
 import ./schema
@@ -199,12 +200,11 @@ fn print_snapshot(contents: store.Contents, only_table: Text?) {
   })
 }
 
-fn print_sealed(log: Path) {
-  var line_number = 0
-  io.with_stdout(add => io.reader(log).each_line(line => {
-    line_number += 1
-    if not line.trim().is_empty() { add(seals.seal(line)) }
-  })) catch InvalidLine(invalid) {
-    fail Refused { message: report.bad_line(line_number, invalid.reason) }
+fn print_sealed(path: Path) {
+  var log = LogFile.open(path)
+  io.with_stdout(add => {
+    while log.next_line() is some(line) { add(seals.seal(line)) }
+  }) catch InvalidLine(invalid) {
+    fail Refused { message: report.bad_line(log.line_number, invalid.reason) }
   }
 }

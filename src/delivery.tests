@@ -69,3 +69,12 @@ test "a number up to the stop is missing even if no log holds a higher one" {
   expect merge([empties([])], until: Int.max_value()).1.missing
     == [Span { first: 1, last: Int.max_value() }]
 }
+
+test "a log whose read fails doesn't keep back a copy of it" {
+  Disk.read_at_yielding.answer_next(:failed(:other))
+  (numbers, found) = merge([empties([1, 2]), empties([1, 2])])
+  expect numbers == [1, 2] and found.logs[1].fault is none
+
+  fault = logs.Fault.bad_line("it can't be read: the system reported an error")
+  expect found.logs[0] == Summary { name: "./log0", line_number: 1, fault }
+}

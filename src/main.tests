@@ -1237,8 +1237,8 @@ const shaky_commands: List<Text> = [
   "apply db shaky spare --window 2 --batch 8",
 ]
 
-// Expects a command on an empty replica to have done just what it does with a log that holds
-// `contents`. If it gave `reason` for a fault, that log has a damaged line there.
+// Expects a command on an empty replica to have done just what it does with logs that hold
+// `contents`. If it gave `reason` for a log's fault, that log has a damaged line there.
 fn expect_run_of(contents: Str, command: Str, result: CommandResult, reason: Str) {
   seen = run_command("read db")
   remove_file("db/replica")
@@ -1246,7 +1246,8 @@ fn expect_run_of(contents: Str, command: Str, result: CommandResult, reason: Str
   write_file("shaky", contents)
   if result.stderr.cut_text(" of the log: {reason}") is (before, some(_)) {
     number = before.words().last()?.to_int() else panic("a fault has its line's number")
-    write_file("shaky", (contents.lines()[..number - 1] + ["00000000 1"]).join("\n"))
+    log = if before.contains("spare") { "spare" } else { "shaky" }
+    write_file(log, (contents.lines()[..number - 1] + ["00000000 1"]).join("\n"))
   }
 
   stderr = result.stderr.replace(reason, "it's damaged, since its seal doesn't match")
@@ -1294,5 +1295,38 @@ test "however and whenever a log is written to, a command takes only what it hel
 
       fault_count += result.exit_code
     }
+  })
+}
+
+test "whichever call fails on a log that's open, a command takes it for a damaged line"
+    with scenarios {
+  set_time_limit(120s)
+  with_replica(() => {
+    original = long_lines("a").join("")
+    command = each(shaky_commands)
+    empty = read_file_bytes("db/replica") else panic("there's a replica")
+    var results = List<CommandResult>()
+    for call in 0..Int.max_value() {
+      write_file("db/replica", empty)
+      write_file("shaky", original)
+      write_file("spare", original)
+      main_host().edit_disk(disk => { disk.failing_calls = [call] })
+      result = run_command(command)
+      unused = main_host().edit_disk(disk => replace(edit disk.failing_calls, []))
+      if not unused.is_empty() { break }
+      if result.exit_code != 2 {
+        expect_run_of(original, command, result, "it can't be read: the system reported an error")
+      }
+
+      results.push(result)
+    }
+
+    // Only the call that opens a log refuses the run on its account.
+    for log in ["shaky", "spare"].filter(name => command.contains(name)) {
+      expect results.count(result => result.exit_code == 2 and result.stderr.contains(log)) == 1
+    }
+
+    expect results.any(result => result.stderr.contains("line 1 of the log"))
+    expect results.any(result => result.stderr.contains("line 10 of the log"))
   })
 }

@@ -28,6 +28,8 @@
     a difference or a misfit, goes ahead.
 15. No transaction is applied or sealed that's pieced together from two versions of a log, except by
     a change that README.md says can't be noticed.
+16. That a log changes or can't be read, once it's open, never keeps readers from what the other
+    logs hold.
 
 ## Other rules
 - Values are compared exactly. So a decimal has to be sent as a string, and two emails that differ
@@ -56,11 +58,16 @@
   or kill.
 - A run opens all of its logs at once, and needs a line from each before it starts. So each pipe needs
   its own writer. A pipe that's given twice is read once.
+- A read that fails isn't tried again, and nothing after it in that log counts, even in a pipe. Its
+  fault, like that of a change, is at the first line that wasn't taken. That can be up to a read's
+  length before a bad sector, or one past the last line if the fault is found at the log's end.
+- A log that has ended, at its last line or at `--until`, isn't looked at again, so a later write to
+  it is no fault.
 - A run of one log gives one message. A refusal, a misfit or a kill is given instead of a fault in
   the log.
 - With `--until N`, a fault is after N only if its log has reached N or begins after it. So a log
-  that jumps from below N to above it has a fault. So does one whose first line is damaged or isn't
-  JSON with a number, since nothing shows where it begins.
+  that jumps from below N to above it has a fault. So does one whose first line can't be read, is
+  damaged or isn't JSON with a number, since nothing shows where it begins.
 - No log is read past N, so a run doesn't wait for the rest of a pipe, and its writer may find it
   closed. Nor is anything after N compared with the replica.
 - A misfit up to N forgets all that finished past a gap, even after N, as rule 7 says.

@@ -71,8 +71,9 @@ replica, and 3 for a scripted kill.
 
 ## A delivery of several logs
 
-Logs may overlap, and may be pipes. Each counts up to its own first fault, which is a bad line or a
-wrong number. The run is that of one log that holds each of their transactions once, in order.
+Logs may overlap, and may be pipes. Each counts up to its own first fault, which is a bad line, a wrong
+number, a read that fails or [a change to the log](#a-log-that-changes). The run is that of one log
+that holds each of their transactions once, in order.
 
 ```console
 $ tmp/main check tmp/db thu.log mon.log tue.jsonl empty.jsonl
@@ -96,7 +97,7 @@ messages and the exit code are those that `apply` would come to. Each of these g
 | Two logs hold different transactions for a number. Seals and spacing don't matter. | It ends before that number. |
 | A log contradicts the replica, or all begin past the first gap. | It's refused before anything changes. |
 
-A log that can't be opened also refuses the whole run, with exit code 2.
+A log that can't be opened, or is a folder, also refuses the whole run, with exit code 2.
 
 ## A log that changes
 
@@ -150,7 +151,7 @@ gzip's CRC-32 of all bytes after the space, without the line's LF or CRLF. A log
 plain lines. A seal that doesn't match makes a bad line, even among those already applied.
 
 Run `seal backlog.jsonl > backlog.log` at the source, before the log is carried, and look at its exit
-code: it stops with 1 at a line that's damaged or isn't JSON.
+code: it stops with 1 at a line that's damaged, isn't JSON or can't be read, or if the log changes.
 
 **A seal can't show that whole lines are gone from a log's end.** What's left is a good, shorter log,
 so compare the range that `check` prints with what the source sent. Nor does a seal guard against

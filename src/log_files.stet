@@ -2,28 +2,43 @@
 import io
 import ./transactions { InvalidLine }
 
+// What a log was found to be as it was opened. A device is treated as a pipe.
+pub type Opened = file(io.Stat) | pipe(io.Stat) | unreadable(io.Error)
+
 pub unique type LogFile {
   file: io.File,
   reader: io.Reader,
-  pub readonly opened: io.Stat,
+  pub readonly opened: Opened,
   checked: Int = 0,  // how many bytes had been read when it was last seen to be unchanged
   pub readonly line_number: Int = 0,  // of the last line, or of the one that couldn't be had
 }
 
 pub fn LogFile.open(path: Path) -> LogFile {
   file = io.open(path)
-  opened = file.stat()
+  opened = look_at(file)
   LogFile { reader: file.reader(), file, opened }
 }
 
-pub fn LogFile.is_pipe(self) -> Bool { @opened.kind is not :file }
+fn look_at(file: io.File) -> Opened {
+  stat = file.stat() catch error { return :unreadable(error) }
+  match stat.kind {
+    :file => :file(stat)
+    :folder => fail file.error(:is_folder)
+    else => :pipe(stat)
+  }
+}
 
-// Returns the next line that isn't blank.
-pub fn LogFile.next_line(edit self) -> List<u8>? {
+pub fn LogFile.is_pipe(self) -> Bool { @opened is :pipe(_) }
+
+// Returns the next line that isn't blank. No failure of an open log is more than that log's fault.
+pub fn LogFile.next_line(edit self) -> List<u8>? fails InvalidLine {
   loop {
-    found = @read_line() catch InvalidLine(invalid) {
+    found = @read_line() catch failure {
       @line_number += 1
-      fail invalid
+      fail match failure {
+        InvalidLine(invalid) => invalid
+        io.Error(error) => InvalidLine { reason: "it can't be read: {error.reason}" }
+      }
     }
 
     line = try found
@@ -33,6 +48,7 @@ pub fn LogFile.next_line(edit self) -> List<u8>? {
 }
 
 fn LogFile.read_line(edit self) -> List<u8>? {
+  if @opened is :unreadable(error) { fail error }
   line = @reader.read_line() catch error {
     @check_unchanged()  // A read fails if the file has been cut short.
     fail error
@@ -49,9 +65,9 @@ fn LogFile.read_line(edit self) -> List<u8>? {
 
 // The time of the last change of status would show more, but a rename or a removal moves that too.
 fn LogFile.check_unchanged(self) {
-  if @is_pipe() { return }
+  :file(was) = @opened else return
   now = @file.stat()
-  if now.size != @opened.size or now.modified != @opened.modified {
+  if now.size != was.size or now.modified != was.modified {
     fail InvalidLine { reason: "the log has changed since it was opened" }
   }
 }

@@ -523,7 +523,10 @@ test "whatever fails, a reported misfit leaves just the transactions before it" 
 
     command = "apply db bad --batch {each(1, 1000)}"
     var refused = simulate(() => run_command(command))
-    if refused.exit_code != 1 { refused = run_command(command) }
+    if refused.exit_code != 1 or refused.stderr.contains("of the log: it can't be read") {
+      refused = run_command(command)
+    }
+
     expect refused.exit_code == 1 and refused.stderr.contains("{misfit} can't be applied")
 
     main_host().power_loss()
@@ -580,6 +583,7 @@ test "seal prints each line that isn't blank, sealed and ended by LF" with scena
     write_file("mixed", "{sealed[0]}\n{sealed[1][9..]}\r\n\n{sealed[2][9..]}")
     expect run_command("seal mixed") == CommandResult { stdout: sealed.join("\n") + "\n" }
     expect run_command("seal missing") == failure(2, "\"missing\": no such file or folder")
+    expect run_command("seal db") == failure(2, `"db": it's a folder`)
   })
 }
 

@@ -1,0 +1,58 @@
+#!/usr/bin/env python3
+"""Times the built program, $PROGRAM, in an empty folder. However the same work is divided up, it
+may take at most twice as long.
+"""
+import os
+import resource
+import shutil
+import subprocess
+
+PROGRAM = os.environ["PROGRAM"]
+SCHEMA = os.path.join(os.path.dirname(os.path.abspath(__file__)), "../demo/schema.json")
+LOG_COUNT = min(8000, resource.getrlimit(resource.RLIMIT_NOFILE)[1] - 100)
+PER_LOG = 50
+COUNT = LOG_COUNT * PER_LOG
+NUMBERS = range(1, COUNT + 1)
+
+
+def write(name, lines):
+    with open(name, "w") as file:
+        file.writelines(lines)
+    return name
+
+
+def insert(seq, table, row):
+    return f'{{"seq":{seq},"changes":[{{"table":"{table}","after":{{"id":{seq},{row}}}}}]}}\n'
+
+
+def seconds(command, schema, logs):
+    """Returns a run's processor time, which depends less on what else the machine is doing."""
+    shutil.rmtree("db", ignore_errors=True)
+    subprocess.run([PROGRAM, "init", "db", schema], check=True)
+    before = os.times()
+    report = subprocess.check_output([PROGRAM, command, "db", *logs], text=True)
+    after = os.times()
+    assert f"see {COUNT:,} transactions and {COUNT:,} rows" in report
+    return (after.children_user - before.children_user) + (
+        after.children_system - before.children_system
+    )
+
+
+def compare(what, command, whole, divided):
+    """A busy machine can slow any one run, so the two are timed up to three times."""
+    for _ in range(3):
+        ratio = seconds(command, *divided) / seconds(command, *whole)
+        print(f"{command} of {what} took {ratio:.1f} times as long")
+        if ratio <= 2:
+            return
+    raise AssertionError(f"{command} of {what} is too slow")
+
+
+def many_logs():
+    lines = [insert(seq, "users", f'"email":"{seq}@example.org","name":"Ann"') for seq in NUMBERS]
+    whole = SCHEMA, [write("whole", lines)]
+    hourly = [write(f"{at}.log", lines[at : at + PER_LOG]) for at in range(0, COUNT, PER_LOG)]
+    compare("hourly logs", "apply", whole, (SCHEMA, hourly))
+
+
+many_logs()

@@ -3,6 +3,7 @@
 may take at most twice as long.
 """
 import os
+import random
 import resource
 import shutil
 import subprocess
@@ -53,6 +54,17 @@ def many_logs():
     whole = SCHEMA, [write("whole", lines)]
     hourly = [write(f"{at}.log", lines[at : at + PER_LOG]) for at in range(0, COUNT, PER_LOG)]
     compare("hourly logs", "apply", whole, (SCHEMA, hourly))
+
+    # A log should cost nothing before its first number or after its last, wherever it's given.
+    others = range(LOG_COUNT - 1)
+    for what, logs in {
+        "logs in reverse": hourly[::-1],
+        "shuffled logs": random.Random(1).sample(hourly, LOG_COUNT),
+        "empty logs": ["whole"] + [write(f"{n}.empty", []) for n in others],
+        "logs that end early": ["whole"] + [write(f"{n}.early", lines[:1]) for n in others],
+        "logs that begin late": [write(f"{n}.late", lines[-1:]) for n in others] + ["whole"],
+    }.items():
+        compare(what, "check", whole, (SCHEMA, logs))
 
 
 many_logs()

@@ -312,13 +312,14 @@ third model checks `check` and `apply` on drawn deliveries, with damage, differe
 
 ## The code
 
-A transaction goes through the modules in src/ in this order: `log_files` reads its line, `seals` checks
-that, `transactions` parses it, `logs` checks its number, `delivery` merges it with the other logs, and `feeding` gives it to
-the engine. There `intake` lines it up with what has been applied, `footprints` works out what it
-touches, `scheduler` lets it start, `constraints` checks it and `workers` times it. Then `replica`
-holds it back from readers until there's no gap before it, `chains` notes what it followed, and
-`store` saves it. `engine` joins the parts in memory, and `apply` joins those to the files.
-`forecast` does the same for `check`, without saving.
+A transaction goes through the modules in src/ in this order: `log_files` reads its line, `seals`
+checks that, `transactions` parses it, `logs` checks its number, `delivery` merges it with the other
+logs in the order that `turns` keeps, and `feeding` gives it to the engine. There `intake` lines it up
+with what has been applied, `footprints` works out what it touches, `scheduler` lets it start,
+`constraints` checks it and `workers` times it. Then `replica` holds it back from readers until
+there's no gap before it, `chains` notes what it followed, and `store` saves it. `engine` joins the
+parts in memory, and `apply` joins those to the files. `forecast` does the same for `check`, without
+saving.
 
 `store` writes `records` into checksummed `frames`. Three modules are only for proofs: `timelines`
 replays a replica in the source's order, `tallies` counts its rows' unique values and children, and

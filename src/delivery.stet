@@ -1,12 +1,13 @@
 // Merges the logs of a delivery into one sequence, and notes where that breaks: at a number that's
 // missing, or on which two logs differ. It holds at most one transaction of each log.
-import io
+import ./log_files { PipeId }
 import ./logs { Log, Summary }
 import ./replica { Replica }
 import ./schema { Schema }
 import ./spans { Span }
 import ./store { Contents }
 import ./transactions { Seq, Transaction, is_past }
+import ./turns { Turn, Turns }
 
 // A log is known by its position among those that were given.
 pub data Version { log: Size, transaction: Transaction }
@@ -32,6 +33,8 @@ fn Source.is_done(self) -> Bool { @log.has_ended or @repeats is not none }
 
 pub unique type Delivery {
   sources: List<Source>,
+  due: List<Size>,  // the logs that have to be read before the next merge
+  turns: Turns = Turns(),  // those that have a head
   pub readonly until: Seq?,  // the last number that counts, if one was chosen
   pub readonly last: Int = 0,  // the highest number that has been merged
   pub readonly differences: List<Difference> = [],  // the first of each log
@@ -42,6 +45,24 @@ pub unique type Delivery {
     if source.has_differed { not @differences.is_empty() }
   }
   claim not is_past(@last, @until) and every source in @sources { source.log.until == @until }
+  claim are_turns_of(@turns, @sources) and are_due(@due, @sources)
+
+// Whether there's a turn for each head, and no other.
+spec fn are_turns_of(turns: Turns, sources: [Source]) -> Bool {
+  (every log, source in sources {
+    if source.head is some(head) { turns.has(Turn { seq: head.seq, log }) }
+  })
+    and every turn: Turn {
+      if turns.has(turn) {
+        turn.log < sources.size and sources[turn.log].head is some(head) and head.seq == turn.seq
+      }
+    }
+}
+
+// Whether each log is listed that has no head, and may have more.
+spec fn are_due(due: [Size], sources: [Source]) -> Bool {
+  every log, source in sources { source.is_done() or source.head is not none or due.has(log) }
+}
 
 // Whether what has been read of this log is merged up to `last`, and the rest is its head.
 spec fn Source.is_merged_up_to(self, last: Int) -> Bool {
@@ -60,24 +81,16 @@ pub fn Delivery.open(paths: [Path], until: Seq?) -> Delivery {
     result.last == 0 and not result.is_broken() and result.until == until
   }
 
-  var sources = List<Source>()
+  var sources = List<Source>(), first_logs = Map<PipeId, Size>()
   for index, path in paths {
     log = Log.open(path, until)
 
     // Two readers of one pipe would each get some of its bytes, and might splice its lines.
-    repeats = if log.is_pipe() { find_same_file(paths[..index], path) } else { none }
-    sources.push(Source { log, repeats })
+    first = if log.pipe() is some(pipe) { first_logs.get_or_insert(pipe, index) } else { index }
+    sources.push(Source { log, repeats: if first == index { none } else { first } })
   }
 
-  Delivery { sources, until }
-}
-
-fn find_same_file(paths: [Path], path: Path) -> Size? {
-  for index, other in paths {
-    if io.is_same_file(other, path) { return index }
-  }
-
-  none
+  Delivery { due: List.filled_by(sources.size, log => log), sources, until }
 }
 
 pub fn Delivery.log_count(self) -> Size { @sources.size }
@@ -95,8 +108,9 @@ pub fn Delivery.next(edit self, contents: Contents) -> Entry? {
   claim if succeeds and result is none { @is_exhausted() }
   claim if (old self).is_exhausted() { @is_exhausted() and @last == old @last }
 
-  first_log = try read_heads(edit @sources, contents.schema, proof_only(@last))
-  @merge(first_log, contents)
+  read_heads(edit @sources, edit @turns, @due, contents.schema, proof_only(@last))
+  @due.clear()
+  @merge(contents)
 }
 
 // Whether the entry is for a higher number than before, and all that's wrong up to it is noted.
@@ -115,31 +129,57 @@ spec fn Delivery.has_merged(self, entry: Entry, earlier: Delivery, contents: Con
     })
 }
 
-// Takes every head that has the same number as this log's.
-fn Delivery.merge(edit self, first_log: Size, contents: Contents) -> Entry {
-  proved require is_lowest(@sources, first_log)
+// Takes every head that has the lowest number.
+fn Delivery.merge(edit self, contents: Contents) -> Entry? {
+  proved require @due.is_empty()
 
-  claim @has_merged(result, old self, contents)
-  claim identical((old @sources)[first_log].head, some(result.first.transaction))
+  claim if result is some(entry) {
+    @has_merged(entry, old self, contents)
+      and is_lowest(old @sources, entry.first.log)
+      and identical((old @sources)[entry.first.log].head, some(entry.first.transaction))
+  } else {
+    @is_exhausted()
+      and @last == old @last
+      and @differences == old @differences
+      and @missing == old @missing
+  }
 
   // Each head is kept for later, or is the same as the first, or is a rival.
   claim @sources.size == (old @sources).size and every log, source in old @sources {
     if source.head is some(head) {
-      if head.seq == @last {
-        head == result.first.transaction or result.rivals.has(Version { log, transaction: head })
+      if result is some(entry) and head.seq == @last {
+        head == entry.first.transaction or entry.rivals.has(Version { log, transaction: head })
       } else {
         identical(@sources[log].head, source.head)
       }
     }
   }
 
-  transaction = @sources[first_log].head.take() else panic("that log has a head")
-  seq = transaction.seq
+  Turn { seq, log: first_log } = try @turns.take_first()
+  transaction = @sources[first_log].head.take() else panic("a log that has a turn has a head")
+  @due.push(first_log)
+
   var rivals = List<Version>()
-  for log in first_log + 1..@sources.size {
+  while @turns.take_first(seq) is some(Turn { log, .. }) {
+    invariant are_turns_of(@turns, @sources) and are_due(@due, @sources)
+    invariant every turn: Turn {
+      if @turns.has(turn) { turn.seq >= seq }
+    }
+
+    invariant @sources.size == (old @sources).size and every index, was in old @sources {
+      now = @sources[index]
+      identical(now.log, was.log)
+        and now.repeats == was.repeats
+        and (identical(now.head, was.head)
+          or (now.head is none
+            and was.head is some(head)
+            and head.seq == seq
+            and (head == transaction or rivals.has(Version { log: index, transaction: head }))))
+    }
+
     edit source = @sources[log]
-    if source.log.summary.last != seq { continue }
-    other = source.head.take() else continue
+    other = source.head.take() else panic("a log that has a turn has a head")
+    @due.push(log)
     if other == transaction { continue }
     rivals.push(Version { log, transaction: other })
     if not source.has_differed { @differences.push(Difference { seq, first_log, log }) }
@@ -152,8 +192,7 @@ fn Delivery.merge(edit self, first_log: Size, contents: Contents) -> Entry {
 }
 
 // Whether each log that has more has a head, and this is the first with the lowest number.
-spec fn is_lowest(sources: [Source], lowest: Size?) -> Bool {
-  first = lowest else return every source in sources { source.is_done() }
+spec fn is_lowest(sources: [Source], first: Size) -> Bool {
   first < sources.size and sources[first].head is not none and every index, source in sources {
     seq = sources[first].log.summary.last
     source.is_done()
@@ -161,9 +200,16 @@ spec fn is_lowest(sources: [Source], lowest: Size?) -> Bool {
   }
 }
 
-// Gives a head to each log that has more, and returns the first whose head has the lowest number.
-fn read_heads(edit sources: [Source], schema: Schema, last: ProofOnly<Int>) -> Size? {
+// Gives a head and a turn to each log that's due and has more.
+fn read_heads(
+  edit sources: [Source],
+  edit turns: Turns,
+  due: [Size],
+  schema: Schema,
+  last: ProofOnly<Int>,
+) {
   proved require last >= 0 and every source in sources { source.is_merged_up_to(last) }
+  proved require are_turns_of(turns, sources) and are_due(due, sources)
 
   claim every index, source in sources {
     source.is_merged_up_to(last)
@@ -171,7 +217,7 @@ fn read_heads(edit sources: [Source], schema: Schema, last: ProofOnly<Int>) -> S
       and source.log.until == (old sources)[index].log.until
   }
 
-  claim if succeeds { is_lowest(sources, result) }
+  claim are_turns_of(turns, sources) and are_due([], sources)
   claim every index, source in old sources {
     if source.is_done() or source.head is not none { identical(sources[index], source) }
   }
@@ -183,22 +229,15 @@ fn read_heads(edit sources: [Source], schema: Schema, last: ProofOnly<Int>) -> S
     }
   }
 
-  var lowest: Size? = none, lowest_seq = 0
-  for index in 0..sources.size {
-    // The logs so far have their heads, and `lowest` is the answer for those.
-    invariant is_lowest(sources[..index], lowest)
-    invariant if lowest is some(first) { lowest_seq == sources[first].log.summary.last }
+  for index, log in due {
+    invariant are_turns_of(turns, sources) and are_due(due[index..], sources)
 
-    edit source = sources[index]
-    if source.is_done() { continue }
-    if source.head is none { source.head = source.log.next(schema) else continue }
-    if lowest is none or source.log.summary.last < lowest_seq {
-      lowest = index
-      lowest_seq = source.log.summary.last
-    }
+    edit source = sources[log]
+    if source.is_done() or source.head is not none { continue }
+    head = source.log.next(schema) else continue
+    turns.add(Turn { seq: head.seq, log })
+    source.head = head
   }
-
-  lowest
 }
 
 // Reads every log to its end or its fault, just to learn what it holds.

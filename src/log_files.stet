@@ -2,13 +2,15 @@
 import io
 import ./transactions { InvalidLine }
 
+pub data PipeId { device: Int, inode: Int }
+
 // What a log was found to be as it was opened. A device is treated as a pipe.
-pub type Opened = file(io.Stat) | pipe(io.Stat) | unreadable(io.Error)
+type Opened = file(io.Stat) | pipe(PipeId) | unreadable(io.Error)
 
 pub unique type LogFile {
   file: io.File,
   reader: io.Reader,
-  pub readonly opened: Opened,
+  opened: Opened,
   checked: Int = 0,  // how many bytes had been read when it was last seen to be unchanged
   pub readonly line_number: Int = 0,  // of the last line, or of the one that couldn't be had
 }
@@ -24,11 +26,13 @@ fn look_at(file: io.File) -> Opened {
   match stat.kind {
     :file => :file(stat)
     :folder => fail file.error(:is_folder)
-    else => :pipe(stat)
+    else => :pipe(PipeId { device: stat.device, inode: stat.inode })
   }
 }
 
-pub fn LogFile.is_pipe(self) -> Bool { @opened is :pipe(_) }
+pub fn LogFile.pipe(self) -> PipeId? {
+  if @opened is :pipe(id) { id } else { none }
+}
 
 // Returns the next line that isn't blank. No failure of an open log is more than that log's fault.
 pub fn LogFile.next_line(edit self) -> List<u8>? fails InvalidLine {

@@ -1,5 +1,5 @@
 // Reads one log a line at a time, up to its end, its first fault or the transaction `until`.
-import ./log_files { LogFile }
+import ./log_files { LogFile, PipeId }
 import ./schema { Schema }
 import ./seals
 import ./transactions { InvalidLine, Seq, Transaction, is_past }
@@ -33,7 +33,7 @@ pub fn Log.open(path: Path, until: Seq?) -> Log {
   Log { file: LogFile.open(path), until, summary: Summary { name: path.display() } }
 }
 
-pub fn Log.is_pipe(self) -> Bool { @file.is_pipe() }
+pub fn Log.pipe(self) -> PipeId? { @file.pipe() }
 
 pub fn Log.next(edit self, schema: Schema) -> Transaction? {
   // All that's parsed is a line of the log whose seal, if it has one, matches.

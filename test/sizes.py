@@ -2,6 +2,7 @@
 """Times the built program, $PROGRAM, in an empty folder. However the same work is divided up, it
 may take at most twice as long.
 """
+import json
 import os
 import random
 import resource
@@ -14,6 +15,7 @@ LOG_COUNT = min(8000, resource.getrlimit(resource.RLIMIT_NOFILE)[1] - 100)
 PER_LOG = 50
 COUNT = LOG_COUNT * PER_LOG
 NUMBERS = range(1, COUNT + 1)
+TABLE_COUNT = 20_000
 
 
 def write(name, lines):
@@ -67,4 +69,22 @@ def many_logs():
         compare(what, "check", whole, (SCHEMA, logs))
 
 
+def tenant(number):
+    return f"tenant_{number:05}_events"
+
+
+def write_schema(name, numbers, **constraints):
+    shape = {"columns": ["id", "v"], "key": ["id"], **constraints}
+    return write(name, [json.dumps({"tables": [{"name": tenant(n), **shape} for n in numbers]})])
+
+
+def many_tables():
+    tenants = range(TABLE_COUNT)
+    together = [write("together", (insert(seq, tenant(0), '"v":null') for seq in NUMBERS))]
+    apart = [write("apart", (insert(seq, tenant(seq % TABLE_COUNT), '"v":null') for seq in NUMBERS))]
+    whole = write_schema("one", [0]), together
+    compare("many tables", "apply", whole, (write_schema("many", tenants), apart))
+
+
 many_logs()
+many_tables()

@@ -85,6 +85,15 @@ def many_tables():
     whole = write_schema("one", [0]), together
     compare("many tables", "apply", whole, (write_schema("many", tenants), apart))
 
+    # A table should cost nothing to a transaction that doesn't write it, or to another's reference.
+    references = [{"columns": ["v"], "parent": tenant(n)} for n in tenants[-3:]]
+    for what, divided in {
+        "idle tables after the busy one": ("many", together),
+        "idle tables before it": (write_schema("reversed", tenants[::-1]), together),
+        "tables that have parents": (write_schema("linked", tenants, references=references), apart),
+    }.items():
+        compare(what, "check", whole, divided)
+
 
 many_logs()
 many_tables()

@@ -29,7 +29,26 @@ pub data Table {
 }
 
 // `source` is the JSON that the schema was read from.
-pub type Schema { pub readonly source: Text, pub readonly tables: List<Table> }
+pub type Schema {
+  pub readonly source: Text,
+  pub readonly tables: List<Table>,
+  positions: Positions,
+  parents: Set<Size>,
+}
+  claim every position, table in @tables { @positions.get(table.name) == position }
+  claim every name, position in @positions {
+    position < @tables.size and @tables[position].name == name
+  }
+  claim every parent: Size { @parents.has(parent) == refer_to(@tables, parent) }
+
+// Where each table is in the list, by its name.
+type Positions = Map<Text, Size>
+
+spec fn refer_to(tables: [Table], parent: Size) -> Bool {
+  any table in tables {
+    any reference in table.references { reference.parent == parent }
+  }
+}
 
 pub data InvalidSchema { reason: Text }
 
@@ -38,11 +57,35 @@ pub fn parse(source: Str) -> Schema {
     fail InvalidSchema { reason: e.public_message() }
   }
 
-  if first_repeat(definition.tables.map(table => table.name)) is some(name) {
-    fail InvalidSchema { reason: "there are two tables named {name}" }
+  positions = positions_of(definition.tables)
+  tables = definition.tables.map(table => table.resolve(definition, positions))
+  Schema { source, parents: parents_of(tables), tables, positions }
+}
+
+fn positions_of(tables: [TableDefinition]) -> Positions {
+  claim if succeeds {
+    (every position, table in tables { result.get(table.name) == position })
+      and every name, position in result {
+        position < tables.size and tables[position].name == name
+      }
   }
 
-  Schema { source, tables: definition.tables.map(table => table.resolve(definition)) }
+  var positions = Positions()
+  for position, table in tables {
+    if positions.has(table.name) {
+      fail InvalidSchema { reason: "there are two tables named {table.name}" }
+    }
+
+    positions[table.name] = position
+  }
+
+  positions
+}
+
+fn parents_of(tables: [Table]) -> Set<Size> {
+  claim every parent: Size { result.has(parent) == refer_to(tables, parent) }
+
+  Set.of(tables.flat_map(table => table.references.map(reference => reference.parent)))
 }
 
 pub fn Schema.find_table(self, name: Str) -> Size? {
@@ -52,15 +95,19 @@ pub fn Schema.find_table(self, name: Str) -> Size? {
     every table in @tables { table.name != name }
   }
 
-  @tables.find_where(table => table.name == name)
+  @positions.get(name)
 }
 
 // Returns true if any table refers to the rows of this one.
 pub fn Schema.is_parent(self, parent: Size) -> Bool {
-  @tables.any(table => table.references.any(reference => reference.parent == parent))
+  claim result == refer_to(@tables, parent)
+
+  @parents.has(parent)
 }
 
-fn TableDefinition.resolve(self, definition: Definition) -> Table {
+fn TableDefinition.resolve(self, definition: Definition, positions: Positions) -> Table {
+  claim if succeeds { result.name == @name }
+
   if first_repeat(@columns) is some(name) { fail @invalid("there are two columns named {name}") }
 
   Table {
@@ -68,7 +115,7 @@ fn TableDefinition.resolve(self, definition: Definition) -> Table {
     columns: @columns,
     key: @find_columns(@key),
     unique: @unique.map(names => @find_columns(names)),
-    references: @references.map(reference => @resolve_reference(reference, definition)),
+    references: @references.map(reference => @resolve_reference(reference, definition, positions)),
   }
 }
 
@@ -76,9 +123,10 @@ fn TableDefinition.resolve_reference(
   self,
   reference: ReferenceDefinition,
   definition: Definition,
+  positions: Positions,
 ) -> Reference {
-  parent = definition.tables.find_where(table => table.name == reference.parent)
-    else fail @invalid("there is no table named {reference.parent}")
+  parent =
+    positions.get(reference.parent) else fail @invalid("there is no table named {reference.parent}")
   if reference.columns.size != definition.tables[parent].key.size {
     fail @invalid("a reference needs one column for each in the key of {reference.parent}")
   }

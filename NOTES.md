@@ -85,6 +85,8 @@
   isn't called damaged.
 - `seal` takes any JSON, since it has no schema. It drops stray CRs from the end of a plain line. If
   a seal already covers one, it ends that line with CRLF, so that the seal still matches.
+- A line may have any length. But of a bad one of 1 GiB or more, `seal` says only that it isn't JSON,
+  and `apply` and `check` may say that it's too large in place of what's wrong with it.
 - Readers move on a batch at a time. A real kill loses the batch that wasn't saved, which the next
   run does again. A scripted kill first saves all that has finished, even on the kill's own tick.
 - What `read` or `status` has shown survives a power cut, unless the disk failed to save it. Then

@@ -30,11 +30,7 @@ pub fn unseal(line: [u8]) -> [u8] {
 
 // Returns the line sealed, and with its ending.
 pub fn seal(line: [u8]) -> List<u8> {
-  text = unseal(line)
-  options = json.Options { allow_duplicates: true, keep_deeper_raw: true }
-  _ = json.parse_with(text, options) catch e {
-    fail InvalidLine { reason: "it isn't JSON: {e.public_message()}" }
-  }
+  check_json(unseal(line))
 
   // A CR just before the LF would be read back as part of the ending, and so break the seal.
   if has_seal(line) {
@@ -44,6 +40,19 @@ pub fn seal(line: [u8]) -> List<u8> {
   var size = line.size
   while line[..size].ends_with("\r") { size -= 1 }
   concat([digits_of(crc32(0, line[..size])), " ", line[..size], "\n"])
+}
+
+// `max_bytes` is the most that the parser takes, which tests lower.
+fn check_json(text: [u8], max_bytes: Int = json.max_size) {
+  options = json.Options { max_bytes, allow_duplicates: true, keep_deeper_raw: true }
+  _ = json.parse_with(text, options) catch e {
+    if e.cause is not :too_large {
+      fail InvalidLine { reason: "it isn't JSON: {e.public_message()}" }
+    }
+
+    // Decoding has no limit, but it can't say what's wrong with a text of this size.
+    _ = json.decode<json.RawJson>(text) catch _ { fail InvalidLine { reason: "it isn't JSON" } }
+  }
 }
 
 fn digits_of(checksum: u32) -> [u8; digit_count] {

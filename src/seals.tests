@@ -30,3 +30,25 @@ test "a stray CR at a line's end doesn't break its seal" {
   sealed = "{crc32(0, "1\r").hex(8)} 1\r"
   expect seal(sealed) == "{sealed}\r\n".bytes
 }
+
+fn is_taken(text: [u8], max_bytes: Int) -> Bool {
+  check_json(text, max_bytes) catch _ { return false }
+  true
+}
+
+test "a line that's too long for the parser is taken or refused as a shorter one is" {
+  good = each(
+    `{"a":1,"a":-2.5e3}`,
+    `[ 123456789012345678901234567890, 1e999, "caf\u00e9\ud800\u0000", null, true ]`,
+    `"é"`,
+    "\u{feff} \{}\r",
+  )
+  expect is_taken(good, 1) and is_taken("[".repeat(20_000) + "]".repeat(20_000), 1)
+  for at in 0..good.size {
+    (before, after) = (good.bytes[..at], good.bytes[at + 1..])
+    changed = List.filled_by(256, byte => concat([before, [u8(byte)], after]))
+    for text in changed + [copy before, concat([before, after])] {
+      expect is_taken(text, 1) == is_taken(text, json.max_size)
+    }
+  }
+}

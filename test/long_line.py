@@ -32,3 +32,7 @@ with start_sealing(b"\n") as process:
         assert process.stdout.read(len(piece)) == piece
         checksum = zlib.crc32(piece, checksum)
     assert seal == b"%08x " % checksum and process.stdout.read() == b"\n" and process.wait() == 0
+
+with start_sealing(b"}\n") as process:
+    assert process.stdout.read(1) == b"" and process.wait() == 1
+    assert process.stderr.read() == b"catchup: line 1 of the log: it isn't JSON\n"

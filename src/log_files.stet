@@ -1,6 +1,10 @@
 // Reads the lines that a log held when it was opened, and no part of any other version of it.
 import io
+import streams { LineReader }
+import system
 import ./transactions { InvalidLine }
+
+const byte_order_mark = "\u{feff}"
 
 pub data PipeId { device: Int, inode: Int }
 
@@ -11,7 +15,7 @@ pub unique type LogFile {
   file: io.File,
   reader: io.Reader,
   opened: Opened,
-  checked: Int = 0,  // how many bytes had been read when it was last seen to be unchanged
+  lines: LineReader = LineReader(system.no_limit),
   pub readonly line_number: Int = 0,  // of the last line, or of the one that couldn't be had
 }
 
@@ -34,43 +38,56 @@ pub fn LogFile.pipe(self) -> PipeId? {
   if @opened is :pipe(id) { id } else { none }
 }
 
-// Returns the next line that isn't blank. No failure of an open log is more than that log's fault.
-pub fn LogFile.next_line(edit self) -> List<u8>? fails InvalidLine {
+// Moves to the next line that isn't blank, or returns false at the log's end. Once a log is open,
+// whatever goes wrong with it is only a bad line, so that other logs can go on.
+pub fn LogFile.next_line(edit self) -> Bool fails InvalidLine {
+  claim never uses files except [next_chunk]
+
   loop {
-    found = @read_line() catch failure {
+    has_line = @lines.next(() => next_chunk(edit @reader, @file, @opened)) catch failure {
       @line_number += 1
       fail match failure {
         InvalidLine(invalid) => invalid
         io.Error(error) => InvalidLine { reason: "it can't be read: {error.reason}" }
+        streams.LineTooLong(_) => panic("a line may have any length")
       }
     }
 
-    line = try found
+    if not has_line { return false }
     @line_number += 1
-    if not line.trim().is_empty() { return line }
+    if not @line().trim().is_empty() { return true }
   }
 }
 
-fn LogFile.read_line(edit self) -> List<u8>? {
-  if @opened is :unreadable(error) { fail error }
-  line = @reader.read_line() catch error {
-    @check_unchanged()  // A read fails if the file has been cut short.
+pub fn LogFile.line(self) -> [u8] {
+  line = @lines.line()
+  if @line_number == 1 { line.strip_prefix(byte_order_mark) else line } else { line }
+}
+
+fn next_chunk(edit reader: io.Reader, file: io.File, opened: Opened) -> List<u8>? {
+  // Neither a file's bytes nor its end are believed until it's been seen unchanged since that read.
+  claim if succeeds and opened is :file(was) {
+    after io.Reader.next returned _ {
+      any io.File.stat(seen) returned now {
+        identical(seen, file) and now.size == was.size and now.modified == was.modified
+      }
+    }
+  }
+
+  if opened is :unreadable(error) { fail error }
+  chunk = reader.next() catch error {
+    check_unchanged(file, opened)  // A read fails if the file has been cut short.
     fail error
   }
 
-  // The check has to come after the read, or a write could come between them.
-  if @reader.position() >= @checked {
-    @check_unchanged()
-    @checked = @reader.position() + @reader.buffered().size
-  }
-
-  line
+  check_unchanged(file, opened)
+  chunk
 }
 
 // The time of the last change of status would show more, but a rename or a removal moves that too.
-fn LogFile.check_unchanged(self) {
-  :file(was) = @opened else return
-  now = @file.stat()
+fn check_unchanged(file: io.File, opened: Opened) {
+  :file(was) = opened else return
+  now = file.stat()
   if now.size != was.size or now.modified != was.modified {
     fail InvalidLine { reason: "the log has changed since it was opened" }
   }

@@ -2,7 +2,7 @@
 import ./log_files { LogFile, PipeId }
 import ./schema { Schema }
 import ./seals
-import ./transactions { InvalidLine, Seq, Transaction, is_past }
+import ./transactions { Seq, Transaction, is_past }
 
 pub type Fault = bad_line(reason: Text) | wrong_number(Seq)
 
@@ -37,7 +37,9 @@ pub fn Log.pipe(self) -> PipeId? { @file.pipe() }
 
 pub fn Log.next(edit self, schema: Schema) -> Transaction? {
   // All that's parsed is a line of the log whose seal, if it has one, matches.
-  claim before seals.unseal(given) { last LogFile.next_line returned some(line) and line == given }
+  claim before seals.unseal(given) {
+    last LogFile.next_line returned true and (last LogFile.line returned line and line == given)
+  }
 
   claim before transactions.parse(_, given) { last seals.unseal returned text and text == given }
 
@@ -58,7 +60,7 @@ pub fn Log.next(edit self, schema: Schema) -> Transaction? {
     @has_ended and @summary == old @summary
   } else if @has_ended {
     match @summary.fault {
-      none => LogFile.next_line returned none
+      none => LogFile.next_line returned false
         or @until == @summary.last
         or (@summary.last == 0 and @until is some(until) and has_read_past(until))
       some(:bad_line(_)) =>
@@ -76,8 +78,14 @@ pub fn Log.next(edit self, schema: Schema) -> Transaction? {
 
   if @has_ended { return none }
   if @until == @summary.last { return @end(none) }
-  line = (@file.next_line() catch InvalidLine(invalid) { return @end(:bad_line(invalid.reason)) })
-    else return @end(none)
+  has_line = @file.next_line() catch invalid {
+    @summary.line_number = @file.line_number
+    return @end(:bad_line(invalid.reason))
+  }
+
+  @summary.line_number = @file.line_number
+  if not has_line { return @end(none) }
+  line = @file.line()
   text = seals.unseal(line) catch invalid { return @end(:bad_line(invalid.reason)) }
   transaction = transactions.parse(schema, text) catch invalid {
     if transactions.number_of(text) is some(seq) and @would_begin_too_late(seq) {
@@ -95,7 +103,6 @@ pub fn Log.next(edit self, schema: Schema) -> Transaction? {
   }
 
   @summary.last = transaction.seq
-  @summary.line_number = @file.line_number
   if not seals.has_seal(line) { @summary.is_sealed = false }
   transaction
 }
@@ -110,7 +117,6 @@ fn Log.would_begin_too_late(self, seq: Seq) -> Bool { @summary.last == 0 and is_
 
 fn Log.end(edit self, take fault: Fault?) -> Transaction? {
   @has_ended = true
-  @summary.line_number = @file.line_number
   @summary.fault = fault
   none
 }

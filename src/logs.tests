@@ -69,3 +69,11 @@ test "a fault counts unless it's known to be past the stop" {
   )
   expect read_all(contents, until: 4).1.fault is some(:bad_line(_))
 }
+
+test "only a byte-order mark at a log's start is dropped" {
+  mark = "\u{feff}"
+  expect read_all(mark) == ([], Summary { name: "log", line_number: 1 })
+
+  (numbers, summary) = read_all(mark + sealed(line(1, [])) + mark + sealed(line(2, [])))
+  expect numbers == [1] and summary.is_sealed and summary.fault is some(:bad_line(_))
+}

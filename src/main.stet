@@ -203,7 +203,7 @@ fn print_snapshot(contents: store.Contents, only_table: Text?) {
 fn print_sealed(path: Path) {
   var log = LogFile.open(path)
   io.with_stdout(add => {
-    while log.next_line() is some(line) { add(seals.seal(line)) }
+    while log.next_line() { add(seals.seal(log.line())) }
   }) catch InvalidLine(invalid) {
     fail Refused { message: report.bad_line(log.line_number, invalid.reason) }
   }

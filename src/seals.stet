@@ -44,7 +44,8 @@ pub fn seal(line: [u8]) -> List<u8> {
 
 // `max_bytes` is the most that the parser takes, which tests lower.
 fn check_json(text: [u8], max_bytes: Int = json.max_size) {
-  options = json.Options { max_bytes, allow_duplicates: true, keep_deeper_raw: true }
+  // At a depth of 0 the syntax is checked, and no values are built.
+  options = json.Options { max_bytes, max_depth: 0, allow_duplicates: true, keep_deeper_raw: true }
   _ = json.parse_with(text, options) catch e {
     if e.cause is not :too_large {
       fail InvalidLine { reason: "it isn't JSON: {e.public_message()}" }

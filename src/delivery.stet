@@ -99,13 +99,16 @@ pub fn Delivery.is_broken(self) -> Bool { not @differences.is_empty() or not @mi
 
 // Returns what the logs hold for the lowest number that's left.
 pub fn Delivery.next(edit self, contents: Contents) -> Entry? {
-  claim if succeeds and result is some(entry) {
+  // Nothing that goes wrong with one log keeps the others from being read.
+  claim never fails
+
+  claim if result is some(entry) {
     @has_merged(entry, old self, contents)
   } else {
     @last == old @last and @differences == old @differences and @missing == old @missing
   }
 
-  claim if succeeds and result is none { @is_exhausted() }
+  claim if result is none { @is_exhausted() }
   claim if (old self).is_exhausted() { @is_exhausted() and @last == old @last }
 
   read_heads(edit @sources, edit @turns, @due, contents.schema, proof_only(@last))
@@ -242,7 +245,7 @@ fn read_heads(
 
 // Reads every log to its end or its fault, just to learn what it holds.
 pub fn Delivery.read_rest(edit self, contents: Contents) {
-  claim if succeeds { @is_exhausted() }
+  claim @is_exhausted()
   claim @has_moved_on_from(old self)
   claim if (old self).is_exhausted() { @last == old @last }
 

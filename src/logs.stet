@@ -45,7 +45,7 @@ pub fn Log.next(edit self, schema: Schema) -> Transaction? {
 
   // What's parsed is returned, if its number is the next.
   claim transactions.parse.calls.size <= 1
-  claim if succeeds and result is some(found) {
+  claim if result is some(found) {
     (last transactions.parse returned parsed and identical(parsed, found))
       and (old @summary.last == 0 or found.seq == old @summary.last + 1)
       and @summary.last == found.seq
@@ -55,7 +55,7 @@ pub fn Log.next(edit self, schema: Schema) -> Transaction? {
   }
 
   // A log ends only with its file, at its stop or at a real fault, and nothing after that counts.
-  claim if succeeds { (result is none) == @has_ended }
+  claim (result is none) == @has_ended
   claim if old @has_ended {
     @has_ended and @summary == old @summary
   } else if @has_ended {

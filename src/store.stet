@@ -131,7 +131,7 @@ pub proof fn loaded_is_saved(file: SavedFile, saved: Contents, loaded: Contents)
     identical(loaded.replica.ahead.get(seq), saved.replica.ahead.get(seq))
   }
 
-  claim if saved.is_sound() and loaded.schema == saved.schema { loaded.is_sound() }
+  claim if saved.is_sound() and identical(loaded.schema, saved.schema) { loaded.is_sound() }
 
   prove not file.timeline().ahead.has(saved.replica.position + 1)
   prove not file.timeline().ahead.has(loaded.replica.position + 1)

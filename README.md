@@ -193,7 +193,8 @@ kill at 100             # stop at this tick, with whatever gaps there are
 The **replica** is one checksummed file: a snapshot, and then a journal of what has finished since.
 Each command loads it into memory. `apply` and `check` read the logs a window at a time, but remember
 what each transaction touched. A log of a million transactions (140 MB, leaving half a million rows)
-took about 4 seconds and 410 MB. Sealed and cut into 500 logs, it took 5 seconds and 460 MB.
+took about 4 seconds and 410 MB. Sealed and cut into 500 logs, it took 5 seconds and 460 MB. Two
+million took less than one and a half times as long in 17,520 logs, or over 20,000 tables, as in one.
 
 ## What's proved, and what's tested
 
@@ -241,8 +242,13 @@ These hold for any schema, logs, script, window and number of workers, and with 
   seal matches, and no seal matches once one byte of its line has changed. Damage that leaves no
   seal at all, or that adds or removes a line's ending, is only tested.
 - **One log** (`Log.next`). The transactions that are read from it have numbers that go up by one.
-  Reading stops only at the file's end, a bad line, a wrong number, transaction N of `--until N`, or
-  a first line that's numbered past N. Nothing after that counts.
+  Reading stops only at the file's end, a line that's bad or couldn't be had, a wrong number,
+  transaction N of `--until N`, or a first line that's numbered past N. Nothing after that counts.
+- **Part of rule 15** (`next_chunk`, `LogFile.next_line`). Of a log that was opened as a regular file,
+  no bytes are used, and no end is believed, until its size and time have been found unchanged since
+  that read. That a part of a line never counts, and that `seal` reads this way, is only tested.
+- **Rule 16** (`Delivery.next`). Once the logs are open, reading them never fails a run. So what's
+  said next holds too if a log changes or can't be read.
 - **Rule 11** (`Delivery`, `feed`, `apply`). The engine is given only transactions that were read
   from the logs, in rising order, and passes over no number that hasn't finished. So rules 1 and 3
   hold of several logs as of one. All versions of a number that were read are compared first, and
@@ -302,6 +308,11 @@ These are only tested:
   that such a refusal, or one for `--until`, comes before anything changes.
 - That every problem gets its message and exit code, that `missing:` is complete, that `skipped` is
   right, and that what `seal` prints reads back.
+- That a write to a log, or a read that fails, is answered as a damaged line is. Tests try each at
+  every file operation of `apply`, `check` and `seal`, and test/changing.py copies over, cuts, renames
+  and removes a real log.
+- That many logs or tables take at most twice as long as one (test/sizes.py), and that a line of over
+  1 GiB is sealed (test/long_line.py).
 - Reading schemas, scripts and a log's JSON, how many ticks a script gives a job, which worker gets
   it, and all that's printed, including the rows of `read` and the chain's report.
 

@@ -270,9 +270,9 @@ are passed over, is only tested.
 - **Part of rule 12** (`apply`). A run that ends with no kill, misfit, difference or missing number
   has brought readers as far as N, and saved that. That they haven't passed N is checked each time
   that a transaction finishes: a run would panic before it saved a position past N.
-- **Refusals** (`check_stop`). A run is refused if readers are past N. Otherwise it's refused on
-  account of N only if N+1 has finished past a gap. That this refuses just the runs that would get to
-  N is only tested.
+- **Part of rule 14** (`check_stop`). A run is refused if readers are past N. Otherwise it's refused
+  on account of N only if N+1 has finished past a gap. That this refuses just the runs that would get
+  to N is only tested.
 
 ### Proved of the file
 

@@ -165,10 +165,8 @@ fn Delivery.merge(edit self, contents: Contents) -> Entry? {
   var rivals = List<Version>()
   while @turns.take_first(seq) is some(Turn { log, .. }) {
     invariant are_turns_of(@turns, @sources) and are_due(@due, @sources)
-    invariant every turn: Turn {
-      if @turns.has(turn) { turn.seq >= seq }
-    }
 
+    // Each head that has been taken had this number, and was compared with the first.
     invariant @sources.size == (old @sources).size and every index, was in old @sources {
       now = @sources[index]
       identical(now.log, was.log)
@@ -249,9 +247,7 @@ pub fn Delivery.read_rest(edit self, contents: Contents) {
   claim @has_moved_on_from(old self)
   claim if (old self).is_exhausted() { @last == old @last }
 
-  while @next(contents) is not none {
-    invariant @has_moved_on_from(old self)
-  }
+  while @next(contents) is not none {}
 }
 
 // Whether this is still broken if it was earlier, and any new difference is at a later number.

@@ -154,15 +154,16 @@ Run `seal backlog.jsonl > backlog.log` at the source, before the log is carried,
 code: it stops with 1 at a line that's damaged, isn't JSON or can't be read, or if the log changes.
 
 **A seal can't show that whole lines are gone from a log's end.** What's left is a good, shorter log,
-so compare the range that `check` prints with what the source sent. Nor does a seal guard against
-someone who changes a line and seals it anew.
+which is applied with exit code 0. To catch that, give `--until` the source's last number: the lost
+transactions are then reported as missing. Nor does a seal guard against someone who changes a line
+and seals it anew.
 
 ## After a bad log
 
-If a transaction can't be applied, readers get everything before it. Before the run says so, it
-forgets all that has finished past a gap, whichever run finished it, since that may be wrong too.
-The report then has a line such as `forgot 2 transactions that finished past a gap`. Its first line
-and its chain still describe all the work that the run did.
+If a transaction can't be applied, readers get everything before it, and a mended log goes on from
+there. Before the run says so, it forgets all that has finished past a gap, whichever run finished it,
+since that may be wrong too. The report then has a line such as `forgot 2 transactions that finished
+past a gap`. Its first line and its chain still describe all the work that the run did.
 
 No other ending forgets anything: not a kill, a log's fault, a missing number, logs that differ, or a
 run that's refused before it changes anything. So a run that's killed, or whose disk fails, before it
@@ -191,10 +192,22 @@ kill at 100             # stop at this tick, with whatever gaps there are
 ```
 
 The **replica** is one checksummed file: a snapshot, and then a journal of what has finished since.
-Each command loads it into memory. `apply` and `check` read the logs a window at a time, but remember
-what each transaction touched. A log of a million transactions (140 MB, leaving half a million rows)
-took about 4 seconds and 410 MB. Sealed and cut into 500 logs, it took 5 seconds and 460 MB. Two
-million took less than one and a half times as long in 17,520 logs, or over 20,000 tables, as in one.
+Each command loads it into memory.
+
+## Limits
+
+- **Memory grows with the backlog, however small the replica.** `apply` and `check` read the logs a
+  window at a time, but they remember something of every transaction. Ten million updates of one row
+  took 2.1 GB in `apply`, and 1.1 GB in `check`.
+- **A delivery can't have more logs than the system lets a process open,** since they're all open at
+  once. Such a run is refused, with a message that says to raise the limit.
+- **A log can't be read through a link inside the replica's folder that leads out of it.** The command
+  exits with 2 and says `access is denied`. Give the log's own path instead.
+- **A log's name that isn't UTF-8 is misprinted.** The log itself is read as usual.
+
+To give an idea of speed, a log of a million transactions (140 MB, leaving half a million rows) took
+about 4 seconds and 410 MB. Sealed and cut into 500 logs, it took 5 seconds and 460 MB. Two million
+took less than one and a half times as long in 17,520 logs, or over 20,000 tables, as in one.
 
 ## What's proved, and what's tested
 
@@ -212,50 +225,51 @@ These hold for any schema, logs, script, window and number of workers, and with 
   one row contradict each other.
 - **Dependencies** (`depend_on`). Two transactions depend on each other if they write the same row,
   if both take or free the same unique value, or if one creates or deletes a parent that the other
-  gives a child or takes one from. The engine sees a conflict in just those cases. If both fit some
+  gives a child or takes one from. The engine sees a conflict in just those cases, so children of one
+  parent don't wait for each other, or for an update of its other columns. If both fit some
   valid rows and are independent, either order is accepted and leaves the same rows.
-- **Rules 1 and 3** (`Engine`, `Replica`). Readers' rows are exactly those that the run loaded, plus
+- **Rule 1** (`Engine`, `Replica`). Readers' rows are exactly those that the run loaded, plus
   every transaction from there up to the first gap, each once and in the source's order. Each is as
   the log gave it, or as an earlier run finished it. A rewind doesn't change those rows.
-- **Rule 2** (`Engine`). A transaction starts only when every earlier one has finished or is
+- **Part of rule 2** (`Engine`). A transaction starts only when every earlier one has finished or is
   independent of it. A gap isn't filled with something that a finished transaction depends on.
-- **Rule 4** (`apply`). The clock doesn't move while a worker is idle and a transaction in the
+- **The rest of rule 2** (`apply`). The clock doesn't move while a worker is idle and a transaction in the
   window could start, unless that comes after `--until`, a misfit, a missing number or one on which
   logs differ.
-- **Rule 5** (`Engine.longest_chain`). The chain has only transactions that this run finished, each
+- **Rule 3** (`Engine.longest_chain`). The chain has only transactions that this run finished, each
   with the ticks of its own job. Each depends on the one before, for the reason given, and no chain
   of the run's transactions took longer.
-- **Rule 6** (`Engine`, `Counts.check`). A new replica is sound, and `apply` and `rewind` keep a
+- **Part of rule 4** (`Engine`, `Counts.check`). A new replica is sound, and `apply` and `rewind` keep a
   sound one so, whatever the logs hold. If a run on a sound replica reports a misfit, readers see
   everything before that transaction, and it really doesn't fit what they see. The reason that the
   message gives is only tested.
-- **Rule 7** (`apply`). A run that reports a misfit leaves exactly the transactions before it, and
+- **The rest of rule 4** (`apply`). A run that reports a misfit leaves exactly the transactions before it, and
   its count of those that it forgot is right. Any other run that prints its report saves all that
   has finished.
-- **Rule 8** (`apply`). After a scripted kill, the transactions that are listed as running are just
+- **Rule 5** (`apply`). After a scripted kill, the transactions that are listed as running are just
   those that the run started and didn't finish, and the rest of those that it started are counted as
   applied. Its time is the tick that the script gives for the kill.
 
 ### Proved of seals and deliveries
 
-- **Rule 10** (`unseal`, `damage_breaks_seal`, `Log.next`). A line with a seal is parsed only if the
+- **Part of rule 7** (`unseal`, `damage_breaks_seal`, `Log.next`). A line with a seal is parsed only if the
   seal matches, and no seal matches once one byte of its line has changed. Damage that leaves no
   seal at all, or that adds or removes a line's ending, is only tested.
 - **One log** (`Log.next`). The transactions that are read from it have numbers that go up by one.
   Reading stops only at the file's end, a line that's bad or couldn't be had, a wrong number,
   transaction N of `--until N`, or a first line that's numbered past N. Nothing after that counts.
-- **Part of rule 15** (`next_chunk`, `LogFile.next_line`). Of a log that was opened as a regular file,
+- **Part of rule 7** (`next_chunk`, `LogFile.next_line`). Of a log that was opened as a regular file,
   no bytes are used, and no end is believed, until its size and time have been found unchanged since
   that read. That a part of a line never counts, and that `seal` reads this way, is only tested.
-- **Rule 16** (`Delivery.next`). Once the logs are open, reading them never fails a run. So what's
+- **Rule 8** (`Delivery.next`). Once the logs are open, reading them never fails a run. So what's
   said next holds too if a log changes or can't be read.
-- **Rule 11** (`Delivery`, `feed`, `apply`). The engine is given only transactions that were read
-  from the logs, in rising order, and passes over no number that hasn't finished. So rules 1 and 3
-  hold of several logs as of one. All versions of a number that were read are compared first, and
+- **Rule 1 again** (`Delivery`, `feed`, `apply`). The engine is given only transactions that were read
+  from the logs, in rising order, and passes over no number that hasn't finished. So rule 1
+  holds of several logs as of one. All versions of a number that were read are compared first, and
   nothing starts at or after a number on which they differ. If a run ends with no kill, misfit,
   difference or missing number, readers get as far as the last transaction that was read from any
   log, even if some logs have faults.
-- **Part of rule 9** (`check`, `catch_up`). `check` writes to no file. Unless the logs are refused,
+- **Part of rule 6** (`check`, `catch_up`). `check` writes to no file. Unless the logs are refused,
   its run ends as an unkilled `apply` does: just before a real misfit, at a difference or a missing
   number, or with all that was read. That it obeys `--until`, and prints the same position, row
   count, messages and exit code as `apply`, is only tested.
@@ -265,12 +279,12 @@ are passed over, is only tested.
 
 ### Proved of `apply --until N`
 
-- **Rule 13** (`apply`, `Log.next`). No transaction after N starts. Once a log has given N, no more
+- **Part of rule 9** (`apply`, `Log.next`). No transaction after N starts. Once a log has given N, no more
   of its lines are read, and it has no fault.
-- **Part of rule 12** (`apply`). A run that ends with no kill, misfit, difference or missing number
+- **Part of rule 9** (`apply`). A run that ends with no kill, misfit, difference or missing number
   has brought readers as far as N, and saved that. That they haven't passed N is checked each time
   that a transaction finishes: a run would panic before it saved a position past N.
-- **Part of rule 14** (`check_stop`). A run is refused if readers are past N. Otherwise it's refused
+- **Part of rule 9** (`check_stop`). A run is refused if readers are past N. Otherwise it's refused
   on account of N only if N+1 has finished past a gap. That this refuses just the runs that would get
   to N is only tested.
 
@@ -286,7 +300,7 @@ are passed over, is only tested.
 ### Where the proofs stop
 
 They take each log at its word, even a bad one whose run was killed before it could be refused. So
-readers see the *source's* rows, as rules 1 and 12 say, only if all that this run and every earlier
+readers see the *source's* rows, as rules 1 and 9 say, only if all that this run and every earlier
 one applied was what the source sent. Exit code 0 doesn't show that.
 
 The proofs are about calls that return, so they don't rule out a panic or a run that never ends.

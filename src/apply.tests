@@ -168,6 +168,10 @@ test "whatever logs fill the gaps, readers see what a serial replica would accep
   }
 }
 
+fn write_empty_log(length: Int) {
+  io.save("log", shop.empties(List.filled_by(length, index => index + 1)))
+}
+
 test "readers move on a batch at a time" {
   store.create("db", schema.parse(parts_json))
   write_empty_log(7)
@@ -187,10 +191,6 @@ test "readers move on a batch at a time" {
 }
 
 const one_at_a_time = Settings { workers: 1, window: 1, batch: 1, script: Script() }
-
-fn write_empty_log(length: Int) {
-  io.save("log", List.filled_by(length, index => shop.line(index + 1, [])).join(""))
-}
 
 // Creates a replica in which readers see this many empty transactions.
 fn create_at(folder: Path, position: Int) {

@@ -1,11 +1,8 @@
 import io
 import system { FakeDisk }
-import ./shop { insert, line, shop, transaction, update, user }
-import ./seals
+import ./shop { empties, insert, line, sealed, shop, transaction, update, user }
 
 with Fs, Disk, FileInfo, FileControl = FakeDisk.new()
-
-fn empties(numbers: [Int]) -> Text { numbers.map(seq => line(seq, [])).join("") }
 
 // Merges these logs, for a replica that holds the `finished` numbers. Returns each number that
 // comes out, and what was found.
@@ -45,7 +42,7 @@ test "logs are compared by their transactions, and each one's first difference i
   both = [insert(user(1, "a")), insert(user(2, "b"))]
   plain = line(1, both)
   same = [
-    seals.seal(plain.trim().replace(":", ": ")).utf8_lossy(),
+    sealed(plain.replace(":", ": ")),
     line(1, both.reversed()),
     line(1, [both[0], insert(user(2, "c")), update(user(2, "c"), user(2, "b"))]),
   ]

@@ -1,10 +1,8 @@
 import io
 import system { FakeDisk }
-import ./shop { insert, line, shop, user }
+import ./shop { insert, line, sealed, shop, user }
 
 with Fs, Disk, FileInfo, FileControl = FakeDisk.new()
-
-fn sealed(text: Str) -> Text { seals.seal(text.trim()).utf8_lossy() }
 
 // Returns the numbers of a log's transactions, and its summary once they've been read.
 fn read_all(contents: [u8], until: Seq? = none) -> (List<Int>, Summary) {

@@ -8,7 +8,7 @@ import server/scenarios {
 }
 import ./courier
 import ./model { Commit }
-import ./shop { delete, insert, line, order, update, user }
+import ./shop { delete, empties, insert, line, order, sealed, update, user }
 
 const backlog: [u8] = embed "../demo/backlog.jsonl"
 const kill_script: [u8] = embed "../demo/kill.script"
@@ -28,6 +28,17 @@ fn with_replica(scene: fn()) {
 
 fn failure(exit_code: Int, message: Str) -> CommandResult {
   CommandResult { exit_code, stderr: "catchup: {message}\n" }
+}
+
+fn cut_power() {
+  main_host().power_loss()
+  main_host().start()
+}
+
+// Leaves readers at 2, and 4 and 6 past a gap.
+fn kill_demo_run(log: Str = "log") {
+  expect run_command("apply db {log} --workers 3 --script kill").exit_code == 3
+  expect missing_up_to(8) == [3, 5, 7, 8]
 }
 
 test "a new replica is empty" with scenarios {
@@ -188,7 +199,7 @@ test "whatever bytes a schema, a script or a log holds, it's used or refused wit
 
 test "a log that contradicts the replica changes nothing" with scenarios {
   with_replica(() => {
-    expect run_command("apply db log --workers 3 --script kill").exit_code == 3
+    kill_demo_run()
     status = run_command("status db")
     expect_refusal(line(4, []), "the log starts at transaction 4, but the replica needs 3 next", 2)
     expect_refusal(line(2, []), "transaction 2 in the log isn't the one that readers have seen", 2)
@@ -221,7 +232,7 @@ test "readers are never shown what a refused log left past a gap" with scenarios
     expect refused.stderr
       == "catchup: transaction 5 can't be applied: the row users id=2 already exists\n"
 
-    write_file("five", backlog.utf8_lossy().lines()[..5].join("\n"))
+    write_file("five", part(1, 5))
     expect run_command("apply db five").stdout.lines() == [
       "applied 1 transaction on 4 workers: 1 tick of work in 1 tick",
       "skipped 4 transactions already applied",
@@ -249,7 +260,7 @@ test "readers are never shown what a refused log left past a gap" with scenarios
 test "a misfit forgets what an earlier run left past a gap, and no other fault does"
     with scenarios {
   with_replica(() => {
-    expect run_command("apply db log --workers 3 --script kill").exit_code == 3
+    kill_demo_run()
     expect_refusal(line(2, [])[..9], "line 1 of the log: ", 2)
     expect_refusal(line(1, []) + line(3, []), "the log goes from transaction 1 to 3", 2)
     expect missing_up_to(8) == [3, 5, 7, 8]
@@ -284,7 +295,7 @@ test "after a rewind, the right log replaces what a bad one left past a gap" wit
 
 test "each report tells what its run did, through kills and a misfit" with scenarios {
   with_replica(() => {
-    write_file("five", backlog.utf8_lossy().lines()[..5].join("\n"))
+    write_file("five", part(1, 5))
     expect run_command("apply db five").exit_code == 0
 
     write_file("slow", "transaction 6 takes 10\nkill at 5")
@@ -332,7 +343,7 @@ test "each report tells what its run did, through kills and a misfit" with scena
 
 test "whatever fails, a rewind happens whole or not at all" with scenarios {
   with_replica(() => {
-    expect run_command("apply db log --workers 3 --script kill").exit_code == 3
+    kill_demo_run()
     check_all_or_nothing("rewind db", reads: ["status db", "read db"])
   })
 }
@@ -351,7 +362,7 @@ test "options and scripts are checked, and any count from 1 up will do" with sce
 
 test "nothing starts past the window, and a kill comes after what ends on its tick" with scenarios {
   with_replica(() => {
-    write_file("empty", List.filled_by(4, index => line(index + 1, [])).join(""))
+    write_file("empty", empties([1, 2, 3, 4]))
     write_file("slow", "transaction 1 takes 3\nkill at 3")
     expect run_command("apply db empty --window 2 --script slow --trace").stdout.starts_with("""
       tick 0: worker 1 starts 1
@@ -447,6 +458,15 @@ data KilledRun { workers: Few, window: Few, tick: Early }
 type Few = Int where 1 <= it <= 8
 type Early = Int where 0 <= it <= 12
 
+// Writes the run's script, and returns its options.
+fn prepare(run: KilledRun, is_killed: Bool) -> Text {
+  write_file(
+    "kill",
+    "worker 1 takes 9 1\nkill at {if is_killed { run.tick } else { run.tick + 999 }}",
+  )
+  "--workers {run.workers} --window {run.window} --script kill --trace"
+}
+
 test "a killed run reports each transaction that it started as applied or as still running" (
   seed: u32,
   runs: [KilledRun; 2],
@@ -506,8 +526,7 @@ test "whatever fails, readers see a prefix and the next run applies just the res
     last_run = run_command("apply db log --workers 3 --trace")
     expect last_run.exit_code == 0 and finished_in(last_run) == missing
 
-    main_host().power_loss()
-    main_host().start()
+    cut_power()
     expect expect_prefix(run_command("read db"), commits) == 12
   })
 }
@@ -516,8 +535,7 @@ test "whatever fails, a reported misfit leaves just the transactions before it" 
   with_replica(() => {
     // A killed run leaves 4 and the wrong 6 past a gap, and the next is refused at 3 or at 5.
     write_file("bad", bad_backlog())
-    expect run_command("apply db bad --workers 3 --script kill").exit_code == 3
-    expect missing_up_to(8) == [3, 5, 7, 8]
+    kill_demo_run("bad")
     misfit = each(3, 5)
     if misfit == 3 { write_file("bad", line(3, [insert(order(20, 9))])) }
 
@@ -529,8 +547,7 @@ test "whatever fails, a reported misfit leaves just the transactions before it" 
 
     expect refused.exit_code == 1 and refused.stderr.contains("{misfit} can't be applied")
 
-    main_host().power_loss()
-    main_host().start()
+    cut_power()
     expect missing_up_to(8) == List.filled_by(9 - misfit, index => misfit + index)
   })
 }
@@ -541,8 +558,7 @@ test "wherever a run is killed, a power cut takes back nothing that a reader saw
     _ = simulate(only: [:crash], () => run_command("apply db log --script uneven --batch 1"))
     reader = each("read db", "status db")
     seen = run_command(reader)
-    main_host().power_loss()
-    main_host().start()
+    cut_power()
     expect seen.exit_code == 0 and run_command(reader) == seen
   })
 }
@@ -579,9 +595,9 @@ fn first_three_sealed() -> List<Text> {
 
 test "seal prints each line that isn't blank, sealed and ended by LF" with scenarios {
   with_replica(() => {
-    sealed = first_three_sealed()
-    write_file("mixed", "{sealed[0]}\n{sealed[1][9..]}\r\n\n{sealed[2][9..]}")
-    expect run_command("seal mixed") == CommandResult { stdout: sealed.join("\n") + "\n" }
+    lines = first_three_sealed()
+    write_file("mixed", "{lines[0]}\n{lines[1][9..]}\r\n\n{lines[2][9..]}")
+    expect run_command("seal mixed") == CommandResult { stdout: lines.join("\n") + "\n" }
     expect run_command("seal missing") == failure(2, "\"missing\": no such file or folder")
     expect run_command("seal db") == failure(2, `"db": it's a folder`)
   })
@@ -589,15 +605,13 @@ test "seal prints each line that isn't blank, sealed and ended by LF" with scena
 
 test "seal stops at a line that's damaged or isn't JSON" with scenarios {
   with_replica(() => {
-    sealed = first_three_sealed()
-    (bad, reason) = each(
-      (sealed[1].replace("Bo", "Jo"), "it's damaged"),
-      (copy sealed[1][9..30], "it isn't JSON"),
-    )
+    lines = first_three_sealed()
+    (bad, reason) =
+      each((lines[1].replace("Bo", "Jo"), "it's damaged"), (copy lines[1][9..30], "it isn't JSON"))
 
-    write_file("bad", "{sealed[0]}\n \n{bad}\n{sealed[2]}\n")
+    write_file("bad", "{lines[0]}\n \n{bad}\n{lines[2]}\n")
     result = run_command("seal bad")
-    expect result.exit_code == 1 and result.stdout == sealed[0] + "\n"
+    expect result.exit_code == 1 and result.stdout == lines[0] + "\n"
     expect result.stderr.starts_with("catchup: line 3 of the log: {reason}")
   })
 }
@@ -605,11 +619,11 @@ test "seal stops at a line that's damaged or isn't JSON" with scenarios {
 test "a log may mix sealed and plain lines, and a damaged one is bad even if it's been applied"
     with scenarios {
   with_replica(() => {
-    sealed = first_three_sealed()
-    write_file("mixed", "{sealed[0]}\r\n{sealed[1][9..]}\n")
+    lines = first_three_sealed()
+    write_file("mixed", "{lines[0]}\r\n{lines[1][9..]}\n")
     expect run_command("apply db mixed").exit_code == 0
 
-    whole = sealed.join("\n")
+    whole = lines.join("\n")
     expect_refusal(whole.replace("lee", "lea"), "line 3 of the log: it's damaged", 2)
     expect_refusal(whole.replace("Bo", "Jo"), "line 2 of the log: it's damaged", 2)
     expect_refusal(whole.replace("a15c", "a15d"), "line 1 of the log: it's damaged", 2)
@@ -623,16 +637,12 @@ fn part(first: Int, last: Int) -> Text {
   backlog.utf8_lossy().lines()[first - 1..last].join("\n") + "\n"
 }
 
-fn sealed_log(plain: Str) -> Text {
-  plain.lines().map(text => seals.seal(text).utf8_lossy()).join("")
-}
-
 // The third line of mon.log is damaged, and dusk.jsonl has another transaction 6.
 fn write_week() {
-  write_file("mon.log", sealed_log(part(1, 4)).replace("lee@", "lea@"))
+  write_file("mon.log", sealed(part(1, 4)).replace("lee@", "lea@"))
   write_file("tue.jsonl", part(3, 5))
-  write_file("wed.log", sealed_log(part(5, 6).replace(":", ": ")).replace("\n", "\r\n"))
-  write_file("thu.log", sealed_log(part(7, 8)))
+  write_file("wed.log", sealed(part(5, 6).replace(":", ": ")).replace("\n", "\r\n"))
+  write_file("thu.log", sealed(part(7, 8)))
   write_file("empty.jsonl", "")
   write_file("dusk.jsonl", part(6, 6).replace("desk", "dusk"))
   write_file("eight.jsonl", part(8, 8))
@@ -709,7 +719,7 @@ test "a fault that other logs make up for still gives exit code 1" with scenario
 
 test "one log that contradicts the replica or can't be opened refuses them all" with scenarios {
   with_replica(() => {
-    expect run_command("apply db log --workers 3 --script kill").exit_code == 3
+    kill_demo_run()
     status = run_command("status db")
     write_file("three", part(3, 3))
 
@@ -888,7 +898,7 @@ fn write_pieces(edit rng: random.Rng, commits: [Commit]) -> Text {
   cuts = [0, rng.below(commits.size), rng.below(commits.size), commits.size].sorted()
   for index in 0..3 {
     plain = model.log_of(commits[max(cuts[index] - rng.below(3), 0)..cuts[index + 1]])
-    write_file("log{index}", if index == 1 { sealed_log(plain) } else { plain })
+    write_file("log{index}", if index == 1 { sealed(plain) } else { plain })
   }
 
   var names: List<Text> = ["log0", "log1", "log2", "log{rng.below(3)}"]
@@ -905,8 +915,7 @@ test "however a log is split, ordered or repeated, its run is the same" (
     var rng = random.new(seed)
     expect run_command("init twin schema").exit_code == 0
     for index, run in runs {
-      write_file("kill", "worker 1 takes 9 1\nkill at {run.tick + 999 * index}")
-      options = "--workers {run.workers} --window {run.window} --script kill --trace"
+      options = prepare(run, is_killed: index == 0)
       expect run_command("apply db {write_pieces(edit rng, commits)} {options}")
         == run_command("apply twin log {options}")
     }
@@ -1059,8 +1068,7 @@ test "one log that ends before the stop has numbers missing, unless there's more
 
 test "a run that would carry readers past the stop is refused, until a rewind" with scenarios {
   with_replica(() => {
-    expect run_command("apply db log --workers 3 --script kill").exit_code == 3
-    expect missing_up_to(8) == [3, 5, 7, 8]
+    kill_demo_run()
     held = [run_command("status db"), run_command("read db")]
     until = each(3, 5)
     checked = run_command("check db log --until {until}")
@@ -1079,7 +1087,7 @@ test "a run that would carry readers past the stop is refused, until a rewind" w
 test "what has finished past the stop refuses no other run, and only a misfit forgets it"
     with scenarios {
   with_replica(() => {
-    expect run_command("apply db log --workers 3 --script kill").exit_code == 3
+    kill_demo_run()
     write_file("three", part(3, 3))
     write_file("bad", bad_backlog())
     (arguments, message, left) = each(
@@ -1110,8 +1118,7 @@ test "a run that stops at a transaction is that of a log that was cut there by h
     var rng = random.new(seed)
     expect run_command("init twin schema").exit_code == 0
     for index, run in runs {
-      write_file("kill", "worker 1 takes 9 1\nkill at {run.tick + 999 * index}")
-      options = "--workers {run.workers} --window {run.window} --script kill --trace"
+      options = prepare(run, is_killed: index == 0)
       expect run_command("apply db {write_pieces(edit rng, commits)} {options} --until {until}")
         == run_command("apply twin cut {options}")
     }
@@ -1127,8 +1134,7 @@ test "whatever fails, readers don't pass the stop, and the next run brings them 
     expect missing_up_to(9).last_items(4) == [6, 7, 8, 9]
     expect run_command(command).exit_code == 0
 
-    main_host().power_loss()
-    main_host().start()
+    cut_power()
     expect expect_prefix(run_command("read db"), commits) == 5
   })
 }
@@ -1152,7 +1158,7 @@ fn write_tenants() {
   lines.push(line(42, [insert(event(7, 2, "a"))]))
   for hour in 1..=21 {
     plain = lines[2 * hour - 2..2 * hour].join("")
-    write_file(hourly([hour]), if hour % 2 == 1 { sealed_log(plain) } else { plain })
+    write_file(hourly([hour]), if hour % 2 == 1 { sealed(plain) } else { plain })
   }
 
   write_file("other.jsonl", lines[29] + line(31, [insert(event(30, 1, "z"))]))

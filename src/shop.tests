@@ -1,6 +1,7 @@
 // Helpers that write logs for the demo's schema, in which users have orders.
 import ./rows { RowId }
 import ./schema { Schema }
+import ./seals
 import ./transactions { Transaction }
 
 pub const schema_json: [u8] = embed "../demo/schema.json"
@@ -33,6 +34,14 @@ pub fn update(from: Image, to: Image) -> Text {
 
 pub fn line(seq: Int, changes: [Text]) -> Text {
   "\{\"seq\":{seq},\"changes\":[{changes.join(",")}]}\n"
+}
+
+// A log of transactions that have these numbers, and no changes.
+pub fn empties(numbers: [Int]) -> Text { numbers.map(seq => line(seq, [])).join("") }
+
+// The log as the program seals it. Tests of the seals themselves work out their own.
+pub fn sealed(log: Str) -> Text {
+  log.lines().map(text => seals.seal(text).utf8_lossy()).join("")
 }
 
 pub fn transaction(seq: Int, changes: [Text]) -> Transaction {

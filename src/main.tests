@@ -6,15 +6,19 @@ import server/scenarios {
   CommandResult, check_all_or_nothing, check_concurrent, main_host, read_file_bytes, remove_file,
   run_command, wait, write_file,
 }
+import ./commands/helpers/demo {
+  backlog, bad_backlog, kill_demo_run, kill_script, part, write_week,
+}
+import ./commands/helpers/histories {
+  Few, KilledRun, expect_prefix, prepare, write_history, write_pieces,
+}
+import ./commands/helpers/output { finished_in, numbers_in, rest_of_line, started_in }
 import ./courier
-import ./model { Commit }
+import ./model
 import ./shop { delete, empties, insert, line, order, sealed, update, user }
 
-const backlog: [u8] = embed "../demo/backlog.jsonl"
-const kill_script: [u8] = embed "../demo/kill.script"
-
 // Runs a test's commands on a machine that has the shop's schema, and an empty replica in db.
-fn with_replica(scene: fn()) {
+pub fn with_replica(scene: fn()) {
   scenarios.run(
     main,
     autostart: false,
@@ -26,19 +30,49 @@ fn with_replica(scene: fn()) {
   )
 }
 
-fn failure(exit_code: Int, message: Str) -> CommandResult {
-  CommandResult { exit_code, stderr: "catchup: {message}\n" }
-}
-
-fn cut_power() {
+pub fn cut_power() {
   main_host().power_loss()
   main_host().start()
 }
 
-// Leaves readers at 2, and 4 and 6 past a gap.
-fn kill_demo_run(log: Str = "log") {
-  expect run_command("apply db {log} --workers 3 --script kill").exit_code == 3
-  expect missing_up_to(8) == [3, 5, 7, 8]
+// The transactions up to `last` that the replica's file doesn't have.
+pub fn missing_up_to(last: Int) -> List<Int> {
+  replica = main_host().run_function(() => {
+    store.load("db").replica catch _ { panic("the replica can be read") }
+  })
+
+  List.filled_by(last, index => index + 1).filter(seq => not replica.has_finished(seq))
+}
+
+pub fn failure(exit_code: Int, message: Str) -> CommandResult {
+  CommandResult { exit_code, stderr: "catchup: {message}\n" }
+}
+
+pub fn expect_success(command: Str, lines: [Str]) {
+  expect run_command(command) == CommandResult { stdout: lines.join("\n") + "\n" }
+}
+
+// Applies a log, and expects it to be refused and to leave readers at this position.
+pub fn expect_refusal(log: Str, message: Str, position: Int) {
+  write_file("bad", log)
+  result = run_command("apply db bad")
+  expect result.exit_code == 1 and result.stderr.starts_with("catchup: {message}")
+  expect run_command("read db").stdout.starts_with("\{\"position\":{position}}\n")
+}
+
+pub fn expect_foretold(checked: CommandResult, applied: CommandResult) {
+  expect applied.exit_code == checked.exit_code and applied.stderr == checked.stderr
+  seen = run_command("status db").stdout
+  expect checked.stdout.ends_with(seen.lines()[0].replace("see", "would see") + "\n")
+}
+
+// Expects `check` to print these lines and change nothing, and `apply` then to bear it out.
+pub fn expect_forecast(logs: Str, exit_code: Int, lines: [Str]) {
+  saved = read_file_bytes("db/replica")
+  checked = run_command("check db {logs}")
+  expect checked.exit_code == exit_code and checked.stdout == lines.join("\n") + "\n"
+  expect read_file_bytes("db/replica") == saved
+  expect_foretold(checked, run_command("apply db {logs}"))
 }
 
 test "a new replica is empty" with scenarios {
@@ -137,14 +171,6 @@ test "the demo is killed with gaps, and another number of workers fills them" wi
   })
 }
 
-// Applies a log, and expects it to be refused and to leave readers at this position.
-fn expect_refusal(log: Str, message: Str, position: Int) {
-  write_file("bad", log)
-  result = run_command("apply db bad")
-  expect result.exit_code == 1 and result.stderr.starts_with("catchup: {message}")
-  expect run_command("read db").stdout.starts_with("\{\"position\":{position}}\n")
-}
-
 test "a log is applied up to its first fault, and a mended one goes on from there" with scenarios {
   with_replica(() => {
     first = line(1, [insert(user(1, "a"))])
@@ -216,12 +242,6 @@ test "a log that contradicts the replica changes nothing" with scenarios {
     expect run_command("apply db other --window 1 --batch 1 --trace").stdout.is_empty()
     expect run_command("status db") == status
   })
-}
-
-// Transaction 5 inserts user 2 again. On several workers, 6, which is wrong but fits, finishes
-// before that's found.
-fn bad_backlog() -> Text {
-  backlog.utf8_lossy().replace(`3,"email":"ann`, `2,"email":"x`).replace("desk", "dusk")
 }
 
 test "readers are never shown what a refused log left past a gap" with scenarios {
@@ -414,59 +434,6 @@ test "a long chain's middle is left out unless it's asked for" with scenarios {
   })
 }
 
-// Replaces the demo's log with one of the model's, and adds a script that leaves many gaps.
-fn write_history(seed: u32, length: Int) -> List<Commit> {
-  commits = model.history(seed, length)
-  write_file("log", model.log_of(commits))
-  write_file("uneven", "worker 1 takes 9 1\nworker 2 takes 1 4")
-  commits
-}
-
-// Expects a reader to have printed exactly the source's rows at some position, and returns that.
-fn expect_prefix(printed: CommandResult, commits: [Commit]) -> Int {
-  expect printed.exit_code == 0
-  lines = printed.stdout.lines()
-  position = lines[0].trim_prefix(`{"position":`).trim_suffix("}").to_int()
-    else panic("a snapshot begins with its position")
-  expect lines[1..].join("\n") == model.rows_at(commits, position).join("\n")
-  position
-}
-
-// The transactions that a run's trace shows as finished, in the source's order.
-fn finished_in(traced: CommandResult) -> List<Int> {
-  traced.stdout.lines()
-    .filter_map(event => {
-      rest = try event.cut_text(" finishes ").1
-      rest.cut(',').0.to_int()
-    })
-    .sorted()
-}
-
-fn started_in(traced: CommandResult) -> List<Int> {
-  traced.stdout.lines().filter_map(event => (try event.cut_text(" starts ").1).to_int()).sorted()
-}
-
-// The numbers in a list such as "3, 6-8".
-fn numbers_in(spans: Str) -> List<Int> {
-  spans.split_text(", ").list().flat_map(span => {
-    ends = span.split('-').map(end => end.to_int() else panic("a span is of numbers"))
-    List.filled_by(ends[ends.size - 1] - ends[0] + 1, index => ends[0] + index)
-  })
-}
-
-data KilledRun { workers: Few, window: Few, tick: Early }
-type Few = Int where 1 <= it <= 8
-type Early = Int where 0 <= it <= 12
-
-// Writes the run's script, and returns its options.
-fn prepare(run: KilledRun, is_killed: Bool) -> Text {
-  write_file(
-    "kill",
-    "worker 1 takes 9 1\nkill at {if is_killed { run.tick } else { run.tick + 999 }}",
-  )
-  "--workers {run.workers} --window {run.window} --script kill --trace"
-}
-
 test "a killed run reports each transaction that it started as applied or as still running" (
   seed: u32,
   runs: [KilledRun; 2],
@@ -492,15 +459,6 @@ test "a killed run reports each transaction that it started as applied or as sti
       }
     }
   })
-}
-
-// The transactions up to `last` that the replica's file doesn't have.
-fn missing_up_to(last: Int) -> List<Int> {
-  replica = main_host().run_function(() => {
-    store.load("db").replica catch _ { panic("the replica can be read") }
-  })
-
-  List.filled_by(last, index => index + 1).filter(seq => not replica.has_finished(seq))
 }
 
 test "whatever fails, readers see a prefix and the next run applies just the rest" with scenarios {
@@ -632,23 +590,6 @@ test "a log may mix sealed and plain lines, and a damaged one is bad even if it'
   })
 }
 
-// The demo's transactions from `first` to `last`, as plain lines.
-fn part(first: Int, last: Int) -> Text {
-  backlog.utf8_lossy().lines()[first - 1..last].join("\n") + "\n"
-}
-
-// The third line of mon.log is damaged, and dusk.jsonl has another transaction 6.
-fn write_week() {
-  write_file("mon.log", sealed(part(1, 4)).replace("lee@", "lea@"))
-  write_file("tue.jsonl", part(3, 5))
-  write_file("wed.log", sealed(part(5, 6).replace(":", ": ")).replace("\n", "\r\n"))
-  write_file("thu.log", sealed(part(7, 8)))
-  write_file("empty.jsonl", "")
-  write_file("dusk.jsonl", part(6, 6).replace("desk", "dusk"))
-  write_file("eight.jsonl", part(8, 8))
-  write_file("slow.script", "transaction 6 takes 10\ntransaction 8 takes 10\nkill at 5\n")
-}
-
 test "a delivery is applied as one log, past a fault and up to what's missing or differs"
     with scenarios {
   with_replica(() => {
@@ -752,21 +693,6 @@ test "logs that all begin past the first gap are refused, even if they differ" w
   })
 }
 
-// Expects `check` to print these lines and change nothing, and `apply` then to bear it out.
-fn expect_forecast(logs: Str, exit_code: Int, lines: [Str]) {
-  saved = read_file_bytes("db/replica")
-  checked = run_command("check db {logs}")
-  expect checked.exit_code == exit_code and checked.stdout == lines.join("\n") + "\n"
-  expect read_file_bytes("db/replica") == saved
-  expect_foretold(checked, run_command("apply db {logs}"))
-}
-
-fn expect_foretold(checked: CommandResult, applied: CommandResult) {
-  expect applied.exit_code == checked.exit_code and applied.stderr == checked.stderr
-  seen = run_command("status db").stdout
-  expect checked.stdout.ends_with(seen.lines()[0].replace("see", "would see") + "\n")
-}
-
 test "check says what counts of each log, what's missing and what readers would see"
     with scenarios {
   with_replica(() => {
@@ -836,11 +762,6 @@ test "check can run during an apply, and foresees its end from any point" with s
   })
 }
 
-// What follows `start` on the line that begins with it.
-fn rest_of_line(printed: CommandResult, start: Str) -> Text? {
-  printed.stdout.lines().filter_map(text => text.strip_prefix(start)).first()
-}
-
 test "whatever the logs hold and wherever runs are killed, check and apply agree with a model" (
   seed: u32,
 ) with scenarios {
@@ -891,19 +812,6 @@ test "whatever the logs hold and wherever runs are killed, check and apply agree
       }
     }
   })
-}
-
-// Cuts a history into three logs that overlap, and returns their names in some order.
-fn write_pieces(edit rng: random.Rng, commits: [Commit]) -> Text {
-  cuts = [0, rng.below(commits.size), rng.below(commits.size), commits.size].sorted()
-  for index in 0..3 {
-    plain = model.log_of(commits[max(cuts[index] - rng.below(3), 0)..cuts[index + 1]])
-    write_file("log{index}", if index == 1 { sealed(plain) } else { plain })
-  }
-
-  var names: List<Text> = ["log0", "log1", "log2", "log{rng.below(3)}"]
-  rng.shuffle(edit names)
-  names.join(" ")
 }
 
 test "however a log is split, ordered or repeated, its run is the same" (
@@ -1005,10 +913,6 @@ test "runs stop at chosen transactions, through a kill, and a later one goes on"
       "that chain alone limited the run's speed",
     ])
   })
-}
-
-fn expect_success(command: Str, lines: [Str]) {
-  expect run_command(command) == CommandResult { stdout: lines.join("\n") + "\n" }
 }
 
 test "the transaction to stop at is a whole number of at least 1" with scenarios {

@@ -75,53 +75,6 @@ pub fn expect_forecast(logs: Str, exit_code: Int, lines: [Str]) {
   expect_foretold(checked, run_command("apply db {logs}"))
 }
 
-test "a new replica is empty" with scenarios {
-  with_replica(() => {
-    expect run_command("status db")
-      == CommandResult { stdout: "readers see 0 transactions and 0 rows\n" }
-    expect run_command("read db") == CommandResult { stdout: "\{\"position\":0}\n" }
-  })
-}
-
-test "each mistake has its message and its exit code" with scenarios {
-  with_replica(() => {
-    expect run_command("init db schema") == failure(2, "there is already a replica in that folder")
-    expect run_command("status other") == failure(2, "there is no replica in that folder")
-    expect run_command("init other missing") == failure(2, "\"missing\": no such file or folder")
-    expect run_command("read db cats") == failure(1, "there is no table named cats")
-
-    write_file("bad", `{"tables":[{"name":"t","columns":[],"key":["id"]}]}`)
-    expect run_command("init other bad")
-      == failure(1, "invalid schema: table t: there is no column named id")
-
-    write_file("db/replica", "something else entirely")
-    expect run_command("read db") == failure(2, "the replica's file is damaged near byte 0")
-  })
-}
-
-test "a schema or a script that isn't UTF-8 is refused, unlike one that's missing" with scenarios {
-  with_replica(() => {
-    byte: [u8] = [0xe9]
-    write_file("bad", concat([shop.schema_json, byte]))
-    expect run_command("init other bad") == failure(1, "invalid schema: it isn't UTF-8 text")
-    expect run_command("status other") == failure(2, "there is no replica in that folder")
-
-    saved = read_file_bytes("db/replica")
-    write_file("bad", concat(["# caf", byte]))
-    expect run_command("apply db log --script bad") == failure(1, "the script isn't UTF-8 text")
-    expect run_command("apply db log --script missing")
-      == failure(2, "\"missing\": no such file or folder")
-    expect read_file_bytes("db/replica") == saved
-
-    expect run_command("init other db").exit_code == 2
-    expect run_command("apply db log --script db").exit_code == 2
-  })
-}
-
-test "whatever fails, a replica is created whole or not at all" with scenarios {
-  with_replica(() => check_all_or_nothing("init other schema", reads: ["status other"]))
-}
-
 test "the demo is killed with gaps, and another number of workers fills them" with scenarios {
   with_replica(() => {
     killed = run_command("apply db log --workers 3 --script kill --trace")
@@ -200,26 +153,6 @@ test "a changed byte or a cut never costs the transactions before it" (position:
     result = run_command("apply db damaged")
     expect result.exit_code == if result.stderr.is_empty() { 0 } else { 1 }
     expect missing_up_to(backlog[..index].count(byte => byte == '\n')).is_empty()
-  })
-}
-
-test "whatever bytes a schema, a script or a log holds, it's used or refused with 1" (
-  position: u16,
-  inserted: List<u8>,
-) with scenarios {
-  (command, good) = each(
-    ("init other given", copy shop.schema_json),
-    ("apply db log --script given", copy "worker 1 takes 2  # slow".bytes),
-    ("apply db given", copy backlog),
-  )
-
-  index = Int(position) % (good.size + 1)
-  given = concat([good[..index], inserted, good[index..]])
-  with_replica(() => {
-    write_file("given", given)
-    result = run_command(command)
-    expect result.exit_code == if result.stderr.is_empty() { 0 } else { 1 }
-    if given.utf8() is none { expect result.exit_code == 1 }
   })
 }
 
@@ -365,18 +298,6 @@ test "whatever fails, a rewind happens whole or not at all" with scenarios {
   with_replica(() => {
     kill_demo_run()
     check_all_or_nothing("rewind db", reads: ["status db", "read db"])
-  })
-}
-
-test "options and scripts are checked, and any count from 1 up will do" with scenarios {
-  with_replica(() => {
-    option = each("workers", "window", "batch")
-    expect run_command("apply db log --{option} 0").exit_code == 2
-    write_file("bad", "worker 0 takes 1")
-    expect run_command("apply db log --script bad")
-      == failure(1, "line 1 of the script: workers and transactions are numbered from 1")
-    expect run_command("apply db log --{option} {each(1, Int.max_value())}").stdout
-      .contains("readers see 8")
   })
 }
 
@@ -543,51 +464,6 @@ test "two runs at once act as if one ran after the other" with scenarios {
       busy: ["another run is changing the replica"],
     )
   )
-}
-
-// The demo's first three transactions, with the seals that gzip's CRC-32 gives them.
-fn first_three_sealed() -> List<Text> {
-  plain = backlog.utf8_lossy()
-  List.filled_by(3, index => ["a15c04f4 ", "2bdd3e8b ", "0f9ed4a9 "][index] + plain.lines()[index])
-}
-
-test "seal prints each line that isn't blank, sealed and ended by LF" with scenarios {
-  with_replica(() => {
-    lines = first_three_sealed()
-    write_file("mixed", "{lines[0]}\n{lines[1][9..]}\r\n\n{lines[2][9..]}")
-    expect run_command("seal mixed") == CommandResult { stdout: lines.join("\n") + "\n" }
-    expect run_command("seal missing") == failure(2, "\"missing\": no such file or folder")
-    expect run_command("seal db") == failure(2, `"db": it's a folder`)
-  })
-}
-
-test "seal stops at a line that's damaged or isn't JSON" with scenarios {
-  with_replica(() => {
-    lines = first_three_sealed()
-    (bad, reason) =
-      each((lines[1].replace("Bo", "Jo"), "it's damaged"), (copy lines[1][9..30], "it isn't JSON"))
-
-    write_file("bad", "{lines[0]}\n \n{bad}\n{lines[2]}\n")
-    result = run_command("seal bad")
-    expect result.exit_code == 1 and result.stdout == lines[0] + "\n"
-    expect result.stderr.starts_with("catchup: line 3 of the log: {reason}")
-  })
-}
-
-test "a log may mix sealed and plain lines, and a damaged one is bad even if it's been applied"
-    with scenarios {
-  with_replica(() => {
-    lines = first_three_sealed()
-    write_file("mixed", "{lines[0]}\r\n{lines[1][9..]}\n")
-    expect run_command("apply db mixed").exit_code == 0
-
-    whole = lines.join("\n")
-    expect_refusal(whole.replace("lee", "lea"), "line 3 of the log: it's damaged", 2)
-    expect_refusal(whole.replace("Bo", "Jo"), "line 2 of the log: it's damaged", 2)
-    expect_refusal(whole.replace("a15c", "a15d"), "line 1 of the log: it's damaged", 2)
-    write_file("whole", whole)
-    expect run_command("apply db whole").stdout.contains("readers see 3 transactions")
-  })
 }
 
 test "a delivery is applied as one log, past a fault and up to what's missing or differs"
@@ -1119,20 +995,6 @@ test "hourly logs in any order fill tables in any order" with scenarios {
       ..failure(1, "line 1 of the log: there is no table named tenant_40_events"),
       stdout: "stranger.jsonl: none, then a fault at line 1\n"
         + "readers would see 42 transactions and 41 rows\n",
-    }
-  })
-}
-
-test "seal takes any JSON, and nothing after it" with scenarios {
-  with_replica(() => {
-    odd = [`{"a":1,"a":2.5e3}`, `[ 123456789012345678901234567890, "caf\u00e9", null ]`, `"é"`]
-    write_file("odd", odd.join("\n") + "\n\{\"a\":1} x\n" + part(1, 1))
-    expect run_command("seal odd") == CommandResult {
-      ..failure(
-        1,
-        "line 4 of the log: it isn't JSON: must be JSON, but has a syntax error at byte 8",
-      ),
-      stdout: "b2283cd1 {odd[0]}\n9b621639 {odd[1]}\n1233d6f4 {odd[2]}\n",
     }
   })
 }

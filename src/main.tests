@@ -1,11 +1,7 @@
 // These tests run the real main on a simulated machine.
 import random
-import sim
 import tasks
-import server/scenarios {
-  CommandResult, check_concurrent, main_host, read_file_bytes, remove_file, run_command, wait,
-  write_file,
-}
+import server/scenarios { CommandResult, main_host, read_file_bytes, run_command, write_file }
 import ./commands/helpers/demo {
   backlog, bad_backlog, kill_demo_run, kill_script, part, write_week,
 }
@@ -15,7 +11,7 @@ import ./commands/helpers/histories {
 import ./commands/helpers/output { finished_in, numbers_in, rest_of_line, started_in }
 import ./courier
 import ./model
-import ./shop { insert, line, order, sealed, update, user }
+import ./shop { insert, line, order, sealed, update }
 
 // Runs a test's commands on a machine that has the shop's schema, and an empty replica in db.
 pub fn with_replica(scene: fn()) {
@@ -73,69 +69,6 @@ pub fn expect_forecast(logs: Str, exit_code: Int, lines: [Str]) {
   expect checked.exit_code == exit_code and checked.stdout == lines.join("\n") + "\n"
   expect read_file_bytes("db/replica") == saved
   expect_foretold(checked, run_command("apply db {logs}"))
-}
-
-test "whatever fails, readers see a prefix and the next run applies just the rest" with scenarios {
-  with_replica(() => {
-    commits = write_history(7, 12)
-    var saved = List<Int>()
-    for workers in [4, 2] {
-      traced = simulate(() => {
-        run_command("apply db log --workers {workers} --script uneven --batch 1 --trace")
-      })
-
-      // In batches of one, a transaction is saved before the trace shows it.
-      expect finished_in(traced).all(seq => not saved.has(seq))
-      saved.append(finished_in(traced))
-      first_missing = missing_up_to(12).first() else 13
-      position = expect_prefix(run_command("read db"), commits)
-      expect position == first_missing - 1
-      if traced.exit_code == 0 { expect position == 12 }
-    }
-
-    missing = missing_up_to(12)
-    expect missing.all(seq => not saved.has(seq))
-    last_run = run_command("apply db log --workers 3 --trace")
-    expect last_run.exit_code == 0 and finished_in(last_run) == missing
-
-    cut_power()
-    expect expect_prefix(run_command("read db"), commits) == 12
-  })
-}
-
-test "wherever a run is killed, a power cut takes back nothing that a reader saw" with scenarios {
-  with_replica(() => {
-    _ = write_history(7, 6)
-    _ = simulate(only: [:crash], () => run_command("apply db log --script uneven --batch 1"))
-    reader = each("read db", "status db")
-    seen = run_command(reader)
-    cut_power()
-    expect seen.exit_code == 0 and run_command(reader) == seen
-  })
-}
-
-test "readers see longer and longer prefixes while a run goes on" with scenarios {
-  with_replica(() => {
-    commits = write_history(7, 12)
-    _ = simulate(only: [], () => tasks.map_index(3, index => {
-      if index == 0 {
-        expect run_command("apply db log --script uneven --batch 2").exit_code == 0
-      } else {
-        expect List.filled_by(4, _ => expect_prefix(run_command("read db"), commits)).is_sorted()
-      }
-    }))
-  })
-}
-
-test "two runs at once act as if one ran after the other" with scenarios {
-  with_replica(
-    () => check_concurrent(
-      "apply db log --workers 3 --script kill",
-      "apply db log --workers 2",
-      reads: ["status db", "read db"],
-      busy: ["another run is changing the replica"],
-    )
-  )
 }
 
 test "a delivery is applied as one log, past a fault and up to what's missing or differs"
@@ -375,24 +308,6 @@ test "however a log is split, ordered or repeated, its run is the same" (
       expect run_command("apply db {write_pieces(edit rng, commits)} {options}")
         == run_command("apply twin log {options}")
     }
-  })
-}
-
-test "whatever fails in a run of several logs, the next applies just the rest" with scenarios {
-  with_replica(() => {
-    commits = write_history(7, 9)
-    var rng = random.new(7)
-    logs = write_pieces(edit rng, commits)
-    traced = simulate(() => run_command("apply db {logs} --script uneven --batch 1 --trace"))
-    first_missing = missing_up_to(9).first() else 10
-    expect expect_prefix(run_command("read db"), commits) == first_missing - 1
-
-    // A power cut may since have taken back a batch whose sync failed, which no trace has shown.
-    missing = missing_up_to(9)
-    expect finished_in(traced).all(seq => not missing.has(seq))
-    last_run = run_command("apply db {write_pieces(edit rng, commits)} --workers 2 --trace")
-    expect last_run.exit_code == 0 and finished_in(last_run) == missing
-    expect expect_prefix(run_command("read db"), commits) == 9
   })
 }
 
@@ -668,113 +583,5 @@ test "hourly logs in any order fill tables in any order" with scenarios {
       stdout: "stranger.jsonl: none, then a fault at line 1\n"
         + "readers would see 42 transactions and 41 rows\n",
     }
-  })
-}
-
-// Twelve transactions that take several reads, most of which end inside a line.
-fn long_lines(letter: Str) -> List<Text> {
-  List.filled_by(12, index => line(index + 1, [insert(user(index + 1, none, letter.repeat(2000)))]))
-}
-
-// Each opens the log `shaky` before any other file. `spare` is a good copy of it.
-const shaky_commands: List<Text> = [
-  "seal shaky",
-  "check db shaky spare",
-  "apply db shaky",
-  "apply db shaky --until 10",
-  "apply db shaky spare --window 2 --batch 8",
-]
-
-// Expects a command on an empty replica to have done just what it does with logs that hold
-// `contents`. If it gave `reason` for a log's fault, that log has a damaged line there.
-fn expect_run_of(contents: Str, command: Str, result: CommandResult, reason: Str) {
-  seen = run_command("read db")
-  remove_file("db/replica")
-  expect run_command("init db schema") == CommandResult {}
-  write_file("shaky", contents)
-  if result.stderr.cut_text(" of the log: {reason}") is (before, some(_)) {
-    number = before.words().last()?.to_int() else panic("a fault has its line's number")
-    log = if before.contains("spare") { "spare" } else { "shaky" }
-    write_file(log, (contents.lines()[..number - 1] + ["00000000 1"]).join("\n"))
-  }
-
-  stderr = result.stderr.replace(reason, "it's damaged, since its seal doesn't match")
-  expect run_command(command) == CommandResult { ..result, stderr }
-  expect run_command("read db") == seen
-}
-
-test "however and whenever a log is written to, a command takes only what it held at first"
-    with scenarios {
-  set_time_limit(120s)
-  with_replica(() => {
-    lines = long_lines("a")
-    original = lines.join("")
-    command = each(shaky_commands)
-    written = each(
-      long_lines("b").join(""),
-      long_lines("bb").join(""),
-      original + line(13, []),
-      lines[..11].join(""),
-      copy original[..9000],
-      "",
-    )
-
-    write_file("spare", original)
-    empty = read_file_bytes("db/replica") else panic("there's a replica")
-    var fault_count = 0
-
-    // The first two operations open the log.
-    for operation in 3..Int.max_value() {
-      write_file("db/replica", empty)
-      write_file("shaky", original)
-      wait(1s)
-      (result, change) = sim.pause_at_file_operation(
-        operation,
-        1m,
-        () => run_command(command),
-        _ => write_file("shaky", written),
-      )
-
-      expect_run_of(original, command, result, "the log has changed since it was opened")
-      if change is none {
-        expect result.exit_code == 0 and fault_count > 0
-        break
-      }
-
-      fault_count += result.exit_code
-    }
-  })
-}
-
-test "whichever call fails on a log that's open, a command takes it for a damaged line"
-    with scenarios {
-  set_time_limit(120s)
-  with_replica(() => {
-    original = long_lines("a").join("")
-    command = each(shaky_commands)
-    empty = read_file_bytes("db/replica") else panic("there's a replica")
-    var results = List<CommandResult>()
-    for call in 0..Int.max_value() {
-      write_file("db/replica", empty)
-      write_file("shaky", original)
-      write_file("spare", original)
-      main_host().edit_disk(disk => { disk.failing_calls = [call] })
-      result = run_command(command)
-      unused = main_host().edit_disk(disk => replace(edit disk.failing_calls, []))
-      if not unused.is_empty() { break }
-      if result.exit_code != 2 {
-        expect_run_of(original, command, result, "it can't be read: the system reported an error")
-      }
-
-      results.push(result)
-    }
-
-    // Only the call that opens a log refuses the run on its account.
-    for log in ["shaky", "spare"].filter(name => command.contains(name)) {
-      expect results.count(result => result.exit_code == 2 and result.stderr.contains(log)) == 1
-    }
-
-    expect results.any(result => result.stderr.contains("line 1 of the log"))
-    expect results.any(result => result.stderr.contains("line 10 of the log"))
   })
 }

@@ -1,18 +1,17 @@
 #!/usr/bin/env python3
-"""Applies a large backlog with the built program, $PROGRAM, in an empty folder. It kills the
-program several times, changes the worker count, and compares what readers saw with a serial replay.
+"""Applies a large backlog with the built program. It kills the program several times, changes the
+worker count, and compares what readers saw with a serial replay.
 
 An optional argument is the number of transactions.
 """
 import json
-import os
 import random
 import re
 import subprocess
 import sys
 
-PROGRAM = os.environ["PROGRAM"]
-SCHEMA = os.path.join(os.path.dirname(os.path.abspath(__file__)), "../demo/schema.json")
+from harness import SPACED, insert, new_replica, plain, run, start, write
+
 COUNT = int(sys.argv[1]) if len(sys.argv) > 1 else 200_000
 
 
@@ -20,11 +19,11 @@ def customer(number, free_emails):
     """Yields the transactions of one user, who takes an email that another has freed."""
     email = free_emails.pop() if free_emails else f"{number}@example.org"
     user = {"id": number, "email": email, "name": f"User {number}"}
-    yield [{"table": "users", "after": user}]
+    yield [insert("users", user)]
 
     orders = [{"id": 3 * number + n, "user": number, "item": "lamp"} for n in range(3)]
     for order in orders:
-        yield [{"table": "orders", "after": order}]
+        yield [insert("orders", order)]
 
     free_emails.append(email)
     if number % 3 == 0:
@@ -35,18 +34,13 @@ def customer(number, free_emails):
         yield [{"table": "users", "before": user, "after": moved}]
 
 
-def write_log():
+def backlog():
     rng, free_emails, active = random.Random(1), [], [iter([])] * 20
-    with open("log", "w") as log:
-        for seq in range(1, COUNT + 1):
-            slot = rng.randrange(len(active))
-            while (changes := next(active[slot], None)) is None:
-                active[slot] = customer(seq, free_emails)
-            print(json.dumps({"seq": seq, "changes": changes}), file=log)
-
-
-def run(*arguments):
-    return subprocess.check_output([PROGRAM, *arguments], text=True)
+    for seq in range(1, COUNT + 1):
+        slot = rng.randrange(len(active))
+        while (changes := next(active[slot], None)) is None:
+            active[slot] = customer(seq, free_emails)
+        yield plain(seq, changes, SPACED)
 
 
 def read_snapshot():
@@ -64,8 +58,8 @@ def count_finished():
 
 def apply_and_kill(workers):
     """Returns a snapshot that was read during the run, and one from after the kill."""
-    command = [PROGRAM, "apply", "db", "log", f"--workers={workers}", "--script=uneven", "--trace"]
-    with subprocess.Popen(command, stdout=subprocess.PIPE) as process:
+    options = [f"--workers={workers}", "--script=uneven", "--trace"]
+    with start("apply", "db", "log", *options, stdout=subprocess.PIPE) as process:
         try:
             # The run blocks once we stop reading its trace, so it can't end before the kill.
             for _ in range(COUNT // 3):
@@ -94,11 +88,9 @@ def check_against_replay(snapshots):
             assert seen == rows, f"the snapshot at {position} isn't the source's"
 
 
-write_log()
-with open("uneven", "w") as script:
-    script.write("worker 1 takes 90 7\nworker 2 takes 1 4 2\n")
-
-run("init", "db", SCHEMA)
+write("log", backlog())
+write("uneven", ["worker 1 takes 90 7\n", "worker 2 takes 1 4 2\n"])
+new_replica()
 snapshots, left_gaps = [], False
 for workers in [8, 3, 64]:
     snapshots += apply_and_kill(workers)

@@ -1,10 +1,9 @@
 #!/usr/bin/env python3
-"""Seals a line of over 1 GiB with the built program, $PROGRAM, in an empty folder."""
-import os
+"""Seals a line of over 1 GiB with the built program."""
 import subprocess
 import zlib
 
-PROGRAM = os.environ["PROGRAM"]
+from harness import start
 
 
 def first_load():
@@ -18,7 +17,7 @@ def first_load():
 
 def start_sealing(ending):
     pipes = {stream: subprocess.PIPE for stream in ["stdin", "stdout", "stderr"]}
-    process = subprocess.Popen([PROGRAM, "seal", "/dev/stdin"], **pipes)
+    process = start("seal", "/dev/stdin", **pipes)
     process.stdin.writelines(first_load())
     process.stdin.write(ending)
     process.stdin.close()

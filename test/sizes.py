@@ -1,16 +1,13 @@
 #!/usr/bin/env python3
-"""Times the built program, $PROGRAM, in an empty folder. However the same work is divided up, it
-may take at most twice as long.
+"""Times the built program. However the same work is divided up, it may take at most twice as long.
 """
 import json
 import os
 import random
 import resource
-import shutil
-import subprocess
 
-PROGRAM = os.environ["PROGRAM"]
-SCHEMA = os.path.join(os.path.dirname(os.path.abspath(__file__)), "../demo/schema.json")
+from harness import SCHEMA, insert, new_replica, plain, run, user, write
+
 LOG_COUNT = min(8000, resource.getrlimit(resource.RLIMIT_NOFILE)[1] - 100)
 PER_LOG = 50
 COUNT = LOG_COUNT * PER_LOG
@@ -18,22 +15,11 @@ NUMBERS = range(1, COUNT + 1)
 TABLE_COUNT = 20_000
 
 
-def write(name, lines):
-    with open(name, "w") as file:
-        file.writelines(lines)
-    return name
-
-
-def insert(seq, table, row):
-    return f'{{"seq":{seq},"changes":[{{"table":"{table}","after":{{"id":{seq},{row}}}}}]}}\n'
-
-
 def seconds(command, schema, logs):
     """Returns a run's processor time, which depends less on what else the machine is doing."""
-    shutil.rmtree("db", ignore_errors=True)
-    subprocess.run([PROGRAM, "init", "db", schema], check=True)
+    new_replica(schema)
     before = os.times()
-    report = subprocess.check_output([PROGRAM, command, "db", *logs], text=True)
+    report = run(command, "db", *logs)
     after = os.times()
     assert f"see {COUNT:,} transactions and {COUNT:,} rows" in report
     return (after.children_user - before.children_user) + (
@@ -52,7 +38,7 @@ def compare(what, command, whole, divided):
 
 
 def many_logs():
-    lines = [insert(seq, "users", f'"email":"{seq}@example.org","name":"Ann"') for seq in NUMBERS]
+    lines = [plain(seq, [insert("users", user(seq))]) for seq in NUMBERS]
     whole = SCHEMA, [write("whole", lines)]
     hourly = [write(f"{at}.log", lines[at : at + PER_LOG]) for at in range(0, COUNT, PER_LOG)]
     compare("hourly logs", "apply", whole, (SCHEMA, hourly))
@@ -73,6 +59,10 @@ def tenant(number):
     return f"tenant_{number:05}_events"
 
 
+def event(seq, tenant_number):
+    return plain(seq, [insert(tenant(tenant_number), {"id": seq, "v": None})])
+
+
 def write_schema(name, numbers, **constraints):
     shape = {"columns": ["id", "v"], "key": ["id"], **constraints}
     return write(name, [json.dumps({"tables": [{"name": tenant(n), **shape} for n in numbers]})])
@@ -80,8 +70,8 @@ def write_schema(name, numbers, **constraints):
 
 def many_tables():
     tenants = range(TABLE_COUNT)
-    together = [write("together", (insert(seq, tenant(0), '"v":null') for seq in NUMBERS))]
-    apart = [write("apart", (insert(seq, tenant(seq % TABLE_COUNT), '"v":null') for seq in NUMBERS))]
+    together = [write("together", (event(seq, 0) for seq in NUMBERS))]
+    apart = [write("apart", (event(seq, seq % TABLE_COUNT) for seq in NUMBERS))]
     whole = write_schema("one", [0]), together
     compare("many tables", "apply", whole, (write_schema("many", tenants), apart))
 

@@ -3,7 +3,8 @@
 import ./chains { Link }
 import ./delivery { Delivery, Findings }
 import ./engine { Engine, Rejection, Window, idle_engine_has_caught_up }
-import ./feeding { Refusal, are_in_step, feed, has_no_more }
+import ./feeding { are_lined_up, feed, has_no_more }
+import ./refusals { Refusal, line_up }
 import ./script { Script }
 import ./store { Contents, keeps_sound }
 import ./timelines
@@ -159,20 +160,21 @@ pub fn apply(folder: Path, log_paths: [Path], settings: Settings, notify: fn(Eve
   var delivery = Delivery.open(log_paths, settings.until)
   var (writer, contents) = store.open(folder)
   var engine = Engine(contents, Workers(settings.workers, settings.script), settings.window)
-  var totals = Totals {}
+  skipped = line_up(edit delivery, edit engine) catch Refusal(refusal) {
+    look_for_problems(edit delivery, engine.contents)
+    fail RefusedRun { refusal, findings: delivery.findings(engine.contents.replica) }
+  }
+
+  var totals = Totals { skipped }
 
   loop {
     invariant writer.recorded().advances_to(engine.timeline())
     invariant began_with_opened(engine)
     invariant totals.applied == engine.finished_count()
-    invariant are_in_step(delivery, engine)
-    invariant delivery.last == 0 or stops_in_time(engine.contents, settings)
+    invariant are_lined_up(delivery, engine)
+    invariant stops_in_time(engine.contents, settings)
 
-    totals.skipped += (feed(edit delivery, edit engine) catch Refusal(refusal) {
-      look_for_problems(edit delivery, engine.contents)
-      fail RefusedRun { refusal, findings: delivery.findings(engine.contents.replica) }
-    })
-
+    feed(edit delivery, edit engine)
     start_all(edit engine, notify)
     end = engine.workers.next_end() else break
     if settings.script.kill_at is some(tick) and tick < end {
@@ -186,7 +188,7 @@ pub fn apply(folder: Path, log_paths: [Path], settings: Settings, notify: fn(Eve
       invariant writer.recorded().advances_to(engine.timeline())
       invariant began_with_opened(engine)
       invariant totals.applied == engine.finished_count()
-      invariant are_in_step(delivery, engine)
+      invariant are_lined_up(delivery, engine)
 
       job = finish_next(edit engine, edit writer)
       if is_past(engine.contents.replica.position, settings.until) {

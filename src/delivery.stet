@@ -97,6 +97,15 @@ pub fn Delivery.log_count(self) -> Size { @sources.size }
 
 pub fn Delivery.is_broken(self) -> Bool { not @differences.is_empty() or not @missing.is_empty() }
 
+// Returns the lowest number that's left, and the first log that holds it. It merges nothing.
+pub fn Delivery.peek(edit self, schema: Schema) -> Turn? {
+  claim never fails
+  claim @last == old @last and @differences == old @differences and @missing == old @missing
+
+  @read_due(schema)
+  @turns.first()
+}
+
 // Returns what the logs hold for the lowest number that's left.
 pub fn Delivery.next(edit self, contents: Contents) -> Entry? {
   // Nothing that goes wrong with one log keeps the others from being read.
@@ -111,9 +120,13 @@ pub fn Delivery.next(edit self, contents: Contents) -> Entry? {
   claim if result is none { @is_exhausted() }
   claim if (old self).is_exhausted() { @is_exhausted() and @last == old @last }
 
-  read_heads(edit @sources, edit @turns, @due, contents.schema, proof_only(@last))
-  @due.clear()
+  @read_due(contents.schema)
   @merge(contents)
+}
+
+fn Delivery.read_due(edit self, schema: Schema) {
+  read_heads(edit @sources, edit @turns, @due, schema, proof_only(@last))
+  @due.clear()
 }
 
 // Whether the entry is for a higher number than before, and all that's wrong up to it is noted.

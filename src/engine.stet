@@ -49,6 +49,9 @@ pub type Engine {
   claim every seq: Seq {
     if seq <= @intake.last_read { @has_finished(seq) or @admitted.has(seq) }
   }
+  claim every seq: Seq {
+    if @has_finished(seq) { seq <= max(@intake.last_read, @intake.last_inherited) }
+  }
   claim every seq, transaction in @admitted { transaction.seq == seq and seq <= @intake.last_read }
   claim every seq: Seq {
     @scheduler.unfinished.has(seq) == (@admitted.has(seq) and not @has_finished(seq))
@@ -136,6 +139,7 @@ pub type Engine {
   claim every method {
     identical(@inherited, old @inherited)
       and identical(@contents.schema, old @contents.schema)
+      and @last_inherited() == (old self).last_inherited()
       and @window == old @window
       and @workers.count == old @workers.count
   }
@@ -212,17 +216,20 @@ pub fn Engine.new(take contents: Contents, take workers: Workers, window: Window
   }
 }
 
-// Returns true if the log's next transaction should be admitted before any more start. That covers
-// all that an earlier run finished, so a log that contradicts it is refused before it has an
-// effect.
+// Returns true if the window has room for another transaction.
 pub fn Engine.wants_more(self) -> Bool {
-  @rejection is none
-    and (@intake.last_read < @intake.last_inherited
-      or @intake.last_read - @contents.replica.position < @window)
+  @rejection is none and @intake.last_read - @contents.replica.position < @window
 }
+
+// The highest transaction that an earlier run finished. No later one can contradict the replica.
+pub fn Engine.last_inherited(self) -> Int { @intake.last_inherited }
 
 // Returns false if the transaction had been applied already.
 pub fn Engine.admit(edit self, take transaction: Transaction) -> Bool {
+  proved require @intake.may_take(@contents.replica, transaction.seq)
+
+  claim if transaction.seq > @last_inherited() { succeeds and result }
+
   // The transaction is admitted as it was given, unless it has finished, and no other changes.
   claim if succeeds { result == not @has_finished(transaction.seq) }
   claim every seq: Seq {
@@ -252,9 +259,6 @@ pub fn Engine.admit(edit self, take transaction: Transaction) -> Bool {
   @waiting[transaction.seq] = transaction
   true
 }
-
-// Whether a transaction with this number could contradict what an earlier run finished.
-pub fn Engine.could_contradict(self, seq: Seq) -> Bool { seq <= @intake.last_inherited }
 
 // Fails as `admit` would if the transaction contradicts the replica, but doesn't take it.
 pub fn Engine.compare(self, transaction: Transaction) {

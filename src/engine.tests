@@ -39,7 +39,7 @@ fn run(
 ) -> List<Job> {
   var read = 0, running = List<Job>(), jobs = List<Job>()
   while jobs.size < limit {
-    while read < commits.size and engine.wants_more() {
+    while read < commits.size and (read < engine.last_inherited() or engine.wants_more()) {
       read += 1
       expect engine.admit(transactions.parse(shop(), commits[read - 1].line)) != finished.has(read)
     }

@@ -3,7 +3,8 @@ import io
 import ./apply { start_all }
 import ./delivery { Delivery, Findings }
 import ./engine { Engine, Rejection, idle_engine_has_caught_up }
-import ./feeding { Refusal, are_in_step, feed }
+import ./feeding { are_in_step, are_lined_up, feed }
+import ./refusals { Refusal, line_up }
 import ./script { Script }
 import ./store { Contents }
 import ./transactions { Seq }
@@ -35,7 +36,7 @@ pub fn check(folder: Path, log_paths: [Path], until: Seq?) -> Forecast {
 }
 
 fn catch_up(edit delivery: Delivery, edit engine: Engine) {
-  proved require are_in_step(delivery, engine)
+  proved require delivery.last == 0 and not delivery.is_broken() and are_in_step(delivery, engine)
 
   // It ends where `apply` does: at a real misfit, at a break, or with all that the logs hold.
   claim if succeeds {
@@ -44,8 +45,11 @@ fn catch_up(edit delivery: Delivery, edit engine: Engine) {
       and (engine.rejection is not none or delivery.is_broken() or delivery.is_exhausted())
   }
 
+  _ = line_up(edit delivery, edit engine)
   loop {
-    _ = feed(edit delivery, edit engine)
+    invariant are_lined_up(delivery, engine)
+
+    feed(edit delivery, edit engine)
     start_all(edit engine, _ => {})
     if engine.workers.next_end() is none { break }
     _ = engine.finish_next()

@@ -1,5 +1,5 @@
-// Lines a log up with what the replica has already applied, so that nothing is applied twice or
-// left out.
+// Compares a run's transactions with what the replica has already applied, so that nothing is
+// applied twice or left out.
 import ./footprints {
   Access, Footprint, Resource, are_independent, changes, footprint, is_footprint, touches,
 }
@@ -7,9 +7,8 @@ import ./replica { Replica }
 import ./schema { Schema }
 import ./transactions { Seq, Transaction }
 
+// How a transaction contradicts the replica.
 pub type Mismatch =
-  | starts_late(first: Seq, needed: Int)
-  | out_of_order(found: Seq, previous: Int)
   | differs_from_seen(Seq)
   | differs_from_ahead(Seq)
   | conflicts_with_ahead(Seq, ahead: Seq)
@@ -38,6 +37,10 @@ pub spec fn Intake.protects(self, schema: Schema, finished: Transaction) -> Bool
 
 pub fn Intake.new(schema: Schema, replica: Replica) -> Intake {
   claim result.last_read == 0
+  claim every seq: Seq {
+    if replica.has_finished(seq) { seq <= result.last_inherited }
+  }
+
   claim every _, finished in replica.ahead { result.protects(schema, finished) }
 
   var intake = Intake { last_inherited: replica.highest_finished() }
@@ -72,15 +75,28 @@ fn Intake.inherit(edit self, seq: Seq, touched: Footprint) {
 
 fn raise(edit last: Seq, seq: Seq) { last = max(last, seq) }
 
-// Takes the log's next transaction, and returns its footprint if it has yet to be applied.
+// Whether this number is higher than the last that was read, and all between them have finished.
+pub spec fn Intake.may_take(self, replica: Replica, next: Seq) -> Bool {
+  @last_read < next and every seq: Seq {
+    if @last_read < seq < next { replica.has_finished(seq) }
+  }
+}
+
+// Takes the run's next transaction, and returns its footprint if it has yet to be applied.
 pub fn Intake.accept(
   edit self,
   schema: Schema,
   replica: Replica,
   transaction: Transaction,
 ) -> Footprint? {
+  proved require @may_take(replica, transaction.seq)
+
   claim if succeeds { (result is none) == replica.has_finished(transaction.seq) }
   claim if succeeds and result is some(touched) { is_footprint(touched, schema, transaction) }
+
+  claim if transaction.seq > @last_inherited and not replica.has_finished(transaction.seq) {
+    succeeds
+  }
 
   // Nothing that an earlier run finished should have waited for this transaction.
   claim every finished: Transaction {
@@ -101,24 +117,9 @@ pub fn Intake.accept(
 
   claim if succeeds { @last_read > old @last_read } else { @last_read == old @last_read }
 
-  seq = transaction.seq
-  if @last_read == 0 {
-    if seq - 1 > replica.position { fail Mismatch.starts_late(seq, replica.position + 1) }
-  } else if seq <= @last_read or not has_all_between(replica, @last_read, seq) {
-    fail Mismatch.out_of_order(seq, @last_read)
-  }
-
   touched = @compare(schema, replica, transaction)
-  @last_read = seq
+  @last_read = transaction.seq
   touched
-}
-
-fn has_all_between(replica: Replica, after: Seq, before: Seq) -> Bool {
-  for seq in max(after, replica.position) + 1..before {
-    if not replica.ahead.has(seq) { return false }
-  }
-
-  true
 }
 
 // Fails if the transaction contradicts the replica. Returns its footprint if it has yet to be
@@ -142,8 +143,8 @@ pub fn Intake.compare(
   @check_gap(seq, footprint(schema, transaction))
 }
 
-// What finished past a gap didn't depend on the gap, as the earlier run's log had it. If this log
-// has something else there, that may no longer be so.
+// What finished past a gap didn't depend on the gap, as the earlier run's logs had it. If this
+// run has something else there, that may no longer be so.
 fn Intake.check_gap(self, seq: Seq, take touched: Footprint) -> Footprint {
   claim if succeeds { identical(result, touched) }
   claim if succeeds and seq <= @last_inherited {

@@ -22,17 +22,10 @@ fn left_of(log: [Transaction]) -> List<Int> {
   left
 }
 
-test "a log may begin anywhere up to the first gap" {
-  expect left_of(source()[each(0, 1, 2)..]) == [3, 5]
-  expect left_of(source()[3..]) fails Mismatch.starts_late(4, 3)
-}
-
-test "what has finished may be passed over, but nothing else, and nothing may be repeated" {
+test "what has finished is skipped, or may be passed over" {
   log = source()
+  expect left_of(log[each(0, 1, 2)..]) == [3, 5]
   expect left_of([log[0], log[2], log[4]]) == [3, 5]
-  expect left_of([log[0], log[3]]) fails Mismatch.out_of_order(4, 1)
-  expect left_of([log[2], transaction(6, [])]) fails Mismatch.out_of_order(6, 3)
-  expect left_of([log[2], log[2]]) fails Mismatch.out_of_order(3, 3)
 }
 
 test "a log has to agree with what has been applied" {

@@ -2,10 +2,10 @@
 import ./apply { Event, Outcome, Stop, Totals }
 import ./chains { Link }
 import ./delivery { Findings }
-import ./feeding { Refusal }
 import ./forecast { Forecast }
 import ./intake { Mismatch }
 import ./logs
+import ./refusals { Refusal }
 import ./replica { Replica }
 import ./schema { Schema }
 import ./spans { Span }
@@ -25,9 +25,6 @@ pub table store_refusal(refusal: store.Refusal) -> Str {
 
 fn mismatch(found: Mismatch) -> Text {
   match found {
-    :starts_late(first, needed) =>
-      "the log starts at transaction {first}, but the replica needs {needed} next"
-    :out_of_order(seq, previous) => "the log goes from transaction {previous} to {seq}"
     :differs_from_seen(seq) => "transaction {seq} in the log isn't the one that readers have seen"
     :differs_from_ahead(seq) =>
       "transaction {seq} in the log isn't the one that finished past a gap. {rewind_hint}"
@@ -45,6 +42,11 @@ pub fn stop(cause: Stop, schema: Schema) -> Text {
 
 pub fn refusal(cause: Refusal, findings: Findings) -> Text {
   match cause {
+    :starts_late(log, first, needed) => about_log(
+      findings,
+      log,
+      "the log starts at transaction {first}, but the replica needs {needed} next",
+    )
     :contradiction(log, found) => about_log(findings, log, mismatch(found))
     :already_past(until, position) => "readers are already at transaction {position}, past {until}"
     :would_pass(until) => "readers can't stop at transaction {until}, since {until + 1} has finished past a gap. Run `catchup rewind` first"
@@ -81,7 +83,7 @@ fn about_log(findings: Findings, log: Size, message: Str) -> Text {
 fn fault(log: logs.Summary) -> Text? {
   match try log.fault {
     :bad_line(reason) => bad_line(log.line_number, reason)
-    :wrong_number(seq) => mismatch(:out_of_order(seq, log.last))
+    :wrong_number(seq) => "the log goes from transaction {log.last} to {seq}"
   }
 }
 

@@ -25,6 +25,8 @@ pub fn Turns.add(edit self, added: Turn) {
   @heap.push(added, comes_before)
 }
 
+pub fn Turns.first(self) -> Turn? { @heap.peek() }
+
 // Removes the first turn, unless its number is past `last`.
 pub fn Turns.take_first(edit self, last: Int = Int.max_value()) -> Turn? {
   claim every turn: Turn { @has(turn) == ((old self).has(turn) and result != turn) }

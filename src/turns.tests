@@ -3,7 +3,7 @@ test "turns come in the order of their numbers, and then of their logs" (numbers
   all = List.filled_by(numbers.size, log => Turn { seq: numbers[log], log })
   for turn in all.reversed() { turns.add(turn) }
   for turn in all.sorted_by(added => added.seq) {
-    expect turns.take_first(turn.seq - 1) is none
+    expect turns.first() == turn and turns.take_first(turn.seq - 1) is none
     expect turns.take_first(turn.seq) == turn
   }
 

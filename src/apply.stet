@@ -2,7 +2,8 @@
 // finish.
 import ./chains { Link }
 import ./delivery { Delivery, Findings }
-import ./engine { Engine, Rejection, Window, idle_engine_has_caught_up }
+import ./endings { Ending }
+import ./engine { Engine, Window, idle_engine_has_caught_up }
 import ./feeding { are_lined_up, feed, has_no_more }
 import ./refusals { Refusal, line_up }
 import ./script { Script }
@@ -23,12 +24,6 @@ pub data Settings {
 
 pub type Event = started(Job) | finished(Job, position: Int)
 
-// Why a run ended early. A missing number, a difference or a log's fault is in its findings
-// instead.
-pub type Stop = killed(tick: Int, running: List<Seq>) | rejected(Rejection)
-
-pub data RefusedRun { refusal: Refusal, findings: Findings }
-
 // `work` is the ticks of all finished jobs together, and `ticks` is the time until the last one
 // ended, or until the kill.
 pub data Totals {
@@ -43,7 +38,7 @@ pub data Outcome {
   contents: Contents,  // what the run has left in the replica
   chain: List<Link>,
   totals: Totals,
-  stop: Stop?,
+  ending: Ending,
   findings: Findings,
   engine: ProofOnly<Engine>,  // as it was when the work ended, before anything was forgotten
 }
@@ -51,7 +46,7 @@ pub data Outcome {
 fn Outcome.new(
   take engine: Engine,
   totals: Totals,
-  take stop: Stop?,
+  take ending: Ending,
   delivery: Delivery,
 ) -> Outcome {
   Outcome {
@@ -60,12 +55,10 @@ fn Outcome.new(
     findings: delivery.findings(engine.contents.replica),
     contents: engine.into_contents(),
     totals,
-    stop,
+    ending,
   }
 }
 
-// If a log contradicts the replica, or readers can't stop at `until`, it fails with a RefusedRun
-// before anything is applied.
 pub fn apply(folder: Path, log_paths: [Path], settings: Settings, notify: fn(Event)) -> Outcome {
   claim before Engine.new(_, given, window) {
     given.count == settings.workers and window == settings.window
@@ -76,14 +69,12 @@ pub fn apply(folder: Path, log_paths: [Path], settings: Settings, notify: fn(Eve
     running.workers.next_end() == running.workers.now or may_move_clock(running)
   }
 
-  claim if succeeds and result.stop is not some(:killed(_, _)) { result.engine.has_caught_up() }
-  claim if succeeds and result.stop is none { result.engine.rejection is none }
-  claim if succeeds and result.stop is some(:rejected(reported)) {
-    result.engine.rejection == reported
-  }
+  claim if succeeds and result.ending is :misfit(_) | :ran_out { result.engine.has_caught_up() }
+  claim if succeeds and result.ending is :ran_out { result.engine.rejection is none }
+  claim if succeeds and result.ending is :misfit(reported) { result.engine.rejection == reported }
 
   // A run that reports a misfit leaves exactly the transactions before it.
-  claim if succeeds and result.stop is some(:rejected(reported)) {
+  claim if succeeds and result.ending is :misfit(reported) {
     every seq: Seq {
       result.contents.replica.has_finished(seq) == (seq < reported.seq)
     }
@@ -92,7 +83,7 @@ pub fn apply(folder: Path, log_paths: [Path], settings: Settings, notify: fn(Eve
   // It forgets nothing that readers see, and counts what it does. No other ending forgets anything.
   claim if succeeds {
     finished = result.engine.contents
-    if result.stop is some(:rejected(_)) {
+    if result.ending is :misfit(_) {
       identical(result.contents.replica.rows, finished.replica.rows)
         and result.totals.forgotten == finished.replica.ahead.size
     } else {
@@ -101,21 +92,21 @@ pub fn apply(folder: Path, log_paths: [Path], settings: Settings, notify: fn(Eve
   }
 
   // A killed run took until the tick that its script gives.
-  claim if succeeds and result.stop is some(:killed(tick, _)) {
+  claim if succeeds and result.ending is :killed(tick, _) {
     settings.script.kill_at == tick and result.totals.ticks == tick
   }
 
   // Each transaction that it started is counted as applied or listed as running, and never both.
-  claim if succeeds and result.stop is some(:killed(_, running)) {
+  claim if succeeds and result.ending is :killed(_, running) {
     result.totals.applied + running.size == result.engine.started.size() and every seq: Seq {
       running.has(seq)
         == (result.engine.started.has(seq) and not result.contents.replica.has_finished(seq))
     }
   }
 
-  // Unless a number is missing or in dispute, a run that reports no stop has read all of its logs,
+  // Unless a number is missing or in dispute, a run that runs out has read all of its logs,
   // and readers see all that counts of each, whatever faults the others have.
-  claim if succeeds and result.stop is none and not result.findings.is_broken() {
+  claim if succeeds and result.ending is :ran_out and not result.findings.is_broken() {
     Delivery.next returned none
       and every log in result.findings.logs { log.last <= result.contents.replica.position }
   }
@@ -137,16 +128,16 @@ pub fn apply(folder: Path, log_paths: [Path], settings: Settings, notify: fn(Eve
   }
 
   // A run with no problem to report leaves readers exactly there, and none saves them past it.
-  claim if succeeds and result.stop is none and not result.findings.is_broken() {
+  claim if succeeds and result.ending is :ran_out and not result.findings.is_broken() {
     if settings.until is some(until) { result.contents.replica.position == until }
   }
 
-  claim before store.Writer.save(_, saved) { stops_in_time(saved, settings) }
-  claim before store.Writer.close(_, saved) { stops_in_time(saved, settings) }
-  claim before store.Writer.replace(_, saved) { stops_in_time(saved, settings) }
+  claim before store.Writer.save(_, saved) { is_within_until(saved, settings) }
+  claim before store.Writer.close(_, saved) { is_within_until(saved, settings) }
+  claim before store.Writer.replace(_, saved) { is_within_until(saved, settings) }
 
-  // Any run saves all that it reports.
-  claim if succeeds {
+  // Any run that isn't refused saves all that it reports.
+  claim if succeeds and result.ending is not :refused(_) {
     (last store.Writer.close(_, closed) returned _ and identical(closed, result.contents))
       or (last store.Writer.save(_, saved) returned _ and identical(saved, result.contents))
       or (last store.Writer.replace(_, rewound) returned _ and identical(rewound, result.contents))
@@ -162,7 +153,7 @@ pub fn apply(folder: Path, log_paths: [Path], settings: Settings, notify: fn(Eve
   var engine = Engine(contents, Workers(settings.workers, settings.script), settings.window)
   skipped = line_up(edit delivery, edit engine) catch Refusal(refusal) {
     look_for_problems(edit delivery, engine.contents)
-    fail RefusedRun { refusal, findings: delivery.findings(engine.contents.replica) }
+    return Outcome(engine, Totals {}, :refused(refusal), delivery)
   }
 
   var totals = Totals { skipped }
@@ -172,7 +163,7 @@ pub fn apply(folder: Path, log_paths: [Path], settings: Settings, notify: fn(Eve
     invariant began_with_opened(engine)
     invariant totals.applied == engine.finished_count()
     invariant are_lined_up(delivery, engine)
-    invariant stops_in_time(engine.contents, settings)
+    invariant is_within_until(engine.contents, settings)
 
     feed(edit delivery, edit engine)
     start_all(edit engine, notify)
@@ -203,18 +194,18 @@ pub fn apply(folder: Path, log_paths: [Path], settings: Settings, notify: fn(Eve
 
   proof idle_engine_has_caught_up(engine)
   look_for_problems(edit delivery, engine.contents)
-  prove stops_in_time(engine.contents, settings) and delivery.until == settings.until
+  prove is_within_until(engine.contents, settings) and delivery.until == settings.until
   prove if engine.rejection is none and not delivery.is_broken() {
     delivery.is_exhausted() and delivery.last <= engine.contents.replica.position
   }
 
   prove every difference in delivery.differences { engine.last_read() < difference.seq }
   prove every seq, _ in engine.started { seq <= engine.last_read() }
-  stop = engine.rejection.map(rejection => Stop.rejected(rejection))
-  var outcome = Outcome(engine, totals, stop, delivery)
+  ending = endings.of_idle(engine)
+  var outcome = Outcome(engine, totals, ending, delivery)
 
   // What finished past a misfit may be from the same bad log, so filling the gap mustn't show it.
-  if outcome.stop is some(:rejected(_)) and not outcome.contents.replica.ahead.is_empty() {
+  if outcome.ending is :misfit(_) and not outcome.contents.replica.ahead.is_empty() {
     outcome.totals.forgotten = outcome.contents.replica.ahead.size
     outcome.contents.replica.rewind()
     writer.replace(outcome.contents)
@@ -236,7 +227,7 @@ spec fn may_move_clock(engine: Engine) -> Bool {
   engine.is_fully_busy() and (not engine.wants_more() or has_no_more())
 }
 
-spec fn stops_in_time(contents: Contents, settings: Settings) -> Bool {
+spec fn is_within_until(contents: Contents, settings: Settings) -> Bool {
   if settings.until is some(until) { contents.replica.position <= until }
 }
 

@@ -130,9 +130,10 @@ fn Model.run(edit self, edit rng: random.Rng) {
   var finished = List<Int>()
   outcome = apply("db", ["log"], settings, event => {
     if event is :finished(job, _) { finished.push(job.seq) }
-  }) catch RefusedRun(refused) {
-    expect refused.refusal is :contradiction(_, :conflicts_with_ahead(_, ahead))
-      and @ahead.has(ahead)
+  })
+
+  if outcome.ending is :refused(refusal) {
+    expect refusal is :contradiction(_, :conflicts_with_ahead(_, ahead)) and @ahead.has(ahead)
     @expect_saved()
     var (writer, contents) = store.open("db")
     contents.replica.rewind()
@@ -143,18 +144,19 @@ fn Model.run(edit self, edit rng: random.Rng) {
 
   for seq in finished { @finish(seq, log[seq]) }
   summary = outcome.findings.logs[0]
-  match outcome.stop {
-    none if summary.fault is none => expect @position == last_good and not log.has(last_good + 1)
-    some(:rejected(rejection)) => {
+  match outcome.ending {
+    :ran_out if summary.fault is none =>
+      expect @position == last_good and not log.has(last_good + 1)
+    :misfit(rejection) => {
       expect @position == last_good and rejection.seq == last_good + 1
       @ahead.clear()
     }
-    none => {
+    :ran_out => {
       expect @position == last_good and log.key_at(summary.line_number - 1) == last_good + 1
       expect summary.fault is some(:bad_line(reason))
         and reason.ends_with("don't follow each other")
     }
-    some(stop) => expect stop is :killed(_, _)
+    else => expect outcome.ending is :killed(_, _)
   }
 }
 
@@ -265,7 +267,7 @@ test "a backup that's copied over the file during a run isn't damaged" {
   interrupted = Interrupted { batch: 1, after: 1, kill_at: 2 }
   expect interrupted.run(
     () => overwrite("db/replica", io.read("backup/replica"))
-  ) fails store.Refusal.changed
+  ) fails store.Trouble.changed
   expect io.read("db/replica") == io.read("backup/replica")
 }
 
@@ -282,7 +284,7 @@ test "once someone else has changed its file, a run saves nothing and doesn't cl
     :copy_over => overwrite("db/replica", backup)
     :rename_over => io.rename("backup/replica", "db/replica")
     :remove => io.remove("db/replica")
-  })) catch store.Refusal(:changed) {
+  })) catch store.Trouble(:changed) {
     none
   }
 

@@ -2,7 +2,8 @@
 import io
 import ./apply { start_all }
 import ./delivery { Delivery, Findings }
-import ./engine { Engine, Rejection, idle_engine_has_caught_up }
+import ./endings { Ending }
+import ./engine { Engine, idle_engine_has_caught_up }
 import ./feeding { are_in_step, are_lined_up, feed }
 import ./refusals { Refusal, line_up }
 import ./script { Script }
@@ -12,9 +13,8 @@ import ./workers { Workers }
 
 pub data Forecast {
   contents: Contents,  // what readers would see, though not what would be past a gap
+  ending: Ending,
   findings: Findings,
-  refusal: Refusal?,
-  rejection: Rejection?,
 }
 
 pub fn check(folder: Path, log_paths: [Path], until: Seq?) -> Forecast {
@@ -24,18 +24,16 @@ pub fn check(folder: Path, log_paths: [Path], until: Seq?) -> Forecast {
 
   // Where an unkilled run ends doesn't depend on its workers or its window.
   var engine = Engine(store.load(folder), Workers(1, Script()), 1)
-  var refusal: Refusal? = none
-  catch_up(edit delivery, edit engine) catch Refusal(found) { refusal = found }
+  ending = catch_up(edit delivery, edit engine) catch Refusal(refusal) { Ending.refused(refusal) }
   delivery.read_rest(engine.contents)
   Forecast {
     findings: delivery.findings(engine.contents.replica),
-    refusal,
-    rejection: engine.rejection,
+    ending,
     contents: engine.into_contents(),
   }
 }
 
-fn catch_up(edit delivery: Delivery, edit engine: Engine) {
+fn catch_up(edit delivery: Delivery, edit engine: Engine) -> Ending {
   proved require delivery.last == 0 and not delivery.is_broken() and are_in_step(delivery, engine)
 
   // It ends where `apply` does: at a real misfit, at a break, or with all that the logs hold.
@@ -56,4 +54,5 @@ fn catch_up(edit delivery: Delivery, edit engine: Engine) {
   }
 
   proof idle_engine_has_caught_up(engine)
+  endings.of_idle(engine)
 }

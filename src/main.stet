@@ -3,13 +3,15 @@ import cli
 import io
 import system
 import ./apply { BatchSize }
+import ./delivery { Findings }
+import ./endings { Ending }
 import ./engine { Window }
 import ./forecast
 import ./frames
 import ./log_files { LogFile }
 import ./report
 import ./rows
-import ./schema
+import ./schema { Schema }
 import ./script { Script }
 import ./seals
 import ./store
@@ -48,7 +50,7 @@ ApplyOptions is cli.Cli
 CheckOptions is cli.Cli
 
 // The command was understood, but what it was given is wrong.
-data Refused { message: Text }
+data InvalidInput { message: Text }
 
 const refused_code: u8 = 1
 const trouble_code: u8 = 2
@@ -73,12 +75,8 @@ fn main() -> u8 {
   command = cli.read<Command>("catchup") catch e { return cli.report(e) }
   run(command) catch failure {
     return match failure {
-      Refused(refused) => report_error(refused_code, refused.message)
-      apply.RefusedRun(refused) => {
-        ending = report.refusal(refused.refusal, refused.findings)
-        report_problems(refused_code, report.problems(refused.findings, ending))
-      }
-      store.Refusal(refusal) => report_error(trouble_code, report.store_refusal(refusal))
+      InvalidInput(invalid) => report_error(refused_code, invalid.message)
+      store.Trouble(trouble) => report_error(trouble_code, report.store_trouble(trouble))
       frames.Damaged(damage) => {
         report_error(trouble_code, "the replica's file is damaged near byte {damage.offset}")
       }
@@ -91,8 +89,10 @@ fn report_error(exit_code: u8, message: Str) -> u8 {
   io.report(exit_code, "catchup: {system.unquoted_line(message)}")
 }
 
-// Returns 0 if there are none.
-fn report_problems(exit_code: u8, messages: [Text]) -> u8 {
+// Prints a run's problems, and returns its exit code.
+fn report_ending(ending: Ending, findings: Findings, replica_schema: Schema) -> u8 {
+  messages = report.problems(ending, findings, replica_schema)
+  exit_code = if ending is :killed(_, _) { killed_code } else { refused_code }
   for message in messages { _ = report_error(exit_code, message) }
   if messages.is_empty() { 0 } else { exit_code }
 }
@@ -115,9 +115,9 @@ fn paths_of(logs: [cli.File]) -> List<Path> { logs.map(log => log.path()) }
 
 fn init(folder: Path, schema_path: Path) {
   text = io.read(schema_path).into_text()
-    else fail Refused { message: "invalid schema: it isn't UTF-8 text" }
+    else fail InvalidInput { message: "invalid schema: it isn't UTF-8 text" }
   parsed = schema.parse(text) catch schema.InvalidSchema(invalid) {
-    fail Refused { message: "invalid schema: {invalid.reason}" }
+    fail InvalidInput { message: "invalid schema: {invalid.reason}" }
   }
 
   store.create(folder, parsed)
@@ -143,26 +143,23 @@ fn apply_logs(folder: Path, logs: [Path], options: ApplyOptions) -> u8 {
     if options.trace { Console.print(report.event(event)) }
   })
 
-  io.write_stdout(report.outcome(outcome, options.workers, options.whole_chain))
-  ending = outcome.stop.map(stop => report.stop(stop, outcome.contents.schema))
-  report_problems(
-    if outcome.stop is some(:killed(_, _)) { killed_code } else { refused_code },
-    report.problems(outcome.findings, ending),
-  )
+  if outcome.ending is not :refused(_) {
+    io.write_stdout(report.outcome(outcome, options.workers, options.whole_chain))
+  }
+
+  report_ending(outcome.ending, outcome.findings, outcome.contents.schema)
 }
 
 fn check_logs(folder: Path, logs: [Path], options: CheckOptions) -> u8 {
   foreseen = forecast.check(folder, logs, options.until)
   io.write_stdout(report.forecast(foreseen))
-  ending = foreseen.refusal.map(found => report.refusal(found, foreseen.findings))
-    else foreseen.rejection.map(found => report.stop(:rejected(found), foreseen.contents.schema))
-  report_problems(refused_code, report.problems(foreseen.findings, ending))
+  report_ending(foreseen.ending, foreseen.findings, foreseen.contents.schema)
 }
 
 fn read_script(path: Path) -> Script {
-  text = io.read(path).into_text() else fail Refused { message: "the script isn't UTF-8 text" }
+  text = io.read(path).into_text() else fail InvalidInput { message: "the script isn't UTF-8 text" }
   script.parse(text) catch script.InvalidScript(invalid) {
-    fail Refused { message: "line {invalid.line_number} of the script: {invalid.reason}" }
+    fail InvalidInput { message: "line {invalid.line_number} of the script: {invalid.reason}" }
   }
 }
 
@@ -186,7 +183,7 @@ fn print_snapshot(contents: store.Contents, only_table: Text?) {
   var positions = List.filled_by(snapshot.size, position => position)
   if only_table is some(name) {
     table = contents.schema.find_table(name)
-      else fail Refused { message: "there is no table named {name}" }
+      else fail InvalidInput { message: "there is no table named {name}" }
     positions.retain(position => snapshot.key_at(position).table == table)
   }
 
@@ -205,6 +202,6 @@ fn print_sealed(path: Path) {
   io.with_stdout(add => {
     while log.next_line() { add(seals.seal(log.line())) }
   }) catch InvalidLine(invalid) {
-    fail Refused { message: report.bad_line(log.line_number, invalid.reason) }
+    fail InvalidInput { message: report.bad_line(log.line_number, invalid.reason) }
   }
 }

@@ -1,7 +1,8 @@
 // The words that the command prints for people.
-import ./apply { Event, Outcome, Stop, Totals }
+import ./apply { Event, Outcome, Totals }
 import ./chains { Link }
 import ./delivery { Findings }
+import ./endings { Ending }
 import ./forecast { Forecast }
 import ./intake { Mismatch }
 import ./logs
@@ -16,7 +17,7 @@ const chain_end_size = 10
 
 const rewind_hint = "If this log is the right one, run `catchup rewind` first"
 
-pub table store_refusal(refusal: store.Refusal) -> Str {
+pub table store_trouble(trouble: store.Trouble) -> Str {
   :no_replica     => "there is no replica in that folder"
   :already_exists => "there is already a replica in that folder"
   :busy           => "another run is changing the replica"
@@ -32,15 +33,7 @@ fn mismatch(found: Mismatch) -> Text {
   }
 }
 
-pub fn stop(cause: Stop, schema: Schema) -> Text {
-  match cause {
-    :killed(tick, _) => "killed at tick {tick}, as the script says"
-    :rejected(rejection) =>
-      "transaction {rejection.seq} can't be applied: {rejection.misfit.describe(schema)}"
-  }
-}
-
-pub fn refusal(cause: Refusal, findings: Findings) -> Text {
+fn refusal(cause: Refusal, findings: Findings) -> Text {
   match cause {
     :starts_late(log, first, needed) => about_log(
       findings,
@@ -53,10 +46,23 @@ pub fn refusal(cause: Refusal, findings: Findings) -> Text {
   }
 }
 
-// Returns a message for each problem. `ending` is that of a refusal, a misfit or a kill. If there's
-// only one log, that's all that's said, or else its fault is.
-pub fn problems(findings: Findings, ending: Text?) -> List<Text> {
-  if findings.logs is [only] and (ending else fault(only)) is some(message) { return [message] }
+fn describe_ending(ending: Ending, findings: Findings, schema: Schema) -> Text? {
+  match ending {
+    :refused(cause) => refusal(cause, findings)
+    :killed(tick, _) => "killed at tick {tick}, as the script says"
+    :misfit(rejection) =>
+      "transaction {rejection.seq} can't be applied: {rejection.misfit.describe(schema)}"
+    :ran_out => none
+  }
+}
+
+// Returns a message for each of a run's problems. If there's only one log, a refusal, a kill or a
+// misfit is all that's said, or else its fault is.
+pub fn problems(ending: Ending, findings: Findings, schema: Schema) -> List<Text> {
+  last_message = describe_ending(ending, findings, schema)
+  if findings.logs is [only] and (last_message else fault(only)) is some(message) {
+    return [message]
+  }
 
   var messages = List<Text>()
   for index, log in findings.logs {
@@ -72,7 +78,7 @@ pub fn problems(findings: Findings, ending: Text?) -> List<Text> {
     messages.push("missing from the logs and the replica: {spans.describe(findings.missing)}")
   }
 
-  if ending is some(message) { messages.push(message) }
+  if last_message is some(message) { messages.push(message) }
   messages
 }
 
@@ -103,7 +109,7 @@ pub fn outcome(run: Outcome, workers: Int, is_whole_chain: Bool) -> Text {
     + chain(run.chain, run.contents.schema, is_whole_chain)
 
   // The chain leaves out what was still running, so it can't say what limited a killed run.
-  if run.stop is some(:killed(_, running)) {
+  if run.ending is :killed(_, running) {
     return text + "still running at the kill: {spans.describe(spans.of(running))}\n"
   }
 

@@ -32,7 +32,8 @@ pub data Contents { schema: Schema, replica: Replica }
 
 pub spec fn Contents.is_sound(self) -> Bool { integrity.is_sound(@schema, @replica.timeline()) }
 
-pub type Refusal = no_replica | already_exists | busy | changed
+// Why a replica can't be used.
+pub type Trouble = no_replica | already_exists | busy | changed
 
 // For proofs: a replica's file, and the values that were written to it.
 pub spec type SavedFile {
@@ -83,7 +84,7 @@ pub fn create(path: Path, schema: Schema) {
 
   folder = io.Folder.open_or_create(path)
   _lock = lock(folder)
-  if folder.exists(file_name) { fail Refusal.already_exists }
+  if folder.exists(file_name) { fail Trouble.already_exists }
   var last_seen: io.Stat? = none
   _ = save_snapshot(folder, Contents { schema, replica: Replica() }, edit last_seen)
 }
@@ -116,7 +117,7 @@ fn sync_if_possible(path: Path) {
 fn file_in(path: Path) -> Path { "{path}/{file_name}" }
 
 fn fail_to_open(take error: io.Error) -> never {
-  if error.reason is :missing { fail Refusal.no_replica }
+  if error.reason is :missing { fail Trouble.no_replica }
   fail error
 }
 
@@ -340,12 +341,12 @@ fn Writer.mark_saved(edit self, contents: Contents) {
 }
 
 fn lock(folder: io.Folder) -> io.Lock {
-  folder.lock(0s) catch io.Error { reason: :busy, .. } { fail Refusal.busy }
+  folder.lock(0s) catch io.Error { reason: :busy, .. } { fail Trouble.busy }
 }
 
 // The lock keeps out other runs, but not someone who restores a backup.
 fn check_unchanged(folder: io.Folder, last_seen: io.Stat?) {
-  if folder.stat(file_name) != last_seen { fail Refusal.changed }
+  if folder.stat(file_name) != last_seen { fail Trouble.changed }
 }
 
 // The end of a new file, and what was written to it.

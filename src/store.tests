@@ -103,12 +103,12 @@ test "a journal that repeats a finished transaction is damaged" {
 }
 
 test "there's one writer at a time, and a replica isn't created twice" {
-  expect load("db") fails Refusal.no_replica
-  expect open("db") fails Refusal.no_replica
+  expect load("db") fails Trouble.no_replica
+  expect open("db") fails Trouble.no_replica
   create("db", shop())
-  expect create("db", shop()) fails Refusal.already_exists
+  expect create("db", shop()) fails Trouble.already_exists
   (writer, contents) = open("db")
-  expect open("db") fails Refusal.busy
+  expect open("db") fails Trouble.busy
   writer.close(contents)
   expect open("db") succeeds
 }

@@ -136,8 +136,7 @@ fn Model.run(edit self, edit rng: random.Rng) {
     expect refusal is :contradiction(_, :conflicts_with_ahead(_, ahead)) and @ahead.has(ahead)
     @expect_saved()
     var (writer, contents) = store.open("db")
-    contents.replica.rewind()
-    writer.replace(contents)
+    writer.rewind(edit contents)
     @ahead.clear()
     return
   }

@@ -2,6 +2,7 @@
 // Nothing here can refuse a run, since `refusals.line_up` has made those checks first.
 import ./delivery { Delivery }
 import ./engine { Engine }
+import ./transactions { is_past }
 
 // Whether the engine has had all that was merged, unless the delivery has broken, and nothing from
 // a number on which logs differ.
@@ -38,6 +39,7 @@ pub fn feed(edit delivery: Delivery, edit engine: Engine) {
     last Delivery.next returned some(entry) and identical(entry.first.transaction, admitted)
   }
 
+  claim before Engine.admit(_, admitted) { not is_past(admitted.seq, old delivery.until) }
   claim Engine.admit never failed and Engine.admit never returned false
 
   while not delivery.is_broken() and engine.wants_more() {

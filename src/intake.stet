@@ -23,6 +23,7 @@ pub type Intake {
   last_user: Map<Resource, Seq> = Map(),
   last_changer: Map<Resource, Seq> = Map(),
 }
+  claim @last_read >= 0
 
 // Whether the intake would notice a gap being filled with something that this transaction depends
 // on.

@@ -173,8 +173,7 @@ fn rewind(folder: Path) {
   }
 
   var (writer, contents) = store.open(folder)
-  contents.replica.rewind()
-  writer.replace(contents)
+  writer.rewind(edit contents)
   io.write_stdout(report.status(contents.replica))
 }
 

@@ -333,6 +333,12 @@ pub fn Writer.replace(edit self, contents: Contents) {
   @mark_saved(contents)
 }
 
+// Forgets what finished past a gap, both in these contents and in the file.
+pub fn Writer.rewind(edit self, edit contents: Contents) {
+  contents.replica.rewind()
+  @replace(contents)
+}
+
 fn Writer.mark_saved(edit self, contents: Contents) {
   @batch.clear()
   @unsaved_count = 0

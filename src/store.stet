@@ -80,13 +80,11 @@ spec fn SavedFile.stores(self, contents: Contents) -> Bool {
 }
 
 pub fn create(path: Path, schema: Schema) {
-  claim before save_snapshot(_, contents, _) { contents.is_sound() }
+  claim before save_snapshot(_, contents) { contents.is_sound() }
 
-  folder = io.Folder.open_or_create(path)
-  _lock = lock(folder)
-  if folder.exists(file_name) { fail Trouble.already_exists }
-  var last_seen: io.Stat? = none
-  _ = save_snapshot(folder, Contents { schema, replica: Replica() }, edit last_seen)
+  var locked = LockedFolder(io.Folder.open_or_create(path))
+  if locked.folder.exists(file_name) { fail Trouble.already_exists }
+  _ = save_snapshot(edit locked, Contents { schema, replica: Replica() })
 }
 
 // Reads the replica without changing it. An apply may be running meanwhile.
@@ -147,12 +145,10 @@ pub proof fn loaded_is_saved(file: SavedFile, saved: Contents, loaded: Contents)
   }
 }
 
-// The one run that may change a replica. It keeps the folder that it locked, even if that's moved.
+// The one run that may change a replica.
 pub unique type Writer {
-  folder: io.Folder,
-  _lock: io.Lock,
+  locked: LockedFolder,
   file: io.File,
-  last_seen: io.Stat?,  // the file as this run found it, or last left it
   tail: frames.Tail,
   snapshot_size: Size,
   batch: Batch = Batch(),
@@ -184,7 +180,7 @@ pub fn open(path: Path) -> (Writer, Contents) {
 
   claim every file: SavedFile {
     if succeeds
-        and io.holds(result.0.folder.name_of(file_name), file.packed.image.bytes)
+        and io.holds(result.0.locked.folder.name_of(file_name), file.packed.image.bytes)
         and file.is_intact() {
       file.stores(result.1)
         and (result.0.continues(file)
@@ -192,18 +188,14 @@ pub fn open(path: Path) -> (Writer, Contents) {
     }
   }
 
-  folder = io.Folder.open_to_edit(path) catch e { fail_to_open(e) }
-  held = lock(folder)
-  var last_seen = folder.stat(file_name)
-  found = read_file(folder.open(file_name) catch e { fail_to_open(e) })
+  var locked = LockedFolder(io.Folder.open_to_edit(path) catch e { fail_to_open(e) })
+  locked.note_file()
+  found = read_file(locked.folder.open(file_name) catch e { fail_to_open(e) })
   _ = file_changes.remove_temps(path)
-  tail = end_of_snapshot(folder, found, edit last_seen)
-  file = folder.open_to_write(file_name)
+  tail = end_of_snapshot(edit locked, found)
+  file = locked.folder.open_to_write(file_name)
   saved: ProofOnly<Timeline> = proof_only(found.contents.replica.timeline())
-  (
-    Writer { folder, _lock: held, file, last_seen, snapshot_size: tail.offset, tail, saved },
-    found.contents,
-  )
+  (Writer { locked, file, snapshot_size: tail.offset, tail, saved }, found.contents)
 }
 
 // Whether these contents are sound, if those that were opened were.
@@ -213,14 +205,14 @@ pub spec fn keeps_sound(contents: Contents) -> Bool {
 
 // A journal that another run left may be torn, or may read back although its sync failed. So
 // nothing is built on it until it has been copied into a new snapshot.
-fn end_of_snapshot(folder: io.Folder, found: Found, edit last_seen: io.Stat?) -> frames.Tail {
+fn end_of_snapshot(edit locked: LockedFolder, found: Found) -> frames.Tail {
   claim if succeeds {
     found.tail_if_only_snapshot == result or any save_snapshot returned snapshot {
       snapshot.is_of(found.contents) and snapshot.tail == result
     }
   }
 
-  found.tail_if_only_snapshot else save_snapshot(folder, found.contents, edit last_seen).tail
+  found.tail_if_only_snapshot else save_snapshot(edit locked, found.contents).tail
 }
 
 // Notes a transaction that has finished. It isn't in the file until the next save.
@@ -287,10 +279,10 @@ fn Writer.append(edit self, contents: Contents) {
     after io.File.write_at returned _ { io.File.sync returned _ }
   }
 
-  check_unchanged(@folder, @last_seen)
+  @locked.check_unchanged()
   offset = @tail.offset
   @file.write_at(offset, @batch.frame(edit @tail))
-  @last_seen = @file.stat()
+  @locked.last_seen = @file.stat()
   @file.sync()
   @mark_saved(contents)
 }
@@ -309,11 +301,11 @@ pub fn Writer.close(take self, contents: Contents) {
 
   claim if succeeds {
     @saved.advances_to(contents.replica.timeline())
-      or any save_snapshot(_, given, _) returned _ { identical(given, contents) }
+      or any save_snapshot(_, given) returned _ { identical(given, contents) }
   }
 
   if @unsaved_count > 0 or @tail.offset > @snapshot_size {
-    _ = save_snapshot(@folder, contents, edit @last_seen)
+    _ = save_snapshot(edit @locked, contents)
   }
 }
 
@@ -327,9 +319,9 @@ pub fn Writer.replace(edit self, contents: Contents) {
     last save_snapshot returned snapshot and @continues(snapshot.file)
   }
 
-  @tail = save_snapshot(@folder, contents, edit @last_seen).tail
+  @tail = save_snapshot(edit @locked, contents).tail
   @snapshot_size = @tail.offset
-  @file = @folder.open_to_write(file_name, create: false)
+  @file = @locked.folder.open_to_write(file_name, create: false)
   @mark_saved(contents)
 }
 
@@ -346,13 +338,23 @@ fn Writer.mark_saved(edit self, contents: Contents) {
   @saved = proof_only(contents.replica.timeline())
 }
 
-fn lock(folder: io.Folder) -> io.Lock {
-  folder.lock(0s) catch io.Error { reason: :busy, .. } { fail Trouble.busy }
+// A replica's folder, which no other run can change. It's the same one even if it's moved.
+unique type LockedFolder {
+  folder: io.Folder,
+  _lock: io.Lock,
+  last_seen: io.Stat? = none,  // the replica's file as this run found it, or last left it
 }
 
+fn LockedFolder.new(take folder: io.Folder) -> LockedFolder {
+  held = folder.lock(0s) catch io.Error { reason: :busy, .. } { fail Trouble.busy }
+  LockedFolder { folder, _lock: held }
+}
+
+fn LockedFolder.note_file(edit self) { @last_seen = @folder.stat(file_name) }
+
 // The lock keeps out other runs, but not someone who restores a backup.
-fn check_unchanged(folder: io.Folder, last_seen: io.Stat?) {
-  if folder.stat(file_name) != last_seen { fail Trouble.changed }
+fn LockedFolder.check_unchanged(self) {
+  if @folder.stat(file_name) != @last_seen { fail Trouble.changed }
 }
 
 // The end of a new file, and what was written to it.
@@ -364,16 +366,16 @@ spec fn Snapshot.is_of(self, contents: Contents) -> Bool {
   @file.is_intact() and @file.stores(contents) and @file.packed.ends_at(@tail)
 }
 
-fn save_snapshot(folder: io.Folder, contents: Contents, edit last_seen: io.Stat?) -> Snapshot {
+fn save_snapshot(edit locked: LockedFolder, contents: Contents) -> Snapshot {
   claim if succeeds { result.is_of(contents) and io.Folder.save_with returned _ }
 
   var written: Snapshot? = none
-  folder.save_with(file_name, add => {
+  locked.folder.save_with(file_name, add => {
     written = write_snapshot(contents, add)
-    check_unchanged(folder, last_seen)  // This comes last, since the writing may take long.
+    locked.check_unchanged()  // This comes last, since the writing may take long.
   })
 
-  last_seen = folder.stat(file_name)
+  locked.note_file()
   written else panic("a save that succeeds has filled its file")
 }
 
@@ -463,6 +465,8 @@ spec fn SavedFile.is_read_up_to(self, input: Records, count: Int) -> Bool {
   @is_intact() and input.is_reading(@packed) and input.count.value == count
 }
 
+// Decoding promises only a copy of what was written, in which each Map has the same entries in the
+// same order. The claims on loading need the identical value, and these two records hold Maps.
 proof fn copies_are_identical() {
   claim every a: Finished {
     every b: Finished {

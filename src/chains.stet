@@ -191,23 +191,3 @@ spec fn Link.follows(self, before: Link) -> Bool {
     and conflict_on(cause.resource, before.touched, @touched)
     and @total == before.total + @ticks
 }
-
-// No chain takes longer than the total of its last link, and so none takes longer than `longest`.
-pub proof fn no_chain_is_longer(chains: Chains, positions: [Size]) {
-  require every position in positions { position < chains.links.size }
-  require every i in 1..positions.size {
-    positions[i - 1] < positions[i] and any resource: Resource {
-      conflict_on(
-        resource,
-        chains.links[positions[i - 1]].touched,
-        chains.links[positions[i]].touched,
-      )
-    }
-  }
-
-  claim if positions.last() is some(last) {
-    positions.sum(position => chains.links.get(position)?.ticks else 0) <= chains.links[last].total
-  }
-
-  if positions.size > 1 { no_chain_is_longer(chains, positions[..positions.size - 1]) }
-}

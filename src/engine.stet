@@ -369,6 +369,12 @@ pub fn Engine.finish_next(edit self) -> Job {
   Checked { transaction, change } = @running.swap_remove(job.seq) else panic("a job is running")
   @counts.add(change)
   @contents.replica.finish(transaction)
+
+  // All else that's past a gap was there before, so the intake still protects it.
+  prove every seq, waiting in @contents.replica.ahead {
+    seq == job.seq or identical(before.contents.replica.ahead.get(seq), some(waiting))
+  }
+
   proof timelines.finishing_keeps_part(
     before.timeline(),
     before.admitted[job.seq],

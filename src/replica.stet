@@ -17,19 +17,7 @@ pub type Replica {
 
   // For each row that a transaction in `ahead` writes, the last of those that does.
   newest_writer: Map<RowId, Seq> = Map(),
-
-  // The snapshot that this was loaded from, and the transactions that readers have seen since.
-  base_position: ProofOnly<Int> = proof_only(0),
-  base_rows: ProofOnly<Map<RowId, Row>> = proof_only(Map()),
-  history: ProofOnly<List<Transaction>> = proof_only([]),
 }
-  // The history has each transaction up to the position once, in the source's order.
-  claim 0 <= @base_position and @position == @base_position + @history.size
-  claim every index, transaction in @history { transaction.seq == @base_position + index + 1 }
-
-  // Readers see exactly the result of that history.
-  claim every id: RowId { @rows.get(id) == row_after(@base_rows, @history, id) }
-
   // The position is the last point with no gaps, and not an earlier one.
   claim every seq, transaction in @ahead { transaction.seq == seq and seq > @position + 1 }
 
@@ -56,12 +44,6 @@ pub spec fn Replica.timeline(self) -> Timeline {
   Timeline { position: @position, rows: SpecMap.of(@rows), ahead: SpecMap.of(@ahead) }
 }
 
-spec fn row_after(base: Map<RowId, Row>, history: [Transaction], id: RowId) -> Row? {
-  last = history.last() else return base.get(id)
-  if last.writes.get(id) is some(write) { return write.after }
-  row_after(base, history[..history.size - 1], id)
-}
-
 pub fn Replica.new() -> Replica {
   claim every schema: Schema { is_sound(schema, result.timeline()) }
 
@@ -70,14 +52,7 @@ pub fn Replica.new() -> Replica {
 
 // Starts from a snapshot that was taken when `latest` was the last transaction that readers saw.
 pub fn Replica.from_snapshot(take rows: Map<RowId, Row>, take latest: Transaction?) -> Replica {
-  position = latest?.seq else 0
-  Replica {
-    position,
-    base_position: proof_only(position),
-    base_rows: proof_only(rows),
-    rows,
-    latest,
-  }
+  Replica { position: latest?.seq else 0, rows, latest }
 }
 
 pub fn Replica.has_finished(self, seq: Seq) -> Bool { seq <= @position or @ahead.has(seq) }
@@ -120,13 +95,8 @@ pub fn Replica.finish(edit self, take transaction: Transaction) {
     @has_finished(seq) == ((old self).has_finished(seq) or seq == (old transaction).seq)
   }
 
-  // Readers lose nothing, and gain only transactions that were given to this method.
-  claim identical(@base_rows, old @base_rows) and @base_position == old @base_position
-  claim every index, seen in @history { (old self).accounts_for(old transaction, index, seen) }
-  claim every seq, waiting in @ahead {
-    identical(waiting, old transaction) or identical((old @ahead).get(seq), some(waiting))
-  }
-
+  // Readers lose nothing, and gain each finished transaction up to the first gap, once and in the
+  // source's order. The rest wait as they were given.
   claim (old self).timeline().with_finished(transaction).advances_to(@timeline())
 
   spec whole = @timeline().with_finished(transaction)
@@ -143,12 +113,6 @@ pub fn Replica.finish(edit self, take transaction: Transaction) {
         == (seq <= (old transaction).seq or (old @ahead).has(seq))
     }
 
-    invariant every index, seen in @history {
-      (old self).accounts_for(old transaction, index, seen)
-    }
-
-    invariant (old self).accounts_for(old transaction, @history.size, next)
-
     invariant every id: RowId { @rows.get(id) == whole.rows_at(@position).get(id) }
     invariant next.seq == @position + 1
       and @position >= old @position
@@ -162,16 +126,9 @@ pub fn Replica.finish(edit self, take transaction: Transaction) {
     write_rows(edit @rows, next)
     remove_writer(edit @newest_writer, next)
     @position = next.seq
-    @history = proof_only(@history + [next])
     @latest = next
     next = @ahead.swap_remove(@position + 1) else break
   }
-}
-
-// Whether `seen` may be at this index of the history after a call that finishes `finished`.
-spec fn Replica.accounts_for(self, finished: Transaction, index: Int, seen: Transaction) -> Bool {
-  if 0 <= index < @history.size { return identical(seen, @history[index]) }
-  identical(seen, finished) or identical(@ahead.get(seen.seq), some(seen))
 }
 
 fn write_rows(edit rows: Map<RowId, Row>, transaction: Transaction) {

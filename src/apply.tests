@@ -142,18 +142,18 @@ fn Model.run(edit self, edit rng: random.Rng) {
   }
 
   for seq in finished { @finish(seq, log[seq]) }
-  summary = outcome.findings.logs[0]
+  fault = outcome.findings.logs[0].fault
   match outcome.ending {
-    :ran_out if summary.fault is none =>
-      expect @position == last_good and not log.has(last_good + 1)
+    :ran_out if fault is none => expect @position == last_good and not log.has(last_good + 1)
     :misfit(rejection) => {
       expect @position == last_good and rejection.seq == last_good + 1
       @ahead.clear()
     }
     :ran_out => {
-      expect @position == last_good and log.key_at(summary.line_number - 1) == last_good + 1
-      expect summary.fault is some(:bad_line(reason))
-        and reason.ends_with("don't follow each other")
+      expect @position == last_good
+        and fault is some(found)
+        and log.key_at(found.line_number - 1) == last_good + 1
+      expect fault?.cause is some(:bad_line(reason)) and reason.ends_with("don't follow each other")
     }
     else => expect outcome.ending is :killed(_, _)
   }

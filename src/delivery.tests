@@ -29,7 +29,7 @@ test "each number comes once and in order, however the logs overlap or are order
 test "a log counts up to its own fault, and the others go on" {
   (numbers, found) = merge([empties([1, 2, 9]), empties([2, 3]) + "oops\n" + empties([4])])
   expect numbers == [1, 2, 3] and found.missing.is_empty()
-  expect found.logs.map(log => (log.last, log.line_number)) == [(2, 3), (3, 3)]
+  expect found.logs.map(log => (log.last, log.fault?.line_number)) == [(2, some(3)), (3, some(3))]
 }
 
 test "a number is missing if it's in no log or the replica, and a log holds a higher one" {
@@ -72,6 +72,6 @@ test "a log whose read fails doesn't keep back a copy of it" {
   (numbers, found) = merge([empties([1, 2]), empties([1, 2])])
   expect numbers == [1, 2] and found.logs[1].fault is none
 
-  fault = logs.Fault.bad_line("it can't be read: the system reported an error")
-  expect found.logs[0] == Summary { name: "./log0", line_number: 1, fault }
+  cause = logs.Cause.bad_line("it can't be read: the system reported an error")
+  expect found.logs[0] == Summary { name: "./log0", fault: logs.Fault { line_number: 1, cause } }
 }

@@ -4,7 +4,8 @@ import ./schema { Schema }
 import ./seals
 import ./transactions { Seq, Transaction, is_past }
 
-pub type Fault = bad_line(reason: Text) | wrong_number(Seq)
+pub data Fault { line_number: Int, cause: Cause }
+pub type Cause = bad_line(reason: Text) | wrong_number(Seq)
 
 // What counts of a log, as far as it has been read. `first` and `last` are 0 if nothing does.
 pub data Summary {
@@ -12,7 +13,6 @@ pub data Summary {
   first: Int = 0,
   last: Int = 0,
   is_sealed: Bool = true,
-  line_number: Int = 0,  // of the last line that was read, which is where any fault is
   fault: Fault? = none,
 }
 
@@ -59,7 +59,7 @@ pub fn Log.next(edit self, schema: Schema) -> Transaction? {
   claim if old @has_ended {
     @has_ended and @summary == old @summary
   } else if @has_ended {
-    match @summary.fault {
+    match @summary.fault?.cause {
       none => LogFile.next_line returned false
         or @until == @summary.last
         or (@summary.last == 0 and @until is some(until) and has_read_past(until))
@@ -78,12 +78,7 @@ pub fn Log.next(edit self, schema: Schema) -> Transaction? {
 
   if @has_ended { return none }
   if @until == @summary.last { return @end(none) }
-  has_line = @file.next_line() catch invalid {
-    @summary.line_number = @file.line_number
-    return @end(:bad_line(invalid.reason))
-  }
-
-  @summary.line_number = @file.line_number
+  has_line = @file.next_line() catch invalid { return @end(:bad_line(invalid.reason)) }
   if not has_line { return @end(none) }
   line = @file.line()
   text = seals.unseal(line) catch invalid { return @end(:bad_line(invalid.reason)) }
@@ -115,8 +110,12 @@ spec fn has_read_past(until: Seq) -> Bool {
 // A log that begins past `until` counts as empty.
 fn Log.would_begin_too_late(self, seq: Seq) -> Bool { @summary.last == 0 and is_past(seq, @until) }
 
-fn Log.end(edit self, take fault: Fault?) -> Transaction? {
+// A fault is at the line that the file has got to.
+fn Log.end(edit self, take fault: Cause?) -> Transaction? {
   @has_ended = true
-  @summary.fault = fault
+  if take fault is some(cause) {
+    @summary.fault = Fault { line_number: @file.line_number, cause }
+  }
+
   none
 }

@@ -87,8 +87,9 @@ fn about_log(findings: Findings, log: Size, message: Str) -> Text {
 }
 
 fn fault(log: logs.Summary) -> Text? {
-  match try log.fault {
-    :bad_line(reason) => bad_line(log.line_number, reason)
+  found = try log.fault
+  match found.cause {
+    :bad_line(reason) => bad_line(found.line_number, reason)
     :wrong_number(seq) => "the log goes from transaction {log.last} to {seq}"
   }
 }
@@ -169,7 +170,8 @@ fn describe_log(log: logs.Summary) -> Text {
   range = spans.describe([Span { first: log.first, last: log.last }])
   seals = if log.is_sealed { "sealed" } else { "not sealed" }
   text = if log.last == 0 { "{log.name}: none" } else { "{log.name}: {range}, {seals}" }
-  if log.fault is none { text } else { text + ", then a fault at line {log.line_number}" }
+  found = log.fault else return text
+  text + ", then a fault at line {found.line_number}"
 }
 
 fn snapshot_size(replica: Replica) -> Text {

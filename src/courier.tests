@@ -1,5 +1,6 @@
-// A plain model of deliveries, written from the ticket. It cuts a history into logs that overlap
-// and may be damaged, and works out what a run comes to by looking at every number in turn.
+// A plain model of deliveries, which shares no code with the program. It cuts a history into logs
+// that overlap and may be damaged, and works out what a run comes to by looking at every number in
+// turn.
 import crc { crc32 }
 import random
 import ./model { Commit }

@@ -279,7 +279,7 @@ pub fn Delivery.findings(self, replica: Replica) -> Findings {
     every log in result.logs { log.last <= @last }
   }
 
-  // If readers have all that the logs hold and are short of the stop, a number is missing.
+  // If readers have all that the logs hold and are short of `until`, a number is missing.
   claim if @until is some(until) and @is_exhausted() and @last <= replica.position < until {
     result.is_broken()
   }

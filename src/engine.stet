@@ -1,5 +1,5 @@
-// Moves transactions from the log, through the scheduler and the workers, into the replica. It uses
-// no files: its caller feeds it the log and saves what finishes.
+// Moves transactions through the scheduler and the workers, into the replica. It uses no files: its
+// caller feeds it transactions in the source's order, and saves what finishes.
 part proofs/engine
 
 import ./chains { Chains, Link }
@@ -14,7 +14,7 @@ import ./timelines { Timeline, applied }
 import ./transactions { Seq, Transaction }
 import ./workers { Job, Workers }
 
-// How far past the readers' position the engine looks for work. This bounds what it holds of a log.
+// How far past the readers' position the engine looks for work. This bounds how much is waiting.
 pub type Window = Int where it >= 1, "must be at least 1"
 
 pub data Rejection { seq: Seq, misfit: Misfit }
@@ -109,7 +109,7 @@ pub type Engine {
     seq <= @intake.last_read or @intake.protects(@contents.schema, finished)
   }
 
-  // A replica that was sound stays so, whatever the log holds, and the counts agree with its rows.
+  // A replica that was sound stays so, whatever the logs hold, and the counts agree with its rows.
   claim if @began_sound() { is_sound(@contents.schema, @timeline()) }
   claim if @began_sound() {
     @counts.agree_with(@contents.schema, @timeline().newest_rows())
@@ -401,7 +401,7 @@ pub fn Engine.still_running(self) -> List<Seq> {
 
 pub fn Engine.into_contents(take self) -> Contents { @contents }
 
-// Whether readers see all that was read of the log, or else all up to a transaction that really
+// Whether readers see all that the engine was given, or else all up to a transaction that really
 // doesn't fit what they see.
 pub spec fn Engine.has_caught_up(self) -> Bool {
   opaque

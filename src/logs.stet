@@ -54,7 +54,7 @@ pub fn Log.next(edit self, schema: Schema) -> Transaction? {
     @summary.last == old @summary.last
   }
 
-  // A log ends only with its file, at its stop or at a real fault, and nothing after that counts.
+  // A log ends only with its file, at `until` or at a real fault, and nothing after that counts.
   claim (result is none) == @has_ended
   claim if old @has_ended {
     @has_ended and @summary == old @summary
@@ -71,7 +71,7 @@ pub fn Log.next(edit self, schema: Schema) -> Transaction? {
     }
   }
 
-  // Nothing after the stop is read, so nothing there is a fault.
+  // Nothing after `until` is read, so nothing there is a fault.
   claim if @until == old @summary.last {
     LogFile.next_line never called and @summary == old @summary
   }

@@ -68,10 +68,16 @@ fn parse_ticks(word: Str) -> Ticks {
   Ticks.of(word.to_int() else fail Problem.bad_ticks) else fail Problem.bad_ticks
 }
 
-// Returns how long a transaction takes on a worker that has already had `turn` others. An empty
-// transaction counts as one row.
-pub fn Script.duration(self, worker: WorkerNumber, turn: Size, seq: Seq, row_count: Size) -> Int {
+// Returns how long a transaction takes on a worker that has already had `job_count` others. An
+// empty transaction counts as one row.
+pub fn Script.duration(
+  self,
+  worker: WorkerNumber,
+  job_count: Size,
+  seq: Seq,
+  row_count: Size,
+) -> Int {
   if @durations.get(seq) is some(ticks) { return ticks }
-  pace = if @paces.get(worker) is some(paces) { paces[turn % paces.size] } else { 1 }
+  pace = if @paces.get(worker) is some(paces) { paces[job_count % paces.size] } else { 1 }
   pace * max(row_count, 1)
 }

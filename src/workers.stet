@@ -14,7 +14,7 @@ pub type Workers {
   pub readonly now: Int = 0,
 
   // How many jobs each worker has had. A worker is only listed here, or in `idle`, after its first.
-  turns: List<Size> = [],
+  job_counts: List<Size> = [],
   idle: Heap<WorkerNumber> = Heap(),
   busy: Heap<Job> = Heap(),
 }
@@ -38,24 +38,24 @@ pub fn Workers.assign(edit self, seq: Seq, row_count: Size) -> Job {
   claim result.seq == seq and result.start == @now
 
   worker = @idle.pop((a, b) => a < b) else {
-    @turns.push(0)
-    @turns.size
+    @job_counts.push(0)
+    @job_counts.size
   }
 
-  duration = @script.duration(worker, @turns[worker - 1], seq, row_count)
-  @turns[worker - 1] += 1
+  duration = @script.duration(worker, @job_counts[worker - 1], seq, row_count)
+  @job_counts[worker - 1] += 1
   job = Job { seq, worker, start: @now, end: @now + duration }
   @busy.push(job, ends_before)
   job
 }
 
-// Returns the tick at which the next job ends, or none if all workers are idle.
+// Rejob_counts the tick at which the next job ends, or none if all workers are idle.
 pub fn Workers.next_end(self) -> Int? { @busy.peek()?.end }
 
-// Returns the transaction of the job that ends next.
+// Rejob_counts the transaction of the job that ends next.
 pub fn Workers.next_seq(self) -> Seq? { @busy.peek()?.seq }
 
-// Moves the clock on to the end of the next job, and returns that job.
+// Moves the clock on to the end of the next job, and rejob_counts that job.
 pub fn Workers.finish_next(edit self) -> Job {
   claim is_permutation(@jobs() + [result], (old self).jobs())
   claim @now == result.end and @now == (old self).next_end() and result.seq == (old self).next_seq()

@@ -129,7 +129,7 @@ fn Run.finish_next(edit self) -> Job {
 
 fn Run.guard_until(self) {
   if is_past(@engine.contents.replica.position, @delivery.until) {
-    panic("a run that would pass its stop is refused before it starts")
+    panic("a run that would pass --until is refused before it starts")
   }
 }
 

@@ -1,19 +1,84 @@
 # Catching Up in Parallel
 
-`catchup` keeps a replica of a database up to date from log files that are carried in by hand. It
-works out which transactions depend on each other through rows, unique values or references, and
-gives the independent ones to scripted workers, which finish out of order. Readers see the snapshot
-at the last point with no gaps. After a kill, the next run fills the gaps, on any number of workers.
-Each run reports the chain of dependencies that limited its speed.
+`catchup` keeps a copy of a database up to date at a site that has no connection to it. The copy is
+called the *replica*, and the database that it follows is the *source*. The source's transactions
+arrive in log files that are carried in by hand, and the logs that arrive together are a *delivery*.
 
-## Try it
+To get through a backlog, `catchup` works out which transactions depend on each other, and gives the
+independent ones to several workers, which may finish out of order. Anyone who reads the replica
+still sees the source's rows as they were after some transaction, with none left out before it. The
+workers are simulated in one process, and their time is counted in *ticks*.
 
-`stet build` writes the program to tmp/main. The demo's script makes transaction 3 slow, and kills
-the run before that has finished:
+## Bringing a replica up to date
+
+The job has four steps: seal the logs at the source, check the delivery, apply it and read the rows.
+To follow along, run `stet build` at the top of a fresh checkout, which writes the program to
+tmp/main. Then run the examples on this page in order.
+
+**1. Seal each log at the source.** That puts a checksum on every line, so that damage on the way is
+noticed. Here the demo's eight transactions are cut into two logs, which both hold the fifth.
+
+```console
+$ head -n 5 demo/backlog.jsonl > tmp/mon.jsonl
+$ tail -n 4 demo/backlog.jsonl > tmp/tue.jsonl
+$ tmp/main seal tmp/mon.jsonl > tmp/mon.log
+$ tmp/main seal tmp/tue.jsonl > tmp/tue.log
+```
+
+**2. Check the delivery when it arrives.** That says what each log holds and what applying them would
+come to, and it changes nothing. Before the first delivery, create the replica from a schema.
 
 ```console
 $ tmp/main init tmp/db demo/schema.json
-$ tmp/main apply tmp/db demo/backlog.jsonl --workers 3 --script demo/kill.script
+$ tmp/main check tmp/db tmp/mon.log tmp/tue.log --until 8
+tmp/mon.log: 1-5, sealed
+tmp/tue.log: 5-8, sealed
+readers would see 8 transactions and 4 rows
+```
+
+Here 8 is the number of the source's last transaction. It's worth carrying that number with the logs,
+because `--until` then catches a log that has lost its last lines, which its seals can't show.
+
+**3. Apply it.** The report gives the longest chain of transactions that had to wait for each other,
+since no number of workers could have run those faster.
+
+```console
+$ tmp/main apply tmp/db tmp/mon.log tmp/tue.log --until 8
+applied 8 transactions on 4 workers: 9 ticks of work in 4 ticks
+readers see 8 transactions and 4 rows
+longest dependency chain: 4 transactions, 4 ticks
+  1 took 1 tick
+  3 took 1 tick, after 1 because of row users id=1
+  5 took 1 tick, after 3 because of unique value users email="ann@example.org"
+  7 took 1 tick, after 5 because of parent users id=3
+that chain alone limited the run's speed
+```
+
+**4. Read the rows.** The first line gives the readers' *position*, which is the number of the last
+transaction that they see.
+
+```console
+$ tmp/main read tmp/db
+{"position":8}
+{"table":"users","row":{"id":1,"email":"lee@example.org","name":"Ann"}}
+{"table":"users","row":{"id":3,"email":"ann@example.org","name":"Anna"}}
+{"table":"orders","row":{"id":11,"user":1,"item":"desk"}}
+{"table":"orders","row":{"id":12,"user":3,"item":"rug"}}
+```
+
+Each command exits with 0 if all is well, and otherwise says what's wrong. The rest of this page
+covers [the commands](#commands), what happens when something goes wrong, [the limits](#limits), and
+[what's proved and what's only tested](#whats-proved-and-whats-only-tested).
+
+## After a kill
+
+A run that's killed can leave *gaps*: transactions that haven't finished, though later ones have.
+Readers see nothing past the first gap. The next run fills the gaps, on any number of workers. To show
+this, the demo's script makes transaction 3 slow, and kills the run before that has finished:
+
+```console
+$ tmp/main init tmp/killed demo/schema.json
+$ tmp/main apply tmp/killed demo/backlog.jsonl --workers 3 --script demo/kill.script
 applied 4 transactions on 3 workers: 5 ticks of work in 6 ticks
 readers see 2 transactions and 2 rows
 gaps: 3, 5
@@ -23,11 +88,11 @@ longest dependency chain: 2 transactions, 3 ticks
   4 took 1 tick, after 2 because of parent users id=2
 still running at the kill: 3, 8
 catchup: killed at tick 6, as the script says
-$ tmp/main read tmp/db
+$ tmp/main read tmp/killed
 {"position":2}
 {"table":"users","row":{"id":1,"email":"ann@example.org","name":"Ann"}}
 {"table":"users","row":{"id":2,"email":"bo@example.org","name":"Bo"}}
-$ tmp/main apply tmp/db demo/backlog.jsonl --workers 2
+$ tmp/main apply tmp/killed demo/backlog.jsonl --workers 2
 applied 4 transactions on 2 workers: 5 ticks of work in 3 ticks
 skipped 4 transactions already applied
 readers see 8 transactions and 4 rows
@@ -73,17 +138,21 @@ replica, and 3 for a scripted kill.
 
 Logs may overlap, and may be pipes. Each counts up to its own first fault, which is a bad line, a wrong
 number, a read that fails or [a change to the log](#a-log-that-changes). The run is that of one log
-that holds each of their transactions once, in order.
+that holds each of their transactions once, in order. Here one log is damaged, and another makes up
+for that, but no log holds transaction 6:
 
 ```console
-$ tmp/main check tmp/db thu.log mon.log tue.jsonl empty.jsonl
-thu.log: 7-8, sealed
-mon.log: 1-2, sealed, then a fault at line 3
-tue.jsonl: 3-5, not sealed
-empty.jsonl: none
+$ sed s/lee@/lea@/ tmp/mon.log > tmp/damaged.log
+$ sed -n 3,5p demo/backlog.jsonl > tmp/spare.jsonl
+$ tail -n 2 tmp/tue.log > tmp/late.log
+$ tmp/main init tmp/new demo/schema.json
+$ tmp/main check tmp/new tmp/late.log tmp/damaged.log tmp/spare.jsonl
+tmp/late.log: 7-8, sealed
+tmp/damaged.log: 1-2, sealed, then a fault at line 3
+tmp/spare.jsonl: 3-5, not sealed
 missing: 6
 readers would see 5 transactions and 4 rows
-catchup: mon.log: line 3 of the log: it's damaged, since its seal doesn't match
+catchup: tmp/damaged.log: line 3 of the log: it's damaged, since its seal doesn't match
 catchup: missing from the logs and the replica: 6
 ```
 
@@ -129,10 +198,10 @@ as though it were empty. Nothing after N starts, and no problem after it is repo
 means that readers are at exactly N. It isn't remembered, so a later run goes on from there.
 
 ```console
-$ tmp/main check tmp/db thu.log mon.log tue.jsonl --until 2
-thu.log: none
-mon.log: 1-2, sealed
-tue.jsonl: none
+$ tmp/main check tmp/new tmp/late.log tmp/damaged.log tmp/spare.jsonl --until 2
+tmp/late.log: none
+tmp/damaged.log: 1-2, sealed
+tmp/spare.jsonl: none
 readers would see 2 transactions and 2 rows
 ```
 
@@ -150,20 +219,34 @@ A sealed line is eight lowercase hex digits, a space, and the transaction's JSON
 gzip's CRC-32 of all bytes after the space, without the line's LF or CRLF. A log may mix sealed and
 plain lines. A seal that doesn't match makes a bad line, even among those already applied.
 
-Run `seal backlog.jsonl > backlog.log` at the source, before the log is carried, and look at its exit
-code: it stops with 1 at a line that's damaged, isn't JSON or can't be read, or if the log changes.
+When you run `seal`, look at its exit code. It stops with 1 at a line that's damaged, isn't JSON or
+can't be read, or if the log changes.
 
 **A seal can't show that whole lines are gone from a log's end.** What's left is a good, shorter log,
 which is applied with exit code 0. To catch that, give `--until` the source's last number: the lost
-transactions are then reported as missing. Nor does a seal guard against someone who changes a line
-and seals it anew.
+transactions are then reported as missing.
+
+```console
+$ head -n 2 tmp/tue.log > tmp/cut.log
+$ tmp/main check tmp/new tmp/mon.log tmp/cut.log --until 8
+tmp/mon.log: 1-5, sealed
+tmp/cut.log: 5-6, sealed
+missing: 7-8
+readers would see 6 transactions and 5 rows
+catchup: missing from the logs and the replica: 7-8
+```
+
+Nor does a seal guard against someone who changes a line and seals it anew.
 
 ## After a bad log
 
-If a transaction can't be applied, readers get everything before it, and a mended log goes on from
-there. Before the run says so, it forgets all that has finished past a gap, whichever run finished it,
-since that may be wrong too. The report then has a line such as `forgot 2 transactions that finished
-past a gap`. Its first line and its chain still describe all the work that the run did.
+A transaction is a *misfit*, and can't be applied, if a row that it changes isn't as it says it was,
+or if it would leave a duplicate unique value or a child without its parent. Readers then get
+everything before it, and a mended log goes on from there.
+
+Before the run reports a misfit, it forgets all that has finished past a gap, whichever run finished
+it, since that may be wrong too. The report then has a line such as `forgot 2 transactions that
+finished past a gap`. Its first line and its chain still describe all the work that the run did.
 
 No other ending forgets anything: not a kill, a log's fault, a missing number, logs that differ, or a
 run that's refused before it changes anything. So a run that's killed, or whose disk fails, before it

@@ -292,143 +292,145 @@ To give an idea of speed, a log of a million transactions (140 MB, leaving half 
 about 4 seconds and 410 MB. Sealed and cut into 500 logs, it took 5 seconds and 460 MB. Two million
 took less than one and a half times as long in 17,520 logs, or over 20,000 tables, as in one.
 
-## What's proved, and what's tested
+## What's proved, and what's only tested
 
-The numbers are those of the rules in [NOTES.md](NOTES.md). A transaction *fits* if the rows that it
-changes are as it says they were, and it leaves no duplicate unique value and no child without its
-parent. One that doesn't is a *misfit*. A replica is *sound* if its readers see no such duplicate or
-child, and each transaction past a gap fits the rows before it.
+Stet's compiler proves claims about the code. What's *proved* below holds for any schema, logs, script
+and options, and with any gaps left over from earlier runs. What's *only tested* has held on the
+inputs that the tests try, many of which are drawn at random.
 
-### Proved of a run
+### What's proved
 
-These hold for any schema, logs, script, window and number of workers, and with any gaps left over.
+**Readers see a prefix.**
+- They see exactly the rows that the run found in the replica, plus every transaction from there up to
+  the first gap, each once and in the source's order. Each transaction is as a log gave it, or as an
+  earlier run finished it. A rewind doesn't change those rows.
+- Applying a transaction is the same as making its changes one by one, in order. Once a line's JSON is
+  read, the line is bad only if a change is malformed, or if its changes to one row contradict each
+  other.
 
-- **A line** (`fold`). Applying a transaction is the same as making its changes one by one, in
-  order. Once its JSON is read, a line is bad only if a change is malformed, or if its changes to
-  one row contradict each other.
-- **Dependencies** (`depend_on`). Two transactions depend on each other if they write the same row,
-  if both take or free the same unique value, or if one creates or deletes a parent that the other
-  gives a child or takes one from. The engine sees a conflict in just those cases, so children of one
-  parent don't wait for each other, or for an update of its other columns. If both fit some
-  valid rows and are independent, either order is accepted and leaves the same rows.
-- **Rule 1** (`Engine`, `Replica`). Readers' rows are exactly those that the run loaded, plus
-  every transaction from there up to the first gap, each once and in the source's order. Each is as
-  the log gave it, or as an earlier run finished it. A rewind doesn't change those rows.
-- **Part of rule 2** (`Engine`). A transaction starts only when every earlier one has finished or is
-  independent of it. A gap isn't filled with something that a finished transaction depends on.
-- **The rest of rule 2** (`apply`). The clock doesn't move while a worker is idle and a transaction in the
-  window could start, unless that comes after `--until`, a misfit, a missing number or one on which
-  logs differ.
-- **Rule 3** (`Engine.longest_chain`). The chain has only transactions that this run finished, each
-  with the ticks of its own job. Each depends on the one before, for the reason given, and no chain
-  of the run's transactions took longer.
-- **Part of rule 4** (`Engine`, `Counts.check`). A new replica is sound, and `apply` and `rewind` keep a
-  sound one so, whatever the logs hold. If a run on a sound replica reports a misfit, readers see
-  everything before that transaction, and it really doesn't fit what they see. The reason that the
-  message gives is only tested.
-- **The rest of rule 4** (`apply`). A run that reports a misfit leaves exactly the transactions before it, and
-  its count of those that it forgot is right. Any other run that prints its report saves all that
-  has finished.
-- **Rule 5** (`apply`). After a scripted kill, the transactions that are listed as running are just
-  those that the run started and didn't finish, and the rest of those that it started are counted as
-  applied. Its time is the tick that the script gives for the kill.
+**A transaction waits for what it needs, and for nothing else.**
+- Two transactions depend on each other in just three cases: they write the same row, both take or
+  free the same unique value, or one creates or deletes a parent that the other gives a child or takes
+  one from. So children of one parent don't wait for each other, or for an update of its other columns.
+- If two independent transactions can each be applied to some valid rows, then either order is
+  accepted, and leaves the same rows.
+- A transaction starts only when every earlier one has finished or is independent of it. A gap is never
+  filled with something that a finished transaction depends on.
+- No tick passes while a worker is idle and a transaction in the window could start. That leaves out
+  transactions that come after `--until`, a misfit, a missing number or one on which logs differ.
 
-### Proved of seals and deliveries
+**A bad log can't break the constraints.**
+- A new replica has no duplicate unique value and no child without its parent. `apply` and `rewind`
+  keep it so, whatever the logs hold.
+- If a run on such a replica reports a misfit, that transaction really doesn't fit the rows before it.
+  The run leaves exactly the transactions before it, and its count of those that it forgot is right.
+- Any other run that prints its report saves all that has finished.
 
-- **Part of rule 7** (`unseal`, `damage_breaks_seal`, `Log.next`). A line with a seal is parsed only if the
-  seal matches, and no seal matches once one byte of its line has changed. Damage that leaves no
-  seal at all, or that adds or removes a line's ending, is only tested.
-- **One log** (`Log.next`). The transactions that are read from it have numbers that go up by one.
-  Reading stops only at the file's end, a line that's bad or couldn't be had, a wrong number,
-  transaction N of `--until N`, or a first line that's numbered past N. Nothing after that counts.
-- **Part of rule 7** (`next_chunk`, `LogFile.next_line`). Of a log that was opened as a regular file,
-  no bytes are used, and no end is believed, until its size and time have been found unchanged since
-  that read. That a part of a line never counts, and that `seal` reads this way, is only tested.
-- **Rule 8** (`Delivery.next`). Once the logs are open, reading them never fails a run. So what's
-  said next holds too if a log changes or can't be read.
-- **Rule 1 again** (`Delivery`, `feed`, `apply`). The engine is given only transactions that were read
-  from the logs, in rising order, and passes over no number that hasn't finished. So rule 1
-  holds of several logs as of one. All versions of a number that were read are compared first, and
-  nothing starts at or after a number on which they differ. If a run ends with no kill, misfit,
-  difference or missing number, readers get as far as the last transaction that was read from any
-  log, even if some logs have faults.
-- **Part of rule 6** (`check`, `catch_up`). `check` writes to no file. Unless the logs are refused,
-  its run ends as an unkilled `apply` does: just before a real misfit, at a difference or a missing
-  number, or with all that was read. That it obeys `--until`, and prints the same position, row
-  count, messages and exit code as `apply`, is only tested.
+**A run's report is true.**
+- The chain has only transactions that this run finished, each with the ticks that it took. Each
+  depends on the one before, for the reason given, and no chain of the run's transactions took longer.
+- After a scripted kill, the transactions that are listed as running are just those that the run
+  started and didn't finish. The others that it started are counted as applied, and the run's time is
+  the tick that the script gives for the kill.
 
-These speak of what was read. That every log on the command line is read, and that only blank lines
-are passed over, is only tested.
+**A damaged or changed log is noticed.**
+- A line with a seal is used only if the seal matches, and no seal matches once one byte of its line
+  has changed.
+- If a log is a regular file, no bytes of it are used, and its end isn't believed, until its size and
+  time have been found unchanged since those bytes were read.
+- The transactions that are read from a log have numbers that go up by one. Reading stops only at the
+  log's end, at a line that's bad or couldn't be read, at a wrong number, or on account of `--until`.
 
-### Proved of `apply --until N`
+**Several logs act as one.**
+- A run applies only transactions that were read from its logs, and passes over no number that the
+  replica lacks.
+- All versions of a number that were read are compared first, and nothing starts at or after a number
+  on which they differ.
+- Once the logs are open, one that changes or can't be read never makes the run fail. Unless the run is
+  refused, or meets a kill, a misfit, a difference or a missing number, readers get as far as the last
+  transaction that was read from any log.
 
-- **Part of rule 9** (`apply`, `Log.next`). No transaction after N starts. Once a log has given N, no more
-  of its lines are read, and it has no fault.
-- **Part of rule 9** (`apply`). A run that ends with no kill, misfit, difference or missing number
-  has brought readers as far as N, and saved that. That they haven't passed N is checked each time
-  that a transaction finishes: a run would panic before it saved a position past N.
-- **Part of rule 9** (`check_stop`). A run is refused if readers are past N. Otherwise it's refused
-  on account of N only if N+1 has finished past a gap. That this refuses just the runs that would get
-  to N is only tested.
+**`--until N` goes no further than N.**
+- No transaction after N starts. Once a log has given N, no more of its lines are read, and it has no
+  fault.
+- Unless the run is refused, or meets a kill, a misfit, a difference or a missing number, it brings
+  readers as far as N, and saves that. That they haven't passed N is checked each time that a
+  transaction finishes: the program would crash before it saved a position past N.
+- A run is refused if readers are already past N. Otherwise it's refused on account of N only if N+1
+  has finished past a gap.
 
-### Proved of the file
+**`check` writes to no file.** Unless the logs are refused, its trial run ends as an unkilled `apply`
+does: just before a real misfit, at a difference or a missing number, or with all that was read.
 
-- A snapshot's bytes hold the schema's text, the readers' position, their rows and what finished
-  past a gap. A batch is written once, at the file's end, and then synced, and the bytes then hold
-  all that has finished. A run prints its report only after saving the replica that it describes.
-- If a file holds those bytes and a load succeeds, it gives those four things back as they were
-  saved (`load`, `loaded_is_saved`). That's also so if a kill has cut the next batch short.
-- Once a run has opened a replica, it writes only through the open folder, and never by its path.
+**What's saved is what's loaded.**
+- A snapshot's bytes hold the schema's text, the readers' position, their rows and what finished past
+  a gap. A batch is written once, at the file's end, and then synced, and the bytes then hold all that
+  has finished. A run prints its report only after saving the replica that it describes.
+- If a file holds those bytes and it loads, it gives those four things back as they were saved. That's
+  also so if a kill has cut the next batch short.
+- Once a run has opened a replica, it writes only to the folder that it opened, even if another takes
+  that name.
 
-### Where the proofs stop
+### What the proofs take for granted
 
 They take each log at its word, even a bad one whose run was killed before it could be refused. So
-readers see the *source's* rows, as rules 1 and 9 say, only if all that this run and every earlier
-one applied was what the source sent. Exit code 0 doesn't show that.
+readers see the *source's* rows only if all that this run and every earlier one applied was what the
+source sent. Exit code 0 doesn't show that.
 
-The proofs are about calls that return, so they don't rule out a panic or a run that never ends.
-They take Stet's JSON, byte format and file calls as given. Nothing checks the constraints again
-when a replica is loaded. That no transaction finishes twice is also checked at run time, each time
-that one does.
+They don't rule out a crash, or a run that never ends. They assume that Stet's own JSON, byte format
+and file calls are right. Nothing checks the constraints again when a replica is loaded.
 
-These are only tested:
+### What's only tested
 
-- That the bytes reach the right file and stay there, so that the prefix and "exactly once" survive.
-  Simulations try kills, power cuts, failing disks and commands that run at the same time, and
-  test/backlog.py kills the built program in a backlog of 200,000 transactions.
-- That a run stops if something else has changed its file, and that a power cut takes back nothing
-  that a reader has seen, and brings back nothing that a run has forgotten.
-- That a run saves after each batch, and goes no further than its script's kill.
-- That a good file loads, that a damaged one is refused, and that the tables and the last
-  transaction that readers saw come back the same.
-- That a log which lines up with the replica isn't refused, that one which contradicts it is, and
-  that such a refusal, or one for `--until`, comes before anything changes.
-- That every problem gets its message and exit code, that `missing:` is complete, that `skipped` is
-  right, and that what `seal` prints reads back.
-- That a write to a log, or a read that fails, is answered as a damaged line is. Tests try each at
-  every file operation of `apply`, `check` and `seal`, and test/changing.py copies over, cuts, renames
-  and removes a real log.
-- That many logs or tables take at most twice as long as one (test/sizes.py), and that a line of over
-  1 GiB is sealed (test/long_line.py).
-- Reading schemas, scripts and a log's JSON, how many ticks a script gives a job, which worker gets
-  it, and all that's printed, including the rows of `read` and the chain's report.
+- **Surviving failures.** The bytes reach the right file and stay there, so readers still see a prefix,
+  and each transaction takes effect once, after a kill, a power cut or a failing disk. A power cut takes
+  back nothing that a reader has seen, and brings back nothing that a run has forgotten.
+- **Saving and loading.** A run saves after each batch, and stops if something else has changed its
+  file. A good file loads, and a damaged one is refused. The tables, and the last transaction that
+  readers saw, come back the same.
+- **Reading logs.** Every log on the command line is read, only blank lines are passed over, and a part
+  of a line never counts. A write to a log, or a read that fails, is answered as a damaged line is.
+- **Seals.** What `seal` prints reads back, and `seal` notices a log that changes. Damage is also caught
+  if it leaves no seal at all, or adds or removes a line's ending.
+- **Refusals.** Logs that line up with the replica aren't refused, and those that contradict it are.
+  Of the runs in which N+1 has finished, `--until N` refuses just those that would get to N. A refusal
+  comes before anything changes.
+- **The forecast.** `check` obeys `--until`, and prints the same position, row count, messages and exit
+  code as `apply`.
+- **All that's printed.** Every problem gets its message and its exit code. A misfit's reason, `missing:`,
+  `skipped`, the wording of the chain and the rows that `read` prints are right.
+- **Schemas, scripts and JSON.** They're read correctly. A job takes the ticks that the script gives it,
+  on the right worker, and a run goes no further than its script's kill.
+- **Size.** Thousands of logs or tables take at most twice as long as one, and a line of over 1 GiB is
+  sealed.
 
-Two serial models, which share no code with the proofs, also check whole runs across restarts. One
-follows every step of generated histories. The other gives each run a different log, with faults. A
-third model checks `check` and `apply` on drawn deliveries, with damage, differences, kills and
-`--until`. test/delivery.py sends a large delivery through pipes, and compares its seals with zlib's.
+The tests simulate kills, power cuts, failing disks and commands that run at the same time. They also
+compare whole runs, across restarts, with three slow and simple models that share no code with the
+program or its proofs. Others run the built program: they kill it in a backlog of 200,000 transactions,
+change its logs as it reads them, send it logs through pipes, and compare its seals with zlib's.
 
 ## The code
 
-A transaction goes through the modules in src/ in this order: `log_files` reads its line, `seals`
-checks that, `transactions` parses it, `logs` checks its number, `delivery` merges it with the other
-logs in the order that `turns` keeps, and `feeding` gives it to the engine. There `intake` lines it up
-with what has been applied, `footprints` works out what it touches, `scheduler` lets it start,
-`constraints` checks it and `workers` times it. Then `replica` holds it back from readers until
-there's no gap before it, `chains` notes what it followed, and `store` saves it. `engine` joins the
-parts in memory, and `apply` joins those to the files. `forecast` does the same for `check`, without
-saving.
+`stet prove --thorough` checks the proofs, and `stet test --thorough --scripts` runs all of the tests.
+[NOTES.md](NOTES.md) has the rules that must always hold, and the finer points of behavior.
 
-`store` writes `records` into checksummed `frames`. Three modules are only for proofs: `timelines`
-replays a replica in the source's order, `tallies` counts its rows' unique values and children, and
-`integrity` says when it's sound. The longer lemmas are in src/proofs/.
+A transaction goes through the modules in src/ in this order: `log_files` reads its line, `seals`
+checks that, `transactions` parses it, `logs` checks its number, and `delivery` merges it with the
+other logs in the order that `turns` keeps. `refusals` makes the checks that come before anything
+starts, and from then on `feeding` keeps the engine supplied. In the engine, `intake` compares the
+transaction with what has been applied, `footprints` works out what it touches, `scheduler` lets it
+start, `constraints` checks it and `workers` times it. Then `replica` holds it back from readers until
+there's no gap before it, `chains` notes what it followed, and `store` saves it, as `records` in
+checksummed `frames`.
+
+`engine` joins the parts in memory, and `apply` joins those to the files. `forecast` does the same for
+`check`, without saving. Both come to one of the `endings`, which `report` puts into words.
+
+To find the claims about a whole run, start at `apply` in src/apply.stet. Those about readers and
+dependencies are on `Engine`, and the rest are in the module that does each job. Three modules are only
+for proofs: `timelines` replays a replica in the source's order, `tallies` counts its rows' unique
+values and children, and `integrity` says when its constraints hold. The longer lemmas are in
+src/proofs/.
+
+A module's tests are beside it. Those of whole commands are in src/commands/, and the scripts in test/
+try the built program, including the examples on this page.

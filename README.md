@@ -378,7 +378,8 @@ readers see the *source's* rows only if all that this run and every earlier one 
 source sent. Exit code 0 doesn't show that.
 
 They don't rule out a crash, or a run that never ends. They assume that Stet's own JSON, byte format
-and file calls are right. Nothing checks the constraints again when a replica is loaded.
+and file calls are right. Nothing checks the constraints again when a replica is loaded. That no
+transaction finishes twice is also checked while the program runs, each time that one finishes.
 
 ### What's only tested
 
@@ -397,16 +398,16 @@ and file calls are right. Nothing checks the constraints again when a replica is
   comes before anything changes.
 - **The forecast.** `check` obeys `--until`, and prints the same position, row count, messages and exit
   code as `apply`.
-- **All that's printed.** Every problem gets its message and its exit code. A misfit's reason, `missing:`,
-  `skipped`, the wording of the chain and the rows that `read` prints are right.
+- **All that's printed.** Every problem gets its message and its exit code. A misfit's reason,
+  `missing:`, `skipped`, the wording of the chain and the rows that `read` prints are right.
 - **Schemas, scripts and JSON.** They're read correctly. A job takes the ticks that the script gives it,
   on the right worker, and a run goes no further than its script's kill.
 - **Size.** Thousands of logs or tables take at most twice as long as one, and a line of over 1 GiB is
   sealed.
 
 The tests simulate kills, power cuts, failing disks and commands that run at the same time. They also
-compare whole runs, across restarts, with three slow and simple models that share no code with the
-program or its proofs. Others run the built program: they kill it in a backlog of 200,000 transactions,
+compare whole runs, across restarts, with three slow and simple models, written apart from the
+program and its proofs. Others run the built program: they kill it in a backlog of 200,000 transactions,
 change its logs as it reads them, send it logs through pipes, and compare its seals with zlib's.
 
 ## The code

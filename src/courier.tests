@@ -1,4 +1,4 @@
-// A plain model of deliveries, which shares no code with the program. It cuts a history into logs
+// A plain model of deliveries, written apart from the program's code. It cuts a history into logs
 // that overlap and may be damaged, and works out what a run comes to by looking at every number in
 // turn.
 import crc { crc32 }

@@ -57,7 +57,7 @@ pub fn Log.next(edit self, schema: Schema) -> Transaction? {
   // A log ends only with its file, at `until` or at a real fault, and nothing after that counts.
   claim (result is none) == @has_ended
   claim if old @has_ended {
-    @has_ended and @summary == old @summary
+    @has_ended and @summary == old @summary and LogFile.next_line never called
   } else if @has_ended {
     match @summary.fault?.cause {
       none => LogFile.next_line returned false

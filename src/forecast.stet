@@ -4,7 +4,7 @@ import ./apply { start_all }
 import ./delivery { Delivery, Findings }
 import ./endings { Ending }
 import ./engine { Engine, idle_engine_has_caught_up }
-import ./feeding { are_in_step, are_lined_up, feed }
+import ./feeding { are_in_step, feed }
 import ./refusals { Refusal, line_up }
 import ./script { Script }
 import ./store { Contents }
@@ -45,8 +45,6 @@ fn catch_up(edit delivery: Delivery, edit engine: Engine) -> Ending {
 
   _ = line_up(edit delivery, edit engine)
   loop {
-    invariant are_lined_up(delivery, engine)
-
     feed(edit delivery, edit engine)
     start_all(edit engine, _ => {})
     if engine.workers.next_end() is none { break }

@@ -53,26 +53,26 @@ pub fn apply(folder: Path, log_paths: [Path], settings: Settings, notify: fn(Eve
   claim if succeeds { result.starts_nothing_in_dispute() }
   claim if succeeds and result.ending is not :refused(_) { has_saved(result.contents) }
 
-  // Rule 2: no transaction waits for nothing.
+  // Rule 2: a transaction that could start isn't kept waiting.
   claim before Engine.new(_, given, window) {
     given.count == settings.workers and window == settings.window
   }
 
   claim before Engine.finish_next(running) { wastes_no_time(running) }
 
-  // Rule 4: a misfit.
+  // Rule 4: a misfit leaves exactly the transactions before it.
   claim if succeeds { result.ends_just_before_misfit() }
   claim if succeeds { result.forgets_only_after_misfit() }
 
-  // Rule 5: a kill.
+  // Rule 5: a killed run accounts for all that it started.
   claim if succeeds and result.ending is :killed(tick, _) { settings.script.kill_at == tick }
   claim if succeeds { result.accounts_for_kill() }
 
-  // Rule 9: `--until`.
+  // Rule 9: a run goes as far as `--until`, and no further.
   claim before Engine.admit(_, admitted) { is_within(admitted.seq, settings.until) }
   claim if succeeds and settings.until is some(until) { result.obeys_until(until) }
 
-  // Rules 4 and 9: what's written to the replica.
+  // Rules 4 and 9 also hold of everything that is saved on the way.
   claim before store.Writer.save(_, saved) { may_be_saved(saved, settings) }
   claim before store.Writer.close(_, saved) { may_be_saved(saved, settings) }
   claim before store.Writer.replace(_, saved) { may_be_saved(saved, settings) }
